@@ -1,0 +1,58 @@
+// A tiny wood for the tests of the rules, small enough to work out by hand.
+import ./species { Species }
+import ./traits { State, Trait }
+
+pub const needles = 11
+pub const broad = 12
+pub const lobed = 21
+pub const plain = 22
+pub const divided = 23
+pub const smooth = 31
+pub const rough = 32
+
+pub const foliage = Trait {
+  id: 1,
+  name: "Foliage",
+  states: [State { id: needles, label: "needles" }, State { id: broad, label: "broad" }],
+  seasons: [:spring, :summer, :autumn, :winter],
+}
+
+pub const leaves = Trait {
+  id: 2,
+  name: "Leaves",
+  states: [
+    State { id: lobed, label: "lobed" },
+    State { id: plain, label: "plain" },
+    State { id: divided, label: "divided" },
+  ],
+  seasons: [:summer],
+}
+
+pub const bark = Trait {
+  id: 3,
+  name: "Bark",
+  states: [State { id: smooth, label: "smooth" }, State { id: rough, label: "rough" }],
+  seasons: [:spring, :summer, :autumn, :winter],
+}
+
+// The pine's leaves are unknown, and the sassafras's are variable.
+pub const pine = Species { id: 101, name: "Pine", abundance: :common, marks: [needles, rough] }
+pub const oak = Species { id: 102, name: "Oak", abundance: :abundant, marks: [broad, lobed, rough] }
+
+pub const beech = Species {
+  id: 103,
+  name: "Beech",
+  abundance: :occasional,
+  marks: [broad, plain, smooth],
+}
+
+pub const sassafras = Species {
+  id: 104,
+  name: "Sassafras",
+  abundance: :rare,
+  marks: [broad, lobed, plain, rough],
+}
+
+pub const trees: List<Species> = [pine, oak, beech, sassafras]
+
+pub fn names(species: [Species]) -> List<Text> { species.map(one => one.name) }

@@ -1,0 +1,55 @@
+// The trees of the park, and what's been recorded of each.
+import json { Json }
+import ./traits { Trait }
+
+// A visitor is taken to meet a tree of each grade three times as often as one of the grade below.
+pub table Abundance | title: Str   | weight: Int {
+  abundant          | "Abundant"   | 27
+  common            | "Common"     | 9
+  occasional        | "Occasional" | 3
+  rare              | "Rare"       | 1
+}
+
+pub Abundance is Json
+
+// The drawing that stands for a species. It plays no part in the key.
+pub type Sketch =
+  | oval
+  | toothed
+  | heart
+  | maple
+  | oak
+  | pointed_oak
+  | mitten
+  | tulip
+  | leaflets
+  | pine
+  | fir
+  | cedar
+
+pub Sketch is Json
+
+// `marks` has the ids of the states that it's known to show. A trait with several of its states
+// marked is variable, and one with none is unknown.
+pub data Species is Json {
+  key id: Int,
+  name: Text,
+  latin: Text = "",
+  abundance: Abundance = :common,
+  sketch: Sketch = :oval,
+  note: Text = "",
+  marks: List<Int> = [],
+}
+
+pub fn Species.is_unknown(self, trait: Trait) -> Bool {
+  not trait.states.any(state => @marks.has(state.id))
+}
+
+pub fn Species.could_show(self, trait: Trait, state: Int) -> Bool {
+  @marks.has(state) or @is_unknown(trait)
+}
+
+pub fn Species.set_mark(edit self, state: Int, is_marked: Bool) {
+  @marks.retain(other => other != state)
+  if is_marked { @marks.push(state) }
+}

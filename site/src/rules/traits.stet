@@ -1,0 +1,35 @@
+// What a visitor can look for on a tree, and when.
+import json { Json }
+
+pub table Season | title: Str {
+  spring         | "Spring"
+  summer         | "Summer"
+  autumn         | "Autumn"
+  winter         | "Winter"
+}
+
+pub Season is Json
+
+// Every way of dividing a trait's states in two is tried for a suggestion, so they have a limit.
+pub const max_states = 8
+
+// One of the forms that a trait takes, such as "shaggy" for bark. No two states share an id, even
+// in different traits.
+pub data State is Json { key id: Int, label: Text }
+
+pub data Trait is Json {
+  key id: Int,
+  name: Text,
+  states: List<State>,
+  seasons: List<Season>,
+  hint: Text = "",
+}
+
+pub fn Trait.is_visible(self, season: Season) -> Bool { @seasons.has(season) }
+
+pub fn Trait.state_ids(self) -> List<Int> { @states.map(state => state.id) }
+
+// Returns the labels of those of its states that are among `ids`, in the trait's own order.
+pub fn Trait.labels(self, ids: [Int]) -> List<Text> {
+  @states.filter(state => ids.has(state.id)).map(state => state.label)
+}
