@@ -1,5 +1,5 @@
 // A tiny wood for the tests of the rules, small enough to work out by hand.
-import ./species { Species }
+import ./species { Abundance, Species }
 import ./traits { State, Trait }
 
 pub const needles = 11
@@ -56,3 +56,24 @@ pub const sassafras = Species {
 pub const trees: List<Species> = [pine, oak, beech, sassafras]
 
 pub fn names(species: [Species]) -> List<Text> { species.map(one => one.name) }
+
+const state_ids: List<Int> = [needles, broad, lobed, plain, divided, smooth, rough]
+
+// What a generated test says of one species. `marks` has a bit for each state above.
+pub data Recorded { marks: u8, abundance: Abundance }
+
+pub fn states_in(bits: u8) -> List<Int> {
+  List
+    .filled_by(state_ids.size, at => at)
+    .filter(at => (bits >> at) & 1 == 1)
+    .map(at => state_ids[at])
+}
+
+pub fn species_from(recorded: [Recorded]) -> List<Species> {
+  List.filled_by(recorded.size, at => Species {
+    id: 100 + at,
+    name: "Tree {at}",
+    abundance: recorded[at].abundance,
+    marks: states_in(recorded[at].marks),
+  })
+}

@@ -1,0 +1,62 @@
+import ./fixtures {
+  bark, beech, foliage, leaves, lobed, names, needles, oak, pine, sassafras, smooth, trees,
+}
+
+const all_traits: List<Trait> = [foliage, leaves, bark]
+
+fn suggested(season: Season, here: [Species]) -> List<Text> {
+  suggestions(all_traits, season, here, []).map(it => it.trait.name)
+}
+
+test "the question that divides the traffic most evenly comes first" {
+  found = suggestions(all_traits, :summer, trees, [])
+  expect found.map(it => it.trait.name) == ["Foliage", "Leaves", "Bark"]
+  expect found[0].question.first == [needles]
+  expect names(found[0].a) == ["Pine"] and names(found[0].b) == ["Oak", "Beech", "Sassafras"]
+
+  // Pines are 9 of every 40 trees, and the entropy of 9/40 is 0.7692 bits.
+  expect found[0].information.is_near(0.7692, 0.0001)
+}
+
+test "a commoner tree is split off sooner" {
+  here = [Species { ..pine, abundance: :rare }, oak, Species { ..beech, abundance: :abundant }]
+  expect suggestions(all_traits, :winter, here, [])[0].question
+    == Question { trait_id: bark.id, first: [smooth] }
+}
+
+test "a trait that's out of season isn't suggested" {
+  expect suggested(:summer, [oak, beech]) == ["Leaves", "Bark"]
+  expect suggested(:winter, [oak, beech]) == ["Bark"]
+}
+
+test "a question that only sometimes helps isn't decisive" {
+  [only] = suggestions(all_traits, :summer, [oak, sassafras], []) else panic("expected one")
+  expect not only.is_decisive
+  expect names(only.a) == ["Sassafras"] and names(only.b) == ["Oak", "Sassafras"]
+}
+
+test "a question that's been answered isn't suggested again" {
+  trail = [flow.answer([], leaves, [lobed], :a)]
+  expect suggestions(all_traits, :summer, [oak, sassafras], trail).is_empty()
+}
+
+test "there's nothing to ask about one species, or none" {
+  expect suggested(:summer, [sassafras]).is_empty() and suggested(:summer, []).is_empty()
+}
+
+test "something decisive is found whenever a visible trait tells any two species apart" (
+  recorded: List<fixtures.Recorded>,
+  season: Season,
+) {
+  here = fixtures.species_from(recorded)
+  can_tell_apart = all_traits.filter(trait => trait.seasons.has(season)).any(trait => {
+    here.any(one => here.any(other => {
+      trait.states.all(
+        state => not (one.could_show(trait, state.id) and other.could_show(trait, state.id))
+      )
+    }))
+  })
+
+  best_is_decisive = suggestions(all_traits, season, here, []).first()?.is_decisive else false
+  expect best_is_decisive == can_tell_apart
+}
