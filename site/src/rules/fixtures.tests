@@ -1,6 +1,9 @@
 // A tiny wood for the tests of the rules, small enough to work out by hand.
+import ./flow { Question, Side }
+import ./guide { Guide }
+import ./outline { Outline, Route }
 import ./species { Abundance, Species }
-import ./traits { State, Trait }
+import ./traits { Season, State, Trait }
 
 pub const needles = 11
 pub const broad = 12
@@ -76,4 +79,25 @@ pub fn species_from(recorded: [Recorded]) -> List<Species> {
     abundance: recorded[at].abundance,
     marks: states_in(recorded[at].marks),
   })
+}
+
+// Reads a route such as "ab".
+pub fn route(letters: Str) -> Route {
+  letters.bytes.map(letter => if letter == 'a' { Side.a } else { Side.b })
+}
+
+// Builds an outline from each question's route, its trait, and the one state of its first answer.
+pub fn outline_of(questions: [(Str, Trait, Int)]) -> Outline {
+  Outline {
+    questions: Map.of(
+      questions,
+      ((at, trait, state)) => (route(at), Question { trait_id: trait.id, first: [state] }),
+    ),
+  }
+}
+
+// The wood, with the same outline in every season.
+pub fn wood(questions: [(Str, Trait, Int)]) -> Guide {
+  outlines = Map.of(Season.all, season => (season, outline_of(questions)))
+  Guide { title: "The wood", traits: [foliage, leaves, bark], species: trees, outlines }
 }

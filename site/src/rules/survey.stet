@@ -1,0 +1,115 @@
+// Pours the species down an outline, and says what becomes of each branch.
+import ./flow { Answer, Side }
+import ./guide { Guide }
+import ./outline { Outline, Route }
+import ./species { Species }
+import ./specimen { Specimen }
+import ./suggest { Suggestion }
+import ./traits { Season, Trait }
+
+pub type Status =
+  | asks           // It has a question that a visitor can answer.
+  | out_of_season  // Its question is about a trait that can't be seen now.
+  | finished
+  | unfinished
+  | lookalikes  // It has several species, and nothing in season always tells any two apart.
+  | dead_end    // No species gets this far.
+
+// `asked` is the trait that its question is about. Only a branch with no question has
+// `suggestions`.
+pub type Branch {
+  pub readonly route: Route,
+  pub readonly trail: List<Answer>,
+  pub readonly species: List<Species>,
+  pub readonly asked: Trait?,
+  pub readonly suggestions: List<Suggestion>,
+  pub readonly status: Status,
+}
+  // A branch is called finished only when one species remains.
+  claim (@status == :finished) == (@asked is none and @species.size == 1)
+  claim (@status == :dead_end) == (@asked is none and @species.size == 0)
+  claim if @status == :unfinished { @suggestions.size > 0 and @suggestions[0].is_decisive }
+
+// Returns every branch of a season's key, each followed by those under it.
+pub fn branches(guide: Guide, season: Season) -> List<Branch> {
+  claim every branch in result { is_sound(branch, guide, season) }
+
+  // However its variable and unknown traits turn out, a real tree leads to the end of a branch.
+  claim every tree: Specimen {
+    if specimen.is_complete(tree, guide.traits) { reaches_an_end(tree, result) }
+  }
+
+  branches_from(guide, season, guide.outline(season), [], [])
+}
+
+fn branches_from(
+  guide: Guide,
+  season: Season,
+  outline: Outline,
+  route: Route,
+  trail: List<Answer>,
+) -> List<Branch> {
+  proved require specimen.is_about(trail, guide.traits)
+  claim every branch in result { is_sound(branch, guide, season) }
+  claim every tree: Specimen {
+    if specimen.is_complete(tree, guide.traits) and specimen.gives(tree, trail) {
+      reaches_an_end(tree, result)
+    }
+  }
+
+  species = flow.remaining(guide.species, trail)
+  if outline.questions.get(route) is some(question)
+      and guide.find_trait(question.trait_id) is some(trait) {
+    status: Status = if trait.is_visible(season) { :asks } else { :out_of_season }
+    fork = Branch { route, trail, species, asked: trait, suggestions: [], status }
+    a = flow.answer(trail, trait, question.first, :a)
+    b = flow.answer(trail, trait, question.first, :b)
+    under_a = branches_from(guide, season, outline, copy route + [:a], copy trail + [a])
+    under_b = branches_from(guide, season, outline, copy route + [:b], copy trail + [b])
+    return [fork] + under_a + under_b
+  }
+
+  suggestions = suggest.suggestions(guide.traits, season, species, trail)
+  [Branch { route, trail, species, asked: none, suggestions, status: ending(species, suggestions) }]
+}
+
+fn ending(species: [Species], suggestions: [Suggestion]) -> Status {
+  match species.size {
+    0 => :dead_end
+    1 => :finished
+    _ if suggestions.first()?.is_decisive else false => :unfinished
+    else => :lookalikes
+  }
+}
+
+// Whether a visitor can answer every question on the way here.
+pub fn Branch.is_reachable(self, season: Season) -> Bool {
+  @trail.all(given => given.trait.is_visible(season))
+}
+
+// A branch has just the species that could give its answers, and asks or suggests nothing that's
+// out of season without saying so.
+pub spec fn is_sound(branch: Branch, guide: Guide, season: Season) -> Bool {
+  branch.species == flow.remaining(guide.species, branch.trail)
+    and specimen.is_about(branch.trail, guide.traits)
+    and (every it in branch.suggestions { it.trait.seasons.has(season) })
+    and (branch.status == :asks) == (branch.asked is some(trait) and trait.seasons.has(season))
+}
+
+spec fn reaches_an_end(tree: Specimen, found: [Branch]) -> Bool {
+  any branch in found { branch.asked is none and specimen.gives(tree, branch.trail) }
+}
+
+// The harm that a key must never do is to give a visitor the wrong name.
+pub proof fn never_misnames(
+  guide: Guide,
+  season: Season,
+  branch: Branch,
+  species: Species,
+  tree: Specimen,
+) {
+  require is_sound(branch, guide, season) and guide.species.has(species)
+  require specimen.is_of(tree, species, guide.traits) and specimen.gives(tree, branch.trail)
+  claim branch.species.has(species)
+  claim if branch.status == :finished { branch.species == [species] }
+}
