@@ -101,3 +101,42 @@ pub fn wood(questions: [(Str, Trait, Int)]) -> Guide {
   outlines = Map.of(Season.all, season => (season, outline_of(questions)))
   Guide { title: "The wood", traits: [foliage, leaves, bark], species: trees, outlines }
 }
+
+// A generated question, and which of the open branches it goes on.
+pub data Growth { branch: u8, trait: u8, first: u8 }
+
+// The wood's traits, with generated species, and one generated outline for every season.
+pub fn grown(recorded: [Recorded], growth: [Growth]) -> Guide {
+  var guide = Guide { ..wood([]), species: species_from(recorded) }
+  var outline = Outline {}
+  var open: List<Route> = [[]]
+  for step in growth[..min(growth.size, 12)] {
+    at = open.remove(Int(step.branch) % open.size)
+    trait_id = guide.traits[Int(step.trait) % 3].id
+    outline.questions[at] = Question { trait_id, first: states_in(step.first) }
+    open.extend([at + [Side.a], at + [Side.b]])
+  }
+
+  guide.outlines = Map.of(Season.all, season => (season, outline))
+  guide
+}
+
+// Every tree that could stand in the wood, as the state that it shows of each trait.
+pub fn every_tree() -> List<List<Int>> {
+  var found = List<List<Int>>()
+  for one in foliage.states {
+    for two in leaves.states {
+      for three in bark.states { found.push([one.id, two.id, three.id]) }
+    }
+  }
+
+  found
+}
+
+// Whether a tree that shows these states agrees with all that's recorded of a species.
+pub fn could_be(shown: [Int], species: Species) -> Bool {
+  [foliage, leaves, bark].all(trait => {
+    known = trait.state_ids().filter(state => species.marks.has(state))
+    known.is_empty() or known.any(state => shown.has(state))
+  })
+}

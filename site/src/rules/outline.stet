@@ -40,3 +40,17 @@ pub fn Outline.clear_from(edit self, top: [Side]) {
 
   @questions.retain((route, _) => not is_within(route, top))
 }
+
+// Exchanges two branches, each with all that's under it. Neither may be inside the other.
+pub fn Outline.swap(edit self, one: [Side], other: [Side]) {
+  require not is_within(one, other) and not is_within(other, one)
+
+  @questions =
+    Map.of_pairs(@questions.map((route, question) => (swapped(route, one, other), question)))
+}
+
+fn swapped(route: [Side], one: [Side], other: [Side]) -> Route {
+  if is_within(route, one) { return other + route[one.size..] }
+  if is_within(route, other) { return one + route[other.size..] }
+  route
+}
