@@ -1,0 +1,53 @@
+.outline { max-height: 80dvh; padding: 0.5rem; font: inherit; }
+
+.branch {
+  height: auto;
+  min-height: 2.5rem;
+  border-radius: 0.5rem;
+  white-space: normal;
+}
+
+.cut-off .branch-line { opacity: 0.5; }
+
+.branch-line {
+  display: flex;
+  flex: 1;
+  align-items: center;
+  gap: 0.5rem;
+  min-width: 0;
+  padding-block: 0.25rem;
+}
+
+/* The dots lead the eye from an answer to its outcome, as in a printed key. */
+.lead { display: flex; flex: 1; align-items: center; gap: 0.5rem; }
+.lead::after { content: ""; flex: 1; border-block-end: 2px dotted var(--border); }
+.lead b { font-weight: 600; }
+
+.lead-number {
+  flex: none;
+  min-width: 1.5rem;
+  color: var(--muted-foreground);
+  font-size: 0.85em;
+  font-variant-numeric: tabular-nums;
+}
+
+.leaves { --leaf-size: 1.4rem; display: flex; align-items: center; }
+.leaves > :global(*) { margin-inline-start: -0.15rem; }
+
+.next {
+  display: flex;
+  flex: none;
+  align-items: center;
+  gap: 0.35rem;
+  width: 13rem;
+  color: var(--tone);
+  font-weight: 500;
+}
+
+.question {
+  padding: 0.15rem 0.6rem;
+  border: 1px solid color-mix(in oklab, var(--primary) 35%, transparent);
+  border-radius: 1rem;
+  background: color-mix(in oklab, var(--primary) 9%, var(--paper));
+  color: var(--primary-text);
+}
