@@ -18,7 +18,7 @@
 }
 
 @media screen {
-  body { background: var(--desk); }
+  html, body { background: var(--desk); }
 }
 
 .sheet-of-paper {

@@ -1,23 +1,35 @@
 // A workbench for writing a key to a park's trees.
+import widgets/shortcuts { Command }
+import widgets/toasts
+import widgets/tooltips
 import ./notebook
-import ./rules/traits { Season }
-import ./views/outline_view { OutlineView }
+import ./views/key_screen { KeyScreen }
+import ./views/masthead { Masthead }
+
+type Shortcut = undo | redo
+
+const commands: List<Command<Shortcut>> = [
+  Command { id: :undo, label: "Undo", keys: "mod+z" },
+  Command { id: :redo, label: "Redo", keys: "mod+shift+z" },
+]
 
 view Page() {
-  <div class="app season-{notebook.season.name}">
-    <header class="masthead">
-      <h1>{notebook.guide.title}</h1>
-      <div class="segmented seasons" role="group" aria-label="Season">
-        for season in Season.all {
-          <button
-            aria-pressed={season == notebook.season}
-            on.click={notebook.choose_season(season)}
-          >
-            {season.title}
-          </button>
-        }
-      </div>
-    </header>
-    <main><OutlineView/></main>
+  var listener = shortcuts.Listener()
+
+  <div
+    class="app season-{notebook.season.name}"
+    on.keydown={if @listener.press(event, commands) is some(shortcut) { run(shortcut) }}
+  >
+    <Masthead/>
+    <main><KeyScreen/></main>
+    <toasts.ToastList/>
+    <tooltips.Tooltips/>
   </div>
+}
+
+fn run(shortcut: Shortcut) {
+  match shortcut {
+    :undo => notebook.undo_step()
+    :redo => notebook.redo_step()
+  }
 }

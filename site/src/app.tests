@@ -10,7 +10,7 @@ test "the outline shows each answer, how many species follow it, and what comes 
     "2a Needles in fives",
     "2b Needles in pairs, single or scale-like",
   ]
-  expect tab.texts(css(".next"))[..4] == ["1 Foliage?", "2 Needles?", "White pine", "3 left"]
+  expect tab.texts(css(".next"))[..4] == ["1 Foliage?", "2 Needles?", "White pine", "Try Needles?"]
   expect tab.count(css("[aria-level='1'] .leaf")) == 18
 }
 
@@ -18,5 +18,5 @@ test "each season has its own outline, and the choice of season is remembered" {
   tab = open_tab("/")
   tab.click("Winter")
   tab.reload()
-  expect tab.texts(css(".next")) == ["18 left"]
+  expect tab.texts(css(".lead")) == ["Any tree in the park"]
 }

@@ -1,5 +1,6 @@
 // The guide as it's saved in this browser, the chosen season, and what follows from those.
 import storage
+import extra/undo
 import ./rules/couplets
 import ./rules/guide { Guide }
 import ./rules/report
@@ -7,7 +8,10 @@ import ./rules/sample
 import ./rules/survey
 import ./rules/traits { Season }
 
-live saved = storage.slot("guide", sample.park)
+var history = undo.History<Guide>.new(max_steps: 200)
+
+// Undo would erase another tab's work, so it's forgotten when that tab saves.
+live saved = storage.slot("guide", sample.park, on.outside_change: @history.clear())
 live saved_season = storage.slot("season", Season.summer)
 
 pub live guide: Guide = @saved.value
@@ -17,3 +21,29 @@ pub live numbered = couplets.numbered(@branches, @season)
 pub live results = report.of(@branches, @guide.species, @season)
 
 pub fn choose_season(chosen: Season) { @saved_season.set(chosen) }
+
+// Saves a new version of the guide, as one step for Undo.
+pub fn save(changed: Guide) {
+  if changed == @guide { return }
+  @history.record(@guide)
+  @saved.set(changed)
+}
+
+pub live can_undo = @history.can_undo()
+pub live can_redo = @history.can_redo()
+
+pub fn undo_step() {
+  var restored = copy @guide
+  if @history.undo(edit restored) { restore(restored) }
+}
+
+pub fn redo_step() {
+  var restored = copy @guide
+  if @history.redo(edit restored) { restore(restored) }
+}
+
+// If the step changed another season's outline, this turns to that season, so that it's seen.
+fn restore(restored: Guide) {
+  if restored.season_changed_from(@guide) is some(changed) { choose_season(changed) }
+  @saved.set(restored)
+}

@@ -20,3 +20,9 @@ pub fn Guide.find_trait(self, id: Int) -> read Trait? {
 pub fn Guide.find_species(self, id: Int) -> read Species? {
   @species.first_where(species => species.id == id)
 }
+
+// Returns the season whose outline differs from the one in `other`, if there's just one.
+pub fn Guide.season_changed_from(self, other: Guide) -> Season? {
+  [only] = Season.all.filter(season => @outline(season) != other.outline(season)) else return none
+  only
+}

@@ -12,6 +12,14 @@ pub view Leaf(species: Species, ...svg) {
   />
 }
 
+// A row of leaves, which draws no more than `most` and then counts the rest.
+pub view Leaves(species: [Species], most: Size) {
+  <span class="leaves" role="img" aria-label="{species.size} species">
+    for one in species[..min(species.size, most)] { <Leaf species={one} data-tip={one.name}/> }
+    if species.size > most { <small>"+{species.size - most}"</small> }
+  </span>
+}
+
 pub view Drawing(sketch: Sketch, ...svg) {
   (blade, veins) = paths(sketch)
   <svg class="leaf" class.needles={blade == ""} viewBox="0 0 24 24" aria-hidden="true" ...>

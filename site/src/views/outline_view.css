@@ -1,10 +1,15 @@
-.outline { max-height: 80dvh; padding: 0.5rem; font: inherit; }
+.outline { min-height: 0; padding: 0.5rem; font: inherit; }
 
 .branch {
   height: auto;
   min-height: 2.5rem;
   border-radius: 0.5rem;
   white-space: normal;
+}
+
+.branch[aria-selected="true"] {
+  background: color-mix(in oklab, var(--primary) 13%, var(--paper));
+  color: inherit;
 }
 
 .cut-off .branch-line { opacity: 0.5; }
@@ -31,9 +36,6 @@
   font-variant-numeric: tabular-nums;
 }
 
-.leaves { --leaf-size: 1.4rem; display: flex; align-items: center; }
-.leaves > :global(*) { margin-inline-start: -0.15rem; }
-
 .next {
   display: flex;
   flex: none;
@@ -51,3 +53,16 @@
   background: color-mix(in oklab, var(--primary) 9%, var(--paper));
   color: var(--primary-text);
 }
+
+.offer {
+  display: flex;
+  align-items: center;
+  gap: 0.25rem;
+  width: auto;
+  padding: 0.15rem 0.6rem 0.15rem 0.4rem;
+  border: 1px dashed var(--muted-foreground);
+  border-radius: 1rem;
+  color: var(--foreground);
+}
+
+.offer:hover { border-style: solid; background: var(--paper); color: var(--primary-text); }

@@ -6,21 +6,21 @@ import ../notebook
 import ../rules/couplets
 import ../rules/outline { id_of }
 import ../rules/survey { Branch }
-import ./leaf { Leaf }
-
-// A row draws this many leaves at most, and then counts the rest.
-const most_leaves = 18
-
-live by_id = Map.of(notebook.branches, branch => (id_of(branch.route), branch))
-live numbers = Map.of(notebook.numbered, couplet => (couplet.route, couplet.number))
+import ../workbench
+import ./leaf { Leaves }
 
 pub view OutlineView() {
   live items = trees.from_records(notebook.branches, item_for, parent_of)
-  live tree = tree_view.tree(@items, selects_branches: true)
+  live tree = tree_view.tree(
+    @items,
+    selected: id_of(workbench.selected.route),
+    selects_branches: true,
+    on.select: workbench.select_id(value),
+  )
 
   <tree_view.Rows tree={@tree} label="Outline" class="outline sheet-of-paper">
     view row(it) {
-      branch = @by_id.get(it.id) else return
+      branch = workbench.by_id.get(it.id) else return
       <tree_view.TreeRow
         tree={@tree}
         row={it}
@@ -29,7 +29,7 @@ pub view OutlineView() {
       >
         <span class="branch-line">
           <Lead branch={branch}/>
-          <Flow branch={branch}/>
+          <Leaves species={branch.species} most={18}/>
           <Next branch={branch}/>
         </span>
       </tree_view.TreeRow>
@@ -47,11 +47,8 @@ fn parent_of(branch: Branch) -> Text? {
 
 view Lead(branch: Branch) {
   <span class="lead">
-    if branch.trail.last() is some(given) and branch.route.last() is some(side) {
-      number = @numbers.get(branch.route[..branch.route.size - 1])
-      <span class="lead-number">
-        if number is some(printed) { "{printed}" } "{side.name} "
-      </span>
+    if branch.trail.last() is some(given) {
+      <span class="lead-number">"{workbench.lead_name(branch.route)} "</span>
       <span><b>{given.trait.name}</b> " {couplets.wording(branch)}"</span>
     } else {
       <span class="lead-number"><Icon name={icons.footprints}/></span>
@@ -60,20 +57,11 @@ view Lead(branch: Branch) {
   </span>
 }
 
-view Flow(branch: Branch) {
-  <span class="leaves" role="img" aria-label="{branch.species.size} species">
-    for species in branch.species[..min(branch.species.size, most_leaves)] {
-      <Leaf species={species}/>
-    }
-    if branch.species.size > most_leaves { <small>"+{branch.species.size - most_leaves}"</small> }
-  </span>
-}
-
 view Next(branch: Branch) {
   <span class="next" data-status={branch.status}>
     if branch.asked is some(trait) {
       <span class="question">
-        if @numbers.get(branch.route) is some(number) { <b>"{number} "</b> }
+        if workbench.numbers.get(branch.route) is some(number) { <b>"{number} "</b> }
         "{trait.name}?"
         if branch.status == :out_of_season { " Not in {notebook.season.name}" }
       </span>
@@ -84,8 +72,25 @@ view Next(branch: Branch) {
           <Icon name={icons.equal_approximately}/> "{branch.species.size} lookalikes"
         }
         :dead_end => { <Icon name={icons.ban}/> "Dead end" }
-        else => "{branch.species.size} left"
+        else => <Offer branch={branch}/>
       }
     }
   </span>
+}
+
+// The best suggestion for an unfinished branch. The keyboard reaches it in the branch's panel.
+view Offer(branch: Branch) {
+  best = branch.suggestions.first() else return
+
+  <button
+    class="plain offer"
+    tabindex="-1"
+    aria-label="Ask about {best.trait.name} at {workbench.lead_name(branch.route)}"
+    on.click={
+      event.stop_propagation()
+      workbench.ask(branch.route, best.question)
+    }
+  >
+    <Icon name={icons.plus}/>"Try {best.trait.name}?"
+  </button>
 }

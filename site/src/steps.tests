@@ -1,0 +1,18 @@
+// Steps and readings that the page tests share.
+import test_tabs { BrowserTab, css, open_tab }
+
+// Opens the page in a window that's tall enough for the outline to draw all of its rows.
+pub fn open_page() -> BrowserTab {
+  tab = open_tab("/")
+  tab.resize(1400, 2200)
+  tab
+}
+
+// Selects a branch by its number and letter, such as "3b".
+pub fn select(tab: BrowserTab, lead: Str) { tab.click(css(".lead-number", text: lead)) }
+
+// Each row of the outline, as its answer and then what comes next.
+pub fn rows(tab: BrowserTab) -> List<Text> {
+  (leads, nexts) = (tab.texts(css(".lead")), tab.texts(css(".next")))
+  List.filled_by(leads.size, at => "{leads[at]} > {nexts[at]}")
+}

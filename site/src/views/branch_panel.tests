@@ -1,0 +1,64 @@
+import test_tabs { css }
+import ../steps { open_page, rows, select }
+
+with test_tabs
+
+test "a variable species is on both branches, and the panel says why" {
+  tab = open_page()
+  select(tab, "7b")
+  expect tab.texts(css(".present li")) == ["White oak", "Sassafras Leaves: variable", "Tulip tree"]
+  expect tab.is_visible("Unfinished. 3 species remain.")
+  select(tab, "6b")
+  expect tab.texts(css(".present li")).has("Sassafras Leaves: variable")
+}
+
+test "a suggestion is asked, undone and redone" {
+  tab = open_page()
+  select(tab, "2b")
+  expect tab.texts(css(".suggestion:first-of-type .answer"))
+    == ["a single", "b in pairs or scale-like"]
+  tab.click("Ask about Needles")
+  asked = rows(tab)
+  expect asked[3..6] == [
+    "2b Needles in pairs, single or scale-like > 3 Needles?",
+    "3a Needles single > Eastern hemlock",
+    "3b Needles in pairs or scale-like > Try Needles?",
+  ]
+  tab.click("Undo")
+  expect rows(tab).size == 15 and tab.is_disabled("Undo")
+  tab.press("control+shift+z")
+  expect rows(tab) == asked
+}
+
+test "a suggestion in the outline is asked once, even by a double click" {
+  tab = open_page()
+  tab.double_click("Ask about Needles at 2b")
+  expect rows(tab).size == 17
+  tab.reload()
+  expect rows(tab).size == 17
+}
+
+test "lookalikes come with the seasons that would part them" {
+  tab = open_page()
+  select(tab, "7a")
+  expect tab.texts(css(".present li")) == ["Red oak", "Black oak"]
+  expect tab.texts(css(".advice li"))
+    == ["End buds would help in autumn or winter.", "A new trait might tell them apart now."]
+  expect tab.count(css(".suggestion")) == 0
+}
+
+test "undoing a change to another season turns to that season" {
+  tab = open_page()
+  tab.click("Ask about Needles at 2b")
+  tab.click("Winter")
+  tab.click("Undo")
+  expect tab.attribute("Summer", "aria-pressed") == "true" and rows(tab).size == 15
+}
+
+test "two tabs build on each other's work, and neither can undo the other's" {
+  (one, two) = (open_page(), open_page())
+  one.click("Ask about Needles at 2b")
+  expect rows(two).size == 17 and one.is_enabled("Undo")
+  two.click("Ask about Needles at 3b")
+  expect rows(one).size == 19 and one.is_disabled("Undo")
+}

@@ -1,0 +1,56 @@
+// The branch that's being worked on, and the changes that can be made to the season's outline.
+import widgets/toasts
+import ./notebook
+import ./rules/arrange { Refusal }
+import ./rules/flow { Question, Side }
+import ./rules/outline { Outline, Route, id_of, is_within, max_questions }
+import ./rules/survey { Branch }
+
+var chosen: Route = []
+
+pub live by_id = Map.of(notebook.branches, branch => (id_of(branch.route), branch))
+pub live numbers = Map.of(notebook.numbered, couplet => (couplet.route, couplet.number))
+
+// If the chosen branch has gone, this is the nearest one above it.
+pub live selected: Branch = notebook.branches.last_where(branch => is_within(@chosen, branch.route))
+  else panic("every route is within the start")
+
+pub fn select(route: [Side]) { @chosen = route }
+
+pub fn select_id(id: Str) {
+  if @by_id.get(id) is some(branch) { select(branch.route) }
+}
+
+// Names a branch as the printed key does, such as "3b". One that isn't printed has just its letter.
+pub fn lead_name(route: [Side]) -> Text {
+  side = route.last() else return "the start"
+  number = @numbers.get(route[..route.size - 1]) else return side.name
+  "{number}{side.name}"
+}
+
+pub fn ask(route: [Side], question: Question) {
+  if rearrange(() => arrange.ask(notebook.guide, notebook.season, route, question)) {
+    select(route)
+  }
+}
+
+// Saves the outline that `make` returns, or says why it was refused and returns false.
+fn rearrange(make: fn() -> Outline fails Refusal) -> ignorable Bool {
+  var guide = copy notebook.guide
+  guide.outlines[notebook.season] = make() catch refusal {
+    toasts.show(explain(refusal), kind: :warning)
+    return false
+  }
+
+  notebook.save(guide)
+  true
+}
+
+fn explain(refusal: Refusal) -> Text {
+  match refusal {
+    :no_such_branch => "That branch is no longer in the outline."
+    :inside_itself => "A question can't go under itself."
+    :too_many_questions =>
+      "That would make more than {max_questions} questions, so nothing was changed."
+  }
+}
