@@ -21,6 +21,8 @@
   html, body { background: var(--desk); }
 }
 
+h2, h3 { font-family: var(--font-heading); }
+
 .sheet-of-paper {
   background: var(--paper);
   border: 1px solid var(--border);

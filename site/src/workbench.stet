@@ -4,9 +4,11 @@ import ./notebook
 import ./rules/arrange { Refusal }
 import ./rules/flow { Question, Side }
 import ./rules/outline { Outline, Route, id_of, is_within, max_questions }
-import ./rules/survey { Branch }
+import ./rules/survey { Branch, Status }
+import ./rules/traits { Season }
 
 var chosen: Route = []
+var traced_id: Int? = none
 
 pub live by_id = Map.of(notebook.branches, branch => (id_of(branch.route), branch))
 pub live numbers = Map.of(notebook.numbered, couplet => (couplet.route, couplet.number))
@@ -21,6 +23,20 @@ pub fn select_id(id: Str) {
   if @by_id.get(id) is some(branch) { select(branch.route) }
 }
 
+// Selects the first branch with this status below the selected one, or else the first of all.
+pub fn select_next(status: Status) {
+  wanted = notebook.results.ends.filter(end => end.status == status).map(end => id_of(end.route))
+  here = id_of(@selected.route)
+  select_id(wanted.first_where(id => id > here) else wanted.first() else return)
+}
+
+// The species whose ways through the outline are picked out.
+pub live traced = notebook.results.outcomes.first_where(outcome => outcome.species.id == @traced_id)
+
+pub fn toggle_trace(id: Int) {
+  @traced_id = if @traced_id == id { none } else { id }
+}
+
 // Names a branch as the printed key does, such as "3b". One that isn't printed has just its letter.
 pub fn lead_name(route: [Side]) -> Text {
   side = route.last() else return "the start"
@@ -31,6 +47,20 @@ pub fn lead_name(route: [Side]) -> Text {
 pub fn ask(route: [Side], question: Question) {
   if rearrange(() => arrange.ask(notebook.guide, notebook.season, route, question)) {
     select(route)
+  }
+}
+
+pub fn finish() {
+  rearrange(() => arrange.finish(notebook.guide, notebook.season))
+}
+
+pub fn rebuild() {
+  rearrange(() => arrange.rebuild(notebook.guide, notebook.season))
+}
+
+pub fn borrow(lender: Season) {
+  if rearrange(() => arrange.borrow(notebook.guide, notebook.season, lender)) {
+    toasts.show("Copied those of {lender.name}'s questions that help in {notebook.season.name}.")
   }
 }
 

@@ -54,14 +54,23 @@ pub fn move(guide: Guide, season: Season, from: [Side], to: [Side]) -> Outline {
   outline
 }
 
-// Takes the best suggestion at every unfinished branch within `route`, until none is left.
-pub fn finish(guide: Guide, season: Season, route: [Side]) -> Outline {
+// Takes the best suggestion at every unfinished branch, until none is left.
+pub fn finish(guide: Guide, season: Season) -> Outline {
   claim if succeeds {
     only_adds_in_season(guide.outline(season), result, guide, season)
   }
 
   var outline = guide.outline(season)
-  finish_from(edit outline, guide, season, route, trail_to(guide, outline, route))
+  finish_from(edit outline, guide, season, [], [])
+  outline
+}
+
+// Returns an outline that's made of suggestions alone.
+pub fn rebuild(guide: Guide, season: Season) -> Outline {
+  claim if succeeds { only_adds_in_season(Outline {}, result, guide, season) }
+
+  var outline = Outline {}
+  finish_from(edit outline, guide, season, [], [])
   outline
 }
 

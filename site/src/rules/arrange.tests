@@ -64,7 +64,7 @@ test "an outline that's borrowed for winter loses its questions about leaves" {
 }
 
 test "finishing asks the best question until only names and lookalikes are left" {
-  expect finish(wood([]), :winter, []) == outline_of([("", foliage, needles), ("b", bark, smooth)])
+  expect finish(wood([]), :winter) == outline_of([("", foliage, needles), ("b", bark, smooth)])
 }
 
 test "an outline can't grow past its limit" {
@@ -128,7 +128,7 @@ test "finishing leaves no unfinished branch that a visitor can reach" (
   season: Season,
 ) {
   var guide = fixtures.grown(recorded, growth)
-  guide.outlines[season] = finish(guide, season, [])
+  guide.outlines[season] = finish(guide, season)
   expect not survey.branches(guide, season)
     .any(branch => branch.status == :unfinished and branch.is_reachable(season))
 }

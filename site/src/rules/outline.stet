@@ -16,7 +16,7 @@ pub fn is_within(route: [Side], top: [Side]) -> Bool {
   route.size >= top.size and route[..top.size] == top
 }
 
-// Returns a text that stands for a route, such as "start-a-b".
+// Returns a text that stands for a route, such as "start-a-b". These sort in the outline's order.
 pub fn id_of(route: [Side]) -> Text {
   var id = "start"
   for side in route { id.add("-{side.name}") }

@@ -49,3 +49,15 @@ pub fn Report.average_steps(self) -> F64 {
 
   if @outcomes.is_empty() { 0.0 } else { steps / weight }
 }
+
+// The species that take the same number of steps, to the nearest whole one.
+pub data Rung { steps: Int, outcomes: List<Outcome> }
+
+pub fn Report.by_steps(self) -> List<Rung> {
+  var rungs = Map<Int, List<Outcome>>()
+  for outcome in @outcomes {
+    rungs.get_or_insert(outcome.steps.round().to_int_clamped(0), []).push(outcome)
+  }
+
+  rungs.map((steps, outcomes) => Rung { steps, outcomes }).sorted_by(rung => rung.steps)
+}

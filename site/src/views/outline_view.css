@@ -1,8 +1,8 @@
-.outline { min-height: 0; padding: 0.5rem; font: inherit; }
+.outline { flex: 1; min-height: 0; outline-offset: -2px; padding: 0.5rem; font: inherit; }
 
 .branch {
   height: auto;
-  min-height: 2.5rem;
+  min-height: 2.3rem;
   border-radius: 0.5rem;
   white-space: normal;
 }
@@ -12,7 +12,7 @@
   color: inherit;
 }
 
-.cut-off .branch-line { opacity: 0.5; }
+.faded .branch-line { opacity: 0.35; }
 
 .branch-line {
   display: flex;

@@ -18,15 +18,10 @@ pub view OutlineView() {
     on.select: workbench.select_id(value),
   )
 
-  <tree_view.Rows tree={@tree} label="Outline" class="outline sheet-of-paper">
+  <tree_view.Rows tree={@tree} label="Outline" class="outline">
     view row(it) {
       branch = workbench.by_id.get(it.id) else return
-      <tree_view.TreeRow
-        tree={@tree}
-        row={it}
-        class="branch"
-        class.cut-off={not branch.is_reachable(notebook.season)}
-      >
+      <tree_view.TreeRow tree={@tree} row={it} class="branch" class.faded={is_faded(branch)}>
         <span class="branch-line">
           <Lead branch={branch}/>
           <Leaves species={branch.species} most={18}/>
@@ -35,6 +30,12 @@ pub view OutlineView() {
       </tree_view.TreeRow>
     }
   </tree_view.Rows>
+}
+
+// A branch fades if visitors can't reach it, or if the species that's being traced doesn't.
+fn is_faded(branch: Branch) -> Bool {
+  if not branch.is_reachable(notebook.season) { return true }
+  workbench.traced is some(outcome) and not branch.species.has(outcome.species)
 }
 
 fn item_for(branch: Branch) -> trees.Item {
