@@ -57,7 +57,7 @@ const park_traits: List<Trait> = [
     7,
     "Fruit",
     [:summer, :autumn],
-    ["an acorn", "a husked nut", "winged", "fleshy", "a cone or catkin"],
+    ["an acorn", "a husked nut", "winged", "fleshy", "cone-like"],
     "Look on the ground too.",
   ),
   trait_of(
@@ -147,7 +147,7 @@ const park_species: List<Species> = [
     :occasional,
     :heart,
     "Please don't peel its bark.",
-    "broad and deciduous, alternate, unlobed, toothed, papery, a cone or catkin, scentless, pointed, yellow, in catkins",
+    "broad and deciduous, alternate, unlobed, toothed, papery, cone-like, scentless, pointed, yellow, in catkins",
   ),
   tree(
     8,
@@ -156,7 +156,7 @@ const park_species: List<Species> = [
     :common,
     :toothed,
     "Its twigs smell of wintergreen.",
-    "broad and deciduous, alternate, unlobed, toothed, smooth, scaly, a cone or catkin, fragrant, pointed, yellow, in catkins",
+    "broad and deciduous, alternate, unlobed, toothed, smooth, scaly, cone-like, fragrant, pointed, yellow, in catkins",
   ),
   tree(
     9,
@@ -219,7 +219,7 @@ const park_species: List<Species> = [
     :abundant,
     :pine,
     "Five needles, for the five letters of “white”.",
-    "evergreen, in fives, furrowed, a cone or catkin, fragrant, green",
+    "evergreen, in fives, furrowed, cone-like, fragrant, green",
   ),
   tree(
     16,
@@ -228,7 +228,7 @@ const park_species: List<Species> = [
     :occasional,
     :pine,
     "Planted in rows by the reservoir.",
-    "evergreen, in pairs, scaly, a cone or catkin, fragrant, green",
+    "evergreen, in pairs, scaly, cone-like, fragrant, green",
   ),
   tree(
     17,
@@ -237,7 +237,7 @@ const park_species: List<Species> = [
     :common,
     :fir,
     "Each needle has two white stripes beneath.",
-    "evergreen, single, furrowed, scaly, a cone or catkin, fragrant, green",
+    "evergreen, single, furrowed, scaly, cone-like, fragrant, green",
   ),
   tree(
     18,

@@ -52,7 +52,16 @@ pub fn suggestions(
     found.push(Suggestion { trait, question, a, b, is_decisive, information })
   }
 
-  found.sort_by(it => (not it.is_decisive, -in_millionths(it.information)))
+  // A trait that's unknown for a species may not apply to it at all, as needles don't to a birch.
+  // So those that are known for more of the species come first, however well the others divide
+  // them.
+  found.sort_by(
+    it => (
+      not it.is_decisive,
+      here.count(species => species.is_unknown(it.trait)),
+      -in_millionths(it.information),
+    )
+  )
   found
 }
 

@@ -10,7 +10,7 @@ fn suggested(season: Season, here: [Species]) -> List<Text> {
 
 test "the question that divides the traffic most evenly comes first" {
   found = suggestions(all_traits, :summer, trees, [])
-  expect found.map(it => it.trait.name) == ["Foliage", "Leaves", "Bark"]
+  expect found.map(it => it.trait.name) == ["Foliage", "Bark", "Leaves"]
   expect found[0].question.first == [needles]
   expect names(found[0].a) == ["Pine"] and names(found[0].b) == ["Oak", "Beech", "Sassafras"]
 
@@ -22,6 +22,11 @@ test "a commoner tree is split off sooner" {
   here = [Species { ..pine, abundance: :rare }, oak, Species { ..beech, abundance: :abundant }]
   expect suggestions(all_traits, :winter, here, [])[0].question
     == Question { trait_id: bark.id, first: [smooth] }
+}
+
+test "a trait that's unknown for some species waits, though it would tell more" {
+  found = suggestions(all_traits, :summer, trees, [])
+  expect found[2].trait == leaves and found[2].information > found[1].information
 }
 
 test "a trait that's out of season isn't suggested" {
