@@ -17,6 +17,8 @@ pub live numbers = Map.of(notebook.numbered, couplet => (couplet.route, couplet.
 pub live selected: Branch = notebook.branches.last_where(branch => is_within(@chosen, branch.route))
   else panic("every route is within the start")
 
+pub live outline = notebook.guide.outline(notebook.season)
+
 pub fn select(route: [Side]) { @chosen = route }
 
 pub fn select_id(id: Str) {
@@ -48,6 +50,23 @@ pub fn ask(route: [Side], question: Question) {
   if rearrange(() => arrange.ask(notebook.guide, notebook.season, route, question)) {
     select(route)
   }
+}
+
+// Changes which states go with each answer, and leaves the questions under it where they are.
+pub fn reword(route: [Side], question: Question) {
+  rearrange(() => arrange.reword(notebook.guide, notebook.season, route, question))
+}
+
+pub fn take_out(route: [Side]) {
+  rearrange(() => arrange.take_out(notebook.guide, notebook.season, route))
+}
+
+pub fn clear_from(route: [Side]) {
+  rearrange(() => {
+    var cleared = copy @outline
+    cleared.clear_from(route)
+    cleared
+  })
 }
 
 pub fn finish() {

@@ -16,6 +16,14 @@ pub fn ask(guide: Guide, season: Season, route: [Side], question: Question) -> O
   layout.after
 }
 
+// Changes which states go with each of a question's answers, and leaves the rest as it is.
+pub fn reword(guide: Guide, season: Season, route: [Side], question: Question) -> Outline {
+  var outline = guide.outline(season)
+  if outline.questions.get(route)?.trait_id != question.trait_id { fail Refusal.no_such_branch }
+  outline.questions[route] = question
+  outline
+}
+
 // Removes one question, and closes the gap with those under it that still help.
 pub fn take_out(guide: Guide, season: Season, route: [Side]) -> Outline {
   var layout = Layout.at(guide, season, route)

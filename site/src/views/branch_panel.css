@@ -6,7 +6,7 @@
   overflow-y: auto;
 }
 
-.panel > :global(*) { margin: 0; }
+.panel > :global(:not(dialog)) { margin: 0; }
 h2 { margin: 0; font-size: 1.4rem; line-height: 1.2; }
 hgroup p, .note { margin: 0; color: var(--muted-foreground); font-size: 0.85rem; }
 

@@ -3,11 +3,13 @@ import icons { Icon }
 import ../notebook
 import ../rules/advice
 import ../rules/couplets
+import ../rules/outline
 import ../rules/species { Species }
 import ../rules/survey { Branch }
 import ../rules/words
 import ../workbench
 import ./leaf { Leaf }
+import ./question_tools { QuestionTools }
 import ./suggestions { Suggestions }
 
 pub view BranchPanel(branch: Branch) {
@@ -30,6 +32,7 @@ pub view BranchPanel(branch: Branch) {
     </ul>
     if branch.status == :lookalikes { <Advice branch={branch}/> }
     <Suggestions branch={branch}/>
+    <QuestionTools branch={branch} key="{notebook.season.name} {outline.id_of(branch.route)}"/>
   </aside>
 }
 

@@ -46,7 +46,7 @@ pub view Division(branch: Branch, trait: Trait, first: [Int]) {
       if followers.is_empty() {
         <small class="danger">" Dead end"</small>
       } else {
-        <Leaves species={followers} most={10}/>
+        <Leaves species={followers} most={7}/>
       }
     </p>
   }

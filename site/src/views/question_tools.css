@@ -1,0 +1,4 @@
+.asked { padding-block-start: 0.75rem; border-block-start: 1px solid var(--border); }
+h3 { margin: 0 0 0.35rem; font-size: 1.05rem; }
+.buttons { display: flex; flex-wrap: wrap; gap: 0.35rem; margin-block-start: 0.6rem; }
+button { flex: none; }

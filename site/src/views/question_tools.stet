@@ -1,0 +1,55 @@
+// The question that a branch asks, and the buttons that write, change and remove it.
+import icons { Icon }
+import ../notebook
+import ../rules/survey { Branch }
+import ../workbench
+import ./question_dialog { QuestionDialog }
+import ./suggestions { Division }
+
+type Writing = nothing | new_question | rewording
+
+pub view QuestionTools(branch: Branch) {
+  var writing = Writing.nothing
+  live current = workbench.outline.questions.get(branch.route)
+
+  if branch.asked is some(trait) and @current is some(question) {
+    <section class="asked">
+      <h3>"Then it asks: {trait.name}?"</h3>
+      <Division branch={branch} trait={trait} first={question.first}/>
+      <div class="buttons">
+        <button class="small" on.click={@writing = :rewording}>
+          <Icon name={icons.pencil}/>"Change answers"
+        </button>
+        <button class="small" on.click={@writing = :new_question}>
+          <Icon name={icons.list_start}/>"Ask another first"
+        </button>
+        <button
+          class="small"
+          data-tip="Keeps the questions under it that still help"
+          on.click={workbench.take_out(branch.route)}
+        >
+          <Icon name={icons.scissors}/>"Take out"
+        </button>
+        <button
+          class="small"
+          data-tip="Removes it, and every question under it"
+          on.click={workbench.clear_from(branch.route)}
+        >
+          <Icon name={icons.trash_2}/>"Clear from here"
+        </button>
+      </div>
+    </section>
+  } else if branch.species.size > 0 and not notebook.guide.traits.is_empty() {
+    <button on.click={@writing = :new_question}>
+      <Icon name={icons.pencil}/>"Write your own question"
+    </button>
+  }
+
+  if @writing != :nothing {
+    <QuestionDialog
+      branch={branch}
+      rewording={if @writing == :rewording { @current } else { none }}
+      on.close={@writing = :nothing}
+    />
+  }
+}
