@@ -2,15 +2,17 @@
 import widgets/shortcuts { Command }
 import widgets/toasts
 import widgets/tooltips
+import ./moving
 import ./notebook
 import ./views/key_screen { KeyScreen }
 import ./views/masthead { Masthead }
 
-type Shortcut = undo | redo
+type Shortcut = undo | redo | cancel
 
 const commands: List<Command<Shortcut>> = [
   Command { id: :undo, label: "Undo", keys: "mod+z" },
   Command { id: :redo, label: "Redo", keys: "mod+shift+z" },
+  Command { id: :cancel, label: "Cancel a move", keys: "escape" },
 ]
 
 view Page() {
@@ -31,5 +33,6 @@ fn run(shortcut: Shortcut) {
   match shortcut {
     :undo => notebook.undo_step()
     :redo => notebook.redo_step()
+    :cancel => moving.cancel()
   }
 }

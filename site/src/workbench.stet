@@ -57,6 +57,10 @@ pub fn reword(route: [Side], question: Question) {
   rearrange(() => arrange.reword(notebook.guide, notebook.season, route, question))
 }
 
+pub fn move(from: [Side], to: [Side]) {
+  if rearrange(() => arrange.move(notebook.guide, notebook.season, from, to)) { select(to) }
+}
+
 pub fn take_out(route: [Side]) {
   rearrange(() => arrange.take_out(notebook.guide, notebook.season, route))
 }

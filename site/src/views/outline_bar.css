@@ -11,3 +11,5 @@
 .to-do::before { content: ""; width: 0.5rem; height: 0.5rem; border-radius: 50%; background: currentColor; }
 
 .actions { display: flex; gap: 0.25rem; margin-inline-start: auto; }
+
+.moving { background: color-mix(in oklab, var(--primary) 13%, var(--paper)); }

@@ -1,12 +1,30 @@
 // Above the outline: what's left to do, and the changes to the outline as a whole.
 import icons { Icon }
 import widgets/menus
+import ../moving
 import ../notebook
 import ../rules/survey { Status }
 import ../rules/traits { Season }
 import ../workbench
 
 pub view OutlineBar() {
+  if moving.held is none { <Progress/> } else { <MovePrompt/> }
+}
+
+view MovePrompt() {
+  <header class="bar moving">
+    <span role="status">
+      "Choose a branch for "
+      <b>"{moving.held_name}?"</b>
+      " Above it, it's asked first. Elsewhere, it swaps."
+    </span>
+    <span class="actions">
+      <button class="small" on.click={moving.cancel()}>"Cancel the move"</button>
+    </span>
+  </header>
+}
+
+view Progress() {
   <header class="bar">
     <ToDo status={:unfinished} one="unfinished branch" many="unfinished branches"/>
     <ToDo status={:lookalikes} one="set of lookalikes" many="sets of lookalikes"/>

@@ -1,3 +1,4 @@
+.frame { display: flex; flex: 1; flex-direction: column; min-height: 0; container-type: inline-size; }
 .outline { flex: 1; min-height: 0; outline-offset: -2px; padding: 0.5rem; font: inherit; }
 
 .branch {
@@ -12,57 +13,20 @@
   color: inherit;
 }
 
-.faded .branch-line { opacity: 0.35; }
+.faded :global(.branch-line) { opacity: 0.35; }
 
-.branch-line {
-  display: flex;
-  flex: 1;
-  align-items: center;
-  gap: 0.5rem;
-  min-width: 0;
-  padding-block: 0.25rem;
+.branch.target { outline: 2px solid var(--primary); outline-offset: -2px; }
+
+.ghost-question {
+  position: fixed;
+  z-index: 10;
+  translate: 0.75rem 0.75rem;
+  padding: 0.3rem 0.75rem;
+  border-radius: 0.6rem;
+  background: var(--primary);
+  color: var(--primary-foreground);
+  box-shadow: 0 6px 16px rgb(0 0 0 / 25%);
+  pointer-events: none;
 }
 
-/* The dots lead the eye from an answer to its outcome, as in a printed key. */
-.lead { display: flex; flex: 1; align-items: center; gap: 0.5rem; }
-.lead::after { content: ""; flex: 1; border-block-end: 2px dotted var(--border); }
-.lead b { font-weight: 600; }
-
-.lead-number {
-  flex: none;
-  min-width: 1.5rem;
-  color: var(--muted-foreground);
-  font-size: 0.85em;
-  font-variant-numeric: tabular-nums;
-}
-
-.next {
-  display: flex;
-  flex: none;
-  align-items: center;
-  gap: 0.35rem;
-  width: 13rem;
-  color: var(--tone);
-  font-weight: 500;
-}
-
-.question {
-  padding: 0.15rem 0.6rem;
-  border: 1px solid color-mix(in oklab, var(--primary) 35%, transparent);
-  border-radius: 1rem;
-  background: color-mix(in oklab, var(--primary) 9%, var(--paper));
-  color: var(--primary-text);
-}
-
-.offer {
-  display: flex;
-  align-items: center;
-  gap: 0.25rem;
-  width: auto;
-  padding: 0.15rem 0.6rem 0.15rem 0.4rem;
-  border: 1px dashed var(--muted-foreground);
-  border-radius: 1rem;
-  color: var(--foreground);
-}
-
-.offer:hover { border-style: solid; background: var(--paper); color: var(--primary-text); }
+.ghost-question small { display: block; color: inherit; }

@@ -1,39 +1,116 @@
-// The outline. Each row is a branch: the answer that leads to it, its species, and what comes next.
-import icons { Icon }
+// The outline as a tree of branches, among which questions can be dragged.
+import browser
+import extra/sortable/dragging { Point }
 import extra/tree_view
 import extra/viewers/trees
+import ../moving
 import ../notebook
 import ../rules/couplets
-import ../rules/outline { id_of }
+import ../rules/outline { Route, id_of }
 import ../rules/survey { Branch }
 import ../workbench
-import ./leaf { Leaves }
+import ./branch_line { BranchLine }
 
 pub view OutlineView() {
+  var frame: HTMLElement? = none
+  var target: Route? = none
   live items = trees.from_records(notebook.branches, item_for, parent_of)
   live tree = tree_view.tree(
     @items,
     selected: id_of(workbench.selected.route),
     selects_branches: true,
-    on.select: workbench.select_id(value),
+    on.select: choose(value),
+  )
+  live drag = dragging.drag<Route>(
+    on.lift: lift(value),
+    on.follow: aim(),
+    on.drop: drop(),
+    on.cancel: moving.cancel(),
   )
 
-  <tree_view.Rows tree={@tree} label="Outline" class="outline">
-    view row(it) {
-      branch = workbench.by_id.get(it.id) else return
-      <tree_view.TreeRow tree={@tree} row={it} class="branch" class.faded={is_faded(branch)}>
-        <span class="branch-line">
-          <Lead branch={branch}/>
-          <Leaves species={branch.species} most={18}/>
-          <Next branch={branch}/>
-        </span>
-      </tree_view.TreeRow>
+  fn lift(route: Route) {
+    moving.lift(route)
+    @target = none
+    if @frame is some(element) { @drag.capture_in(element) }
+  }
+
+  fn aim() { @target = route_under(@drag.pointer) }
+
+  fn drop() {
+    if route_under(@drag.pointer) is some(route) { moving.put_down(route) } else { moving.cancel() }
+  }
+
+  task scroll_while_dragging {
+    run while @drag.is_lifted
+
+    var last_frame = await Window.next_frame()
+    loop {
+      now = await Window.next_frame()
+      if document.query_selector(".outline")?.as<HTMLElement>() is some(list) {
+        @drag.scroll_near_edges(list, now - last_frame)
+      }
+
+      last_frame = now
+      aim()
     }
-  </tree_view.Rows>
+  }
+
+  <div class="frame" on.mount={@frame = element}>
+    <tree_view.Rows tree={@tree} label="Outline" class="outline">
+      view row(it) {
+        branch = workbench.by_id.get(it.id) else return
+        <tree_view.TreeRow
+          tree={@tree}
+          row={it}
+          class="branch"
+          class.faded={is_faded(branch)}
+          class.target={@drag.is_lifted and @target == branch.route and not is_refused(branch)}
+          data-branch={it.id}
+        >
+          <BranchLine branch={branch} on.grab={@drag.begin(branch.route, value, on_handle: true)}/>
+        </tree_view.TreeRow>
+      }
+    </tree_view.Rows>
+  </div>
+  if @drag.is_lifted and moving.held is not none { <Ghost at={@drag.pointer} target={@target}/> }
 }
 
-// A branch fades if visitors can't reach it, or if the species that's being traced doesn't.
+// Follows the pointer, and says what a drop would do.
+view Ghost(at: Point, target: Route?) {
+  <div class="ghost-question" style.left="{at.x}px" style.top="{at.y}px">
+    <b>"{moving.held_name}?"</b>
+    if target is some(route)
+        and route != moving.held
+        and moving.landing_at(route) is some(landing) {
+      <small>
+        match landing {
+          :refused => "It can't go under itself"
+          :fills => "Move it here"
+          :swaps => "Swap it with this question"
+          :goes_first => "Ask it first here"
+        }
+      </small>
+    }
+  </div>
+}
+
+// A click on a row selects it, or puts down the question that's held.
+fn choose(id: Str) {
+  route = copy (workbench.by_id.get(id)?.route else return)
+  if moving.held is none { workbench.select(route) } else { moving.put_down(route) }
+}
+
+fn route_under(point: Point) -> Route? {
+  row = try document.element_from_point(point.x, point.y)?.closest("[data-branch]")
+  workbench.by_id.get(try row.get_attribute("data-branch"))?.route
+}
+
+fn is_refused(branch: Branch) -> Bool { moving.landing_at(branch.route) == :refused }
+
+// A branch fades if it can't take the question that's held. At other times, it fades if visitors
+// can't reach it, or if the species that's being traced doesn't.
 fn is_faded(branch: Branch) -> Bool {
+  if moving.held is not none { return is_refused(branch) }
   if not branch.is_reachable(notebook.season) { return true }
   workbench.traced is some(outcome) and not branch.species.has(outcome.species)
 }
@@ -44,54 +121,4 @@ fn item_for(branch: Branch) -> trees.Item {
 
 fn parent_of(branch: Branch) -> Text? {
   if branch.route.is_empty() { none } else { id_of(branch.route[..branch.route.size - 1]) }
-}
-
-view Lead(branch: Branch) {
-  <span class="lead">
-    if branch.trail.last() is some(given) {
-      <span class="lead-number">"{workbench.lead_name(branch.route)} "</span>
-      <span><b>{given.trait.name}</b> " {couplets.wording(branch)}"</span>
-    } else {
-      <span class="lead-number"><Icon name={icons.footprints}/></span>
-      <b>"Any tree in the park"</b>
-    }
-  </span>
-}
-
-view Next(branch: Branch) {
-  <span class="next" data-status={branch.status}>
-    if branch.asked is some(trait) {
-      <span class="question">
-        if workbench.numbers.get(branch.route) is some(number) { <b>"{number} "</b> }
-        "{trait.name}?"
-        if branch.status == :out_of_season { " Not in {notebook.season.name}" }
-      </span>
-    } else {
-      match branch.status {
-        :finished => { <Icon name={icons.check}/> {branch.species[0].name} }
-        :lookalikes => {
-          <Icon name={icons.equal_approximately}/> "{branch.species.size} lookalikes"
-        }
-        :dead_end => { <Icon name={icons.ban}/> "Dead end" }
-        else => <Offer branch={branch}/>
-      }
-    }
-  </span>
-}
-
-// The best suggestion for an unfinished branch. The keyboard reaches it in the branch's panel.
-view Offer(branch: Branch) {
-  best = branch.suggestions.first() else return
-
-  <button
-    class="plain offer"
-    tabindex="-1"
-    aria-label="Ask about {best.trait.name} at {workbench.lead_name(branch.route)}"
-    on.click={
-      event.stop_propagation()
-      workbench.ask(branch.route, best.question)
-    }
-  >
-    <Icon name={icons.plus}/>"Try {best.trait.name}?"
-  </button>
 }

@@ -1,5 +1,6 @@
 // The question that a branch asks, and the buttons that write, change and remove it.
 import icons { Icon }
+import ../moving
 import ../notebook
 import ../rules/survey { Branch }
 import ../workbench
@@ -17,6 +18,9 @@ pub view QuestionTools(branch: Branch) {
       <h3>"Then it asks: {trait.name}?"</h3>
       <Division branch={branch} trait={trait} first={question.first}/>
       <div class="buttons">
+        <button class="small" disabled={branch.route.is_empty()} on.click={start_moving(branch)}>
+          <Icon name={icons.move}/>"Move"
+        </button>
         <button class="small" on.click={@writing = :rewording}>
           <Icon name={icons.pencil}/>"Change answers"
         </button>
@@ -52,4 +56,10 @@ pub view QuestionTools(branch: Branch) {
       on.close={@writing = :nothing}
     />
   }
+}
+
+// The focus goes to the outline, where the arrows and Enter choose the question's new branch.
+fn start_moving(branch: Branch) {
+  moving.lift(branch.route)
+  Window.focus_match(".outline", 0)
 }

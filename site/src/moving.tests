@@ -1,0 +1,91 @@
+import test_tabs { BrowserTab, css }
+import ./steps { open_page, rows, select }
+
+with test_tabs
+
+fn question(text: Str) -> Text { css(".question", text: text) }
+
+fn lead(name: Str) -> Text { css(".lead-number", text: name) }
+
+// Picks up a question with the mouse, and holds it over a branch.
+fn hold(tab: BrowserTab, text: Str, over: Str) {
+  tab.point_at(question(text), 10.0, 10.0)
+  tab.pointer_down()
+  tab.point_at(question(text), 30.0, 12.0)
+  tab.point_at(lead(over), 5.0, 5.0)
+}
+
+test "a question that's dragged to an open branch takes along those under it" {
+  tab = open_page()
+  hold(tab, "7 Leaf edges?", "6b")
+  expect tab.is_visible("Move it here")
+  tab.pointer_up()
+  expect rows(tab)[11..] == [
+    "6a Leaves lobed > Try Leaf edges?",
+    "6b Leaves unlobed or made of leaflets > 7 Leaf edges?",
+    "7a Leaf edges bristle-tipped > Dead end",
+    "7b Leaf edges untoothed or toothed > Try Scratched twig?",
+  ]
+  expect tab.is_visible("Branch 6b")
+}
+
+test "a question that's dragged onto another swaps with it" {
+  tab = open_page()
+  hold(tab, "5 Leaf edges?", "6a")
+  expect tab.is_visible("Swap it with this question")
+  tab.pointer_up()
+  expect rows(tab)[7..9] == [
+    "5a Leaf edges bristle-tipped > Dead end",
+    "5b Leaf edges untoothed or toothed > Try Leaf edges?",
+  ]
+  expect rows(tab)[13] == "7b Leaf edges bristle-tipped > 2 lookalikes"
+}
+
+test "a question that's dragged up is asked first, and the trees that were named still are" {
+  tab = open_page()
+  hold(tab, "6 Leaves?", "1b")
+  expect tab.is_visible("Ask it first here")
+  tab.pointer_up()
+  expect tab.texts(css(".question"))[2..]
+    == ["3 Leaves?", "4 Twigs?", "5 Leaf edges?", "6 Leaf edges?", "7 Twigs?"]
+  expect tab.texts(css("dd"))[0] == "3 of 18"
+}
+
+test "a drag changes nothing if it ends under itself, off the outline, or with Escape" {
+  tab = open_page()
+  hold(tab, "3 Twigs?", "5a")
+  tab.pointer_up()
+  expect tab.is_visible("A question can't go under itself.")
+  hold(tab, "3 Twigs?", "2b")
+  tab.point_at(css("h1"), 5.0, 5.0)
+  tab.pointer_up()
+  hold(tab, "3 Twigs?", "2b")
+  tab.press("escape")
+  tab.pointer_up()
+  expect tab.is_disabled("Undo") and not tab.is_visible("Cancel the move")
+}
+
+test "a question is moved with the keys" {
+  tab = open_page()
+  select(tab, "6a")
+  tab.click("Move")
+  expect tab.is_visible("Cancel the move")
+  tab.press("end")
+  tab.press("enter")
+  expect rows(tab)[12] == "6b Leaves unlobed or made of leaflets > 7 Leaf edges?"
+}
+
+test "a move is called off by Escape, by another season, and by Undo" {
+  tab = open_page()
+  tab.click("Ask about Needles at 2b")
+  tab.click("Move")
+  tab.press("escape")
+  expect not tab.is_visible("Cancel the move")
+  for (away, back) in [("Winter", "Summer"), ("Undo", "Redo")] {
+    tab.click("Move")
+    expect tab.is_visible("Cancel the move")
+    tab.click(away)
+    tab.click(back)
+    expect not tab.is_visible("Cancel the move")
+  }
+}
