@@ -8,7 +8,8 @@ import ./traits { Season, Trait }
 pub fn later_traits(traits: [Trait], season: Season, branch: Branch) -> List<Trait> {
   traits.filter(trait => {
     not trait.is_visible(season) and trait.seasons.any(other => {
-      suggest.suggestions([trait], other, branch.species, branch.trail).any(it => it.is_decisive)
+      suggest.suggestions([copy trait], other, branch.species, branch.trail)
+        .any(it => it.is_decisive)
     })
   })
 }

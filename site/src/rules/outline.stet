@@ -54,3 +54,11 @@ fn swapped(route: [Side], one: [Side], other: [Side]) -> Route {
   if is_within(route, other) { return one + route[other.size..] }
   route
 }
+
+// Returns the route of the highest question about a trait.
+pub fn Outline.first_about(self, trait_id: Int) -> Route? {
+  @questions
+    .filter((_, question) => question.trait_id == trait_id)
+    .keys()
+    .min_by(route => route.size)
+}
