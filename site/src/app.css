@@ -6,3 +6,6 @@
   margin-inline: auto;
   padding: 1rem clamp(0.75rem, 2.5vw, 2rem);
 }
+
+.screens { margin: 0; }
+.screen { margin: 0; padding: 0; }

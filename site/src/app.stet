@@ -1,11 +1,20 @@
 // A workbench for writing a key to a park's trees.
 import widgets/shortcuts { Command }
+import widgets/tabs
 import widgets/toasts
 import widgets/tooltips
 import ./moving
 import ./notebook
 import ./views/key_screen { KeyScreen }
 import ./views/masthead { Masthead }
+import ./views/species_screen { SpeciesScreen }
+
+table Screen | title: Str {
+  outline    | "Write the key"
+  species    | "Species"
+}
+
+var screen = Screen.outline
 
 type Shortcut = undo | redo | cancel
 
@@ -23,10 +32,32 @@ view Page() {
     on.keydown={if @listener.press(event, commands) is some(shortcut) { run(shortcut) }}
   >
     <Masthead/>
-    <main><KeyScreen/></main>
+    <tabs.Tabs
+      id="screens"
+      class="screens"
+      aria-label="Screens"
+      items={Screen.all}
+      selected={@screen}
+      on.select={show(value)}
+    >
+      view label(tab) { {tab.title} }
+    </tabs.Tabs>
+    <main>
+      <tabs.Panel id="screens" class="screen">
+        match @screen {
+          :outline => <KeyScreen/>
+          :species => <SpeciesScreen/>
+        }
+      </tabs.Panel>
+    </main>
     <toasts.ToastList/>
     <tooltips.Tooltips/>
   </div>
+}
+
+fn show(chosen: Screen) {
+  moving.cancel()
+  @screen = chosen
 }
 
 fn run(shortcut: Shortcut) {

@@ -22,8 +22,10 @@ pub live results = report.of(@branches, @guide.species, @season)
 
 pub fn choose_season(chosen: Season) { @saved_season.set(chosen) }
 
-// Saves a new version of the guide, as one step for Undo.
-pub fn save(changed: Guide) {
+// Changes the guide and saves it, as one step for Undo. If `make_change` fails, nothing changes.
+pub fn change<E>(make_change: fn(edit Guide) fails E) fails E {
+  var changed = copy @guide
+  make_change(edit changed)
   if changed == @guide { return }
   @history.record(@guide)
   @saved.set(changed)

@@ -89,13 +89,11 @@ pub fn borrow(lender: Season) {
 
 // Saves the outline that `make` returns, or says why it was refused and returns false.
 fn rearrange(make: fn() -> Outline fails Refusal) -> ignorable Bool {
-  var guide = copy notebook.guide
-  guide.outlines[notebook.season] = make() catch refusal {
+  notebook.change(guide => guide.outlines[notebook.season] = make()) catch refusal {
     toasts.show(explain(refusal), kind: :warning)
     return false
   }
 
-  notebook.save(guide)
   true
 }
 

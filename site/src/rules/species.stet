@@ -1,4 +1,5 @@
 // The trees of the park, and what's been recorded of each.
+import fields
 import json { Json }
 import ./traits { Trait }
 
@@ -40,6 +41,8 @@ pub data Species is Json {
   note: Text = "",
   marks: List<Int> = [],
 }
+
+pub Species is fields.Fields
 
 pub fn Species.is_unknown(self, trait: Trait) -> Bool {
   not trait.states.any(state => @marks.has(state.id))

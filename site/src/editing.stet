@@ -1,0 +1,38 @@
+// Saving changes to the species and the traits.
+import widgets/toasts
+import ./notebook
+import ./rules/edits { Problem }
+import ./rules/species { Species }
+import ./rules/traits { max_states }
+
+// Returns what's wrong with the species, or none if it was saved.
+pub fn save_species(species: Species) -> Text? {
+  notebook.change(guide => edits.put_species(edit guide, species)) catch problem {
+    return explain(problem)
+  }
+
+  none
+}
+
+pub fn set_mark(species_id: Int, state: Int, is_marked: Bool) {
+  notebook.change(guide => {
+    if edit guide.species.first_where(it => it.id == species_id) is some(species) {
+      species.set_mark(state, is_marked)
+    }
+  })
+}
+
+pub fn remove_species(species: Species) {
+  toasts.show("Removed {species.name}. Undo brings it back.")
+  notebook.change(guide => edits.remove_species(edit guide, species.id))
+}
+
+fn explain(problem: Problem) -> Text {
+  match problem {
+    :no_name => "Give it a name."
+    :name_taken => "That name is already in use."
+    :too_few_states => "A trait needs at least two states."
+    :too_many_states => "A trait can have up to {max_states} states."
+    :repeated_state => "Two of the states are the same."
+  }
+}
