@@ -8,10 +8,12 @@ import ./notebook
 import ./views/key_screen { KeyScreen }
 import ./views/masthead { Masthead }
 import ./views/species_screen { SpeciesScreen }
+import ./views/traits_screen { TraitsScreen }
 
 table Screen | title: Str {
   outline    | "Write the key"
   species    | "Species"
+  traits     | "Traits"
 }
 
 var screen = Screen.outline
@@ -47,6 +49,7 @@ view Page() {
         match @screen {
           :outline => <KeyScreen/>
           :species => <SpeciesScreen/>
+          :traits => <TraitsScreen/>
         }
       </tabs.Panel>
     </main>

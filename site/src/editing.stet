@@ -3,7 +3,7 @@ import widgets/toasts
 import ./notebook
 import ./rules/edits { Problem }
 import ./rules/species { Species }
-import ./rules/traits { max_states }
+import ./rules/traits { Season, Trait, max_states }
 
 // Returns what's wrong with the species, or none if it was saved.
 pub fn save_species(species: Species) -> Text? {
@@ -25,6 +25,28 @@ pub fn set_mark(species_id: Int, state: Int, is_marked: Bool) {
 pub fn remove_species(species: Species) {
   toasts.show("Removed {species.name}. Undo brings it back.")
   notebook.change(guide => edits.remove_species(edit guide, species.id))
+}
+
+// Returns what's wrong with the trait, or none if it was saved.
+pub fn save_trait(trait: Trait) -> Text? {
+  notebook.change(guide => edits.put_trait(edit guide, trait)) catch problem {
+    return explain(problem)
+  }
+
+  none
+}
+
+pub fn toggle_season(trait_id: Int, season: Season) {
+  notebook.change(guide => {
+    if edit guide.traits.first_where(it => it.id == trait_id) is some(trait) {
+      trait.toggle_season(season)
+    }
+  })
+}
+
+pub fn remove_trait(trait: Trait) {
+  toasts.show("Removed {trait.name}, and any questions about it. Undo brings them back.")
+  notebook.change(guide => edits.remove_trait(edit guide, trait.id))
 }
 
 fn explain(problem: Problem) -> Text {

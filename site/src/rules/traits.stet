@@ -1,4 +1,5 @@
 // What a visitor can look for on a tree, and when.
+import fields
 import json { Json }
 
 pub table Season | title: Str {
@@ -25,7 +26,13 @@ pub data Trait is Json {
   hint: Text = "",
 }
 
+pub Trait is fields.Fields
+
 pub fn Trait.is_visible(self, season: Season) -> Bool { @seasons.has(season) }
+
+pub fn Trait.toggle_season(edit self, toggled: Season) {
+  @seasons = Season.all.filter(season => @is_visible(season) != (season == toggled))
+}
 
 pub fn Trait.state_ids(self) -> List<Int> { @states.map(state => state.id) }
 

@@ -1,0 +1,70 @@
+import test_tabs { css, role }
+import ../steps { open_page, rows, select }
+
+with test_tabs
+
+test "the table shows each trait's states, its seasons, and how many species it's known for" {
+  tab = open_page()
+  tab.click(role(:tab, "Traits"))
+  cells = tab.texts(css("tbody tr:nth-child(4) > *"))
+  expect cells[..2] == ["Leaves", "lobed · unlobed · made of leaflets"] and cells[3] == "14 of 18"
+  expect tab.texts(css("tbody tr:nth-child(4) [aria-pressed=true]"))
+    == ["Spring", "Summer", "Autumn"]
+}
+
+test "a trait that goes out of season is no longer suggested, and its questions are flagged" {
+  tab = open_page()
+  expect rows(tab)[3].ends_with("Try Needles?")
+  tab.click(role(:tab, "Traits"))
+  tab.click("Needles in summer")
+  tab.click("Write the key")
+  expect rows(tab)[1] == "1a Foliage evergreen > Needles? Not in summer"
+  expect rows(tab)[3] == "b Needles in pairs, single or scale-like > Try Bark?"
+}
+
+test "a new trait parts the lookalikes" {
+  tab = open_page()
+  tab.click(role(:tab, "Traits"))
+  tab.click("Add trait")
+  tab.type("Name", "Acorn cap")
+  tab.type("State 1", "flat")
+  tab.click("Save")
+  expect tab.is_visible("A trait needs at least two states.")
+  tab.click("Add a state")
+  tab.type("State 3", "deep")
+  tab.click("Save")
+  tab.click(role(:tab, "Species"))
+  for (name, state) in [("Red oak", "flat"), ("Black oak", "deep")] {
+    tab.click("Acorn cap of {name}: unknown")
+    tab.click(css("[role=menuitemcheckbox]", text: state))
+    tab.press("escape")
+  }
+
+  tab.click("Write the key")
+  tab.click("Ask about Acorn cap at 7a")
+  expect rows(tab)[13..15] == ["8a Acorn cap flat > Red oak", "8b Acorn cap deep > Black oak"]
+}
+
+test "a state is renamed in the key, and removing another leaves the right ones" {
+  tab = open_page()
+  tab.click(role(:tab, "Traits"))
+  tab.click("Edit Needles")
+  tab.type("State 1", "five to a bundle")
+  tab.click("Remove state 2")
+  expect tab.value("State 2") == "single"
+  tab.click("Save")
+  tab.click("Write the key")
+  select(tab, "2a")
+  expect rows(tab)[2] == "2a Needles five to a bundle > Try Bark?"
+  expect tab.texts(css(".present li")) == ["White pine", "Red pine Needles: unknown"]
+}
+
+test "removing a trait takes its questions out, and keeps those under them" {
+  tab = open_page()
+  tab.click(role(:tab, "Traits"))
+  tab.click("Edit Leaves")
+  tab.click("Remove trait")
+  tab.click("Write the key")
+  expect tab.texts(css(".question"))
+    == ["1 Foliage?", "2 Needles?", "3 Twigs?", "4 Leaf edges?", "5 Leaf edges?"]
+}
