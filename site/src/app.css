@@ -9,3 +9,12 @@
 
 .screens { margin: 0; }
 .screen { margin: 0; padding: 0; }
+
+@media screen {
+  .paper-only { display: none; }
+}
+
+@media print {
+  .app { display: block; padding: 0; }
+  .screen-only, .screens, .app > :global(.masthead) { display: none; }
+}

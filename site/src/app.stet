@@ -7,6 +7,7 @@ import ./moving
 import ./notebook
 import ./views/key_screen { KeyScreen }
 import ./views/masthead { Masthead }
+import ./views/printed_key { PrintScreen, PrintedKey }
 import ./views/species_screen { SpeciesScreen }
 import ./views/traits_screen { TraitsScreen }
 
@@ -14,6 +15,7 @@ table Screen | title: Str {
   outline    | "Write the key"
   species    | "Species"
   traits     | "Traits"
+  print      | "Print"
 }
 
 var screen = Screen.outline
@@ -44,15 +46,19 @@ view Page() {
     >
       view label(tab) { {tab.title} }
     </tabs.Tabs>
-    <main>
+    <main class.screen-only={@screen != :print}>
       <tabs.Panel id="screens" class="screen">
         match @screen {
           :outline => <KeyScreen/>
           :species => <SpeciesScreen/>
           :traits => <TraitsScreen/>
+          :print => <PrintScreen/>
         }
       </tabs.Panel>
     </main>
+
+    // The browser's own Print gives the key too, whichever screen is open.
+    if @screen != :print { <div class="paper-only"><PrintedKey/></div> }
     <toasts.ToastList/>
     <tooltips.Tooltips/>
   </div>

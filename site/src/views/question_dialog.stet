@@ -43,7 +43,7 @@ pub view QuestionDialog(branch: Branch, rewording: Question?, on.close) {
         key={trait.id}
         branch={branch}
         trait={trait}
-        initial={rewording?.first}
+        initial={copy rewording?.first}
         on.save={save(value)}
         on.close={on.close()}
       />

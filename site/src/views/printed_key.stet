@@ -1,0 +1,92 @@
+// The numbered key for the chosen season, as it goes on paper.
+import icons { Icon }
+import unicode
+import ../notebook
+import ../rules/couplets { Couplet, Lead }
+import ../rules/outline
+import ../rules/words
+import ./leaf { Leaf }
+
+pub view PrintScreen() {
+  loose_ends = notebook.results.ends.count(end => end.species.size > 1)
+
+  <div class="print-bar">
+    <p>
+      if notebook.numbered.is_empty() {
+        "There are no questions for {notebook.season.name} yet."
+      } else if loose_ends > 0 {
+        "{loose_ends.with_noun("answer still ends", "answers still end")} with more than one species."
+      } else {
+        "No answer ends with more than one species."
+      }
+    </p>
+    <button class="primary" on.click={Window.print()}>
+      <Icon name={icons.printer}/>"Print the {notebook.season.name} key"
+    </button>
+  </div>
+  <PrintedKey/>
+}
+
+pub view PrintedKey() {
+  <article class="handout">
+    <header>
+      <p class="season">"A key for {notebook.season.name}"</p>
+      <h2>{notebook.guide.title}</h2>
+      if not notebook.numbered.is_empty() {
+        <p>
+          "Start at 1, and choose the line that fits your tree. Follow the numbers until you reach a name."
+        </p>
+      }
+    </header>
+    <div class="couplets">
+      for couplet in notebook.numbered { <CoupletText couplet={couplet}/> }
+    </div>
+    <h3>"The trees"</h3>
+    <ul class="index">
+      for species in notebook.guide.species.sorted_by(it => unicode.lower(it.name)) {
+        <li>
+          <Leaf species={species}/>
+          <p>
+            <b>{species.name}</b> " "
+            <i>{species.latin}</i> <small>" {species.abundance.title}. {species.note}"</small>
+          </p>
+        </li>
+      }
+    </ul>
+  </article>
+}
+
+view CoupletText(couplet: Couplet) {
+  // A trait's tip is printed wherever a visitor first meets it.
+  live is_met_first = not notebook.numbered.any(other => {
+    other.number < couplet.number
+      and other.trait.id == couplet.trait.id
+      and outline.is_within(couplet.route, other.route)
+  })
+
+  <section class="couplet">
+    for lead in couplet.leads key lead.side {
+      <p class="choice">
+        <b class="label">"{couplet.number}{lead.side.name} "</b>
+        <span class="wording">"{couplet.trait.name} {lead.wording} "</span>
+        <Destination lead={lead}/>
+      </p>
+    }
+    if @is_met_first and couplet.trait.hint != "" {
+      <small class="tip">{couplet.trait.hint}</small>
+    }
+  </section>
+}
+
+view Destination(lead: Lead) {
+  <span class="destination">
+    if lead.goes_to is some(number) {
+      "go to " <b>"{number}"</b>
+    } else if lead.species.is_empty() {
+      <i>"not in this key"</i>
+    } else {
+      <b>{words.listed(lead.species.map(species => species.name), "or")}</b>
+      if lead.species.size == 1 { <Leaf species={lead.species[0]}/> }
+    }
+  </span>
+}
