@@ -10,12 +10,14 @@ import ./views/masthead { Masthead }
 import ./views/printed_key { PrintScreen, PrintedKey }
 import ./views/species_screen { SpeciesScreen }
 import ./views/traits_screen { TraitsScreen }
+import ./views/walk_screen { WalkScreen }
 
 table Screen | title: Str {
   outline    | "Write the key"
   species    | "Species"
   traits     | "Traits"
-  print      | "Print"
+  walk | "Try it"
+  print | "Print"
 }
 
 var screen = Screen.outline
@@ -52,6 +54,7 @@ view Page() {
           :outline => <KeyScreen/>
           :species => <SpeciesScreen/>
           :traits => <TraitsScreen/>
+          :walk => <WalkScreen key={notebook.season}/>
           :print => <PrintScreen/>
         }
       </tabs.Panel>

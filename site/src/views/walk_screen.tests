@@ -1,0 +1,32 @@
+import test_tabs { css, role }
+import ../steps { open_page }
+
+with test_tabs
+
+test "a visitor is led to a name, and can go back a step" {
+  tab = open_page()
+  tab.click(role(:tab, "Try it"))
+  tab.click("broad and deciduous")
+  expect tab.count(css(".fallen")) == 4
+  for answer in ["opposite", "lobed", "toothed"] { tab.click(answer) }
+
+  expect tab.is_visible("After 4 steps, at 5b") and tab.texts(css(".found b")) == ["Red maple"]
+  tab.click("Back")
+  tab.click("untoothed")
+  expect tab.is_visible("You've found it") and tab.texts(css(".found b")) == ["Sugar maple"]
+}
+
+test "lookalikes are offered together, and a new season starts the walk again" {
+  tab = open_page()
+  tab.click(role(:tab, "Try it"))
+  for answer in ["broad and deciduous", "alternate", "lobed", "bristle-tipped"] {
+    tab.click(answer)
+  }
+
+  expect tab.is_visible("It's one of these")
+    and tab.texts(css(".found b")) == ["Red oak", "Black oak"]
+  tab.click("Winter")
+  expect tab.is_visible("There are no questions for winter yet")
+  tab.click("Summer")
+  expect tab.is_visible("Question 1") and tab.count(css(".fallen")) == 0
+}
