@@ -1,26 +1,18 @@
 // A workbench for writing a key to a park's trees.
+import widgets/dialog
 import widgets/shortcuts { Command }
 import widgets/tabs
 import widgets/toasts
 import widgets/tooltips
 import ./moving
 import ./notebook
+import ./screens { Screen }
 import ./views/key_screen { KeyScreen }
 import ./views/masthead { Masthead }
 import ./views/printed_key { PrintScreen, PrintedKey }
 import ./views/species_screen { SpeciesScreen }
 import ./views/traits_screen { TraitsScreen }
 import ./views/walk_screen { WalkScreen }
-
-table Screen | title: Str {
-  outline    | "Write the key"
-  species    | "Species"
-  traits     | "Traits"
-  walk | "Try it"
-  print | "Print"
-}
-
-var screen = Screen.outline
 
 type Shortcut = undo | redo | cancel
 
@@ -38,19 +30,24 @@ view Page() {
     on.keydown={if @listener.press(event, commands) is some(shortcut) { run(shortcut) }}
   >
     <Masthead/>
+    if notebook.is_unreadable {
+      <p class="alert warning" role="alert">
+        "The guide that was saved here couldn't be read, so this is the sample."
+      </p>
+    }
     <tabs.Tabs
       id="screens"
       class="screens"
       aria-label="Screens"
       items={Screen.all}
-      selected={@screen}
-      on.select={show(value)}
+      selected={screens.current}
+      on.select={screens.show(value)}
     >
       view label(tab) { {tab.title} }
     </tabs.Tabs>
-    <main class.screen-only={@screen != :print}>
+    <main class.screen-only={screens.current != :print}>
       <tabs.Panel id="screens" class="screen">
-        match @screen {
+        match screens.current {
           :outline => <KeyScreen/>
           :species => <SpeciesScreen/>
           :traits => <TraitsScreen/>
@@ -61,15 +58,11 @@ view Page() {
     </main>
 
     // The browser's own Print gives the key too, whichever screen is open.
-    if @screen != :print { <div class="paper-only"><PrintedKey/></div> }
+    if screens.current != :print { <div class="paper-only"><PrintedKey/></div> }
+    <dialog.ConfirmDialog/>
     <toasts.ToastList/>
     <tooltips.Tooltips/>
   </div>
-}
-
-fn show(chosen: Screen) {
-  moving.cancel()
-  @screen = chosen
 }
 
 fn run(shortcut: Shortcut) {

@@ -1,4 +1,4 @@
-import test_tabs { css, open_tab }
+import test_tabs { css, open_tab, role }
 
 with test_tabs
 
@@ -19,4 +19,19 @@ test "each season has its own outline, and the choice of season is remembered" {
   tab.click("Winter")
   tab.reload()
   expect tab.texts(css(".lead")) == ["Any tree in the park"]
+}
+
+test "no screen is too wide for a phone" {
+  tab = open_tab("/")
+  tab.resize(360, 740)
+  tab.click("Finish with suggestions")
+  for screen in Screen.all {
+    tab.click(role(:tab, screen.title))
+    expect not tab.overflows_horizontally(css("html"))
+  }
+}
+
+test "clicking and typing at random breaks nothing" {
+  set_time_limit(120s)
+  open_tab("/").run_random_steps(80)
 }

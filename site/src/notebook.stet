@@ -11,10 +11,13 @@ import ./rules/traits { Season }
 var history = undo.History<Guide>.new(max_steps: 200)
 
 // Undo would erase another tab's work, so it's forgotten when that tab saves.
-live saved = storage.slot("guide", sample.park, on.outside_change: @history.clear())
+live saved =
+  storage.slot("guide", sample.park, from_text: guide.read, on.outside_change: @history.clear())
+
 live saved_season = storage.slot("season", Season.summer)
 
 pub live guide: Guide = @saved.value
+pub live is_unreadable = @saved.is_unreadable
 pub live season: Season = @saved_season.value
 pub live branches = survey.branches(@guide, @season)
 pub live numbered = couplets.numbered(@branches, @season)

@@ -64,5 +64,5 @@
   .lead { flex-basis: 100%; align-items: baseline; }
   .lead::after { content: none; }
   .next { flex: initial; order: 1; width: auto; margin-inline-start: 2rem; }
-  .branch-line > :global(.leaves) { --leaf-size: 1.1rem; order: 2; justify-content: start; }
+  .branch-line > :global(.leaves) { --leaf-size: 1.1rem; flex: 1; order: 2; justify-content: start; }
 }

@@ -27,7 +27,7 @@ pub view BranchPanel(branch: Branch) {
     if not branch.is_reachable(notebook.season) {
       <p class="note">"Visitors can't get here, since a question above is out of season."</p>
     }
-    <ul class="present">
+    <ul class="present" class.long={branch.species.size > 8}>
       for species in branch.species { <Present species={species} branch={branch}/> }
     </ul>
     if branch.status == :lookalikes { <Advice branch={branch}/> }

@@ -1,11 +1,14 @@
-// The top of the page: the guide's title, the season, and Undo.
+// The top of the page: the guide's title, the season, and the buttons for the whole guide.
 import icons { Icon }
 import ../notebook
 import ../rules/traits { Season }
+import ./guide_dialog { GuideDialog }
 
 pub view Masthead() {
+  var is_open = false
+
   <header class="masthead">
-    <h1>{notebook.guide.title}</h1>
+    <hgroup><p>"Trailside identification key"</p><h1>{notebook.guide.title}</h1></hgroup>
     <div class="segmented seasons" role="group" aria-label="Season">
       for season in Season.all {
         <button aria-pressed={season == notebook.season} on.click={notebook.choose_season(season)}>
@@ -13,8 +16,14 @@ pub view Masthead() {
         </button>
       }
     </div>
-    <div class="tools"><HistoryButtons/></div>
+    <div class="tools">
+      <HistoryButtons/>
+      <button class="ghost" on.click={@is_open = true}>
+        <Icon name={icons.book_open}/>"Guide"
+      </button>
+    </div>
   </header>
+  if @is_open { <GuideDialog on.close={@is_open = false}/> }
 }
 
 pub view SeasonIcon(season: Season) {

@@ -15,7 +15,7 @@ figcaption { margin: 0; color: var(--muted-foreground); font-size: 0.8rem; text-
 
 .ladder div {
   display: flex;
-  flex-wrap: wrap-reverse;
+  flex-wrap: wrap;
   justify-content: center;
   max-height: 4.8rem;
   overflow-y: auto;
@@ -29,4 +29,6 @@ figcaption { margin: 0; color: var(--muted-foreground); font-size: 0.8rem; text-
 @media (width < 60rem) {
   .scoreboard { flex-direction: column; align-items: stretch; }
   dl { justify-content: space-around; text-align: center; }
+  .ladder div { max-height: 7.5rem; }
+  .marker { --leaf-size: 1.4rem; }
 }

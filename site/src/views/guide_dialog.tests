@@ -1,0 +1,85 @@
+import test_tabs { css, role }
+import ../steps { open_page, rows }
+
+with test_tabs
+
+test "a guide is saved to a file, and opened again" {
+  tab = open_page()
+  tab.click("Finish with suggestions")
+  finished = rows(tab)
+  tab.click("Guide")
+  tab.type("Title", "Mill Woods")
+  tab.click("Save to a file")
+  [file] = tab.downloads() else panic("expected one download")
+  expect file.name == "Mill Woods.json"
+  tab.click("Start an empty guide")
+  tab.click("Replace")
+  expect tab.is_visible("A key starts with traits and trees")
+  tab.add_file("mill.json", "application/json", file.body)
+  tab.click("Guide")
+  tab.type(css("input[type=file]"), "mill.json")
+  tab.click("Replace")
+  expect tab.texts(css("h1")) == ["Mill Woods"] and rows(tab) == finished
+}
+
+test "a file that isn't a guide, a blank title and a change of mind all change nothing" {
+  tab = open_page()
+  tab.click("Guide")
+  tab.add_file("notes.json", "application/json", `{"title": "Notes"}`.bytes)
+  tab.type(css("input[type=file]"), "notes.json")
+  expect tab.has_text(role(:alert), "That file isn't a guide")
+  tab.type("Title", " ")
+  tab.click("Start an empty guide")
+  tab.click("Cancel")
+  tab.click("Done")
+  expect tab.is_disabled("Undo") and rows(tab).size == 15
+}
+
+test "a title that's typed is kept if the dialog is closed with Escape" {
+  tab = open_page()
+  tab.click("Guide")
+  tab.type("Title", "Mill Woods")
+  tab.press("escape")
+  expect tab.texts(css("h1")) == ["Mill Woods"]
+}
+
+test "a key is written from nothing" {
+  tab = open_page()
+  tab.click("Guide")
+  tab.click("Start an empty guide")
+  tab.click("Replace")
+  for screen in ["Print", "Try it", "Species", "Write the key"] { tab.click(role(:tab, screen)) }
+
+  tab.click("Go to the traits")
+  tab.click("Add trait")
+  for (field, text) in [("Name", "Thorns"), ("State 1", "long"), ("State 2", "absent")] {
+    tab.type(field, text)
+  }
+
+  tab.click("Save")
+  tab.click("Write the key")
+  tab.click("Go to the species")
+  for (name, state) in [("Hawthorn", "long"), ("Elm", "absent")] {
+    tab.click("Add species")
+    tab.type("Name", name)
+    tab.click(css("dialog .toggle", text: state))
+    tab.click("Save")
+  }
+
+  tab.click("Write the key")
+  tab.click("Ask about Thorns")
+  tab.reload()
+  expect rows(tab)[1..] == ["1a Thorns long > Hawthorn", "1b Thorns absent > Elm"]
+  expect tab.is_visible("Every branch is finished") and tab.texts(css("dd")) == ["2 of 2", "1.0"]
+}
+
+test "a saved guide that's damaged is reported" {
+  tab = open_page()
+  tab.store(
+    :local,
+    "guide",
+    `{"title":"","traits":[{"id":1,"name":"","states":[],"seasons":[]}],"species":[]}`,
+  )
+  tab.reload()
+  expect tab.has_text(role(:alert), "couldn't be read") and rows(tab).size == 15
+}
