@@ -11,6 +11,7 @@ pub data Suggestion {
   a: List<Species>,
   b: List<Species>,
   is_decisive: Bool,
+  unknown_count: Int,
   information: F64,
 }
 
@@ -40,6 +41,7 @@ pub fn suggestions(
       and it.b == followers(here, trail, it.trait, it.question.first, :b)
   }
 
+  if here.size < 2 { return [] }
   var found = List<Suggestion>()
   for trait in traits {
     if not trait.is_visible(season) { continue }
@@ -49,19 +51,13 @@ pub fn suggestions(
     if a.is_empty() or b.is_empty() or min(a.size, b.size) >= here.size { continue }
     question = Question { trait_id: trait.id, first }
     is_decisive = max(a.size, b.size) < here.size
-    found.push(Suggestion { trait, question, a, b, is_decisive, information })
+    unknown_count = here.count(species => species.is_unknown(trait))
+    found.push(Suggestion { trait, question, a, b, is_decisive, unknown_count, information })
   }
 
   // A trait that's unknown for a species may not apply to it at all, as needles don't to a birch.
-  // So those that are known for more of the species come first, however well the others divide
-  // them.
-  found.sort_by(
-    it => (
-      not it.is_decisive,
-      here.count(species => species.is_unknown(it.trait)),
-      -in_millionths(it.information),
-    )
-  )
+  // So those that are known for more of the species come first.
+  found.sort_by(it => (not it.is_decisive, it.unknown_count, -in_millionths(it.information)))
   found
 }
 
@@ -82,7 +78,7 @@ type Mask = Int
 // A species as the search sees it: the states that it could show, and how often it's met here.
 data Candidate { states: Mask, traffic: F64 }
 
-data Split { first: Mask, size_a: Int, size_b: Int, information: F64 }
+data Split { first: Mask, size_b: Int, information: F64 }
 
 // Tries every way of dividing a trait's open states in two. Returns the states of the best one's
 // first answer, and how much that question tells a visitor.
@@ -96,8 +92,9 @@ fn best_split(trait: Trait, here: [Species], trail: [Answer]) -> (List<Int>, F64
   // Of each split and its mirror image, this keeps the one whose first answer has fewer species,
   // since keys put the shorter branch first.
   splits = List
-    .filled_by(1 << open.size, first => weigh(candidates, first))
-    .filter(split => 0 < split.size_a <= split.size_b)
+    .filled_by(1 << open.size, first => first)
+    .filter(first => 0 < reach(candidates, first) <= reach(candidates, ~first))
+    .map(first => weigh(candidates, first))
   best = try splits.min_by(split => (split.size_b == here.size, -in_millionths(split.information)))
   (states_in(best.first, open), best.information)
 }
@@ -134,10 +131,14 @@ fn weigh(candidates: [Candidate], first: Mask) -> Split {
 
   Split {
     first,
-    size_a: candidates.count(candidate => candidate.states & first != 0),
-    size_b: candidates.count(candidate => candidate.states & ~first != 0),
+    size_b: reach(candidates, ~first),
     information: doubt(toward_a / total) - noise / total,
   }
+}
+
+// How many of the species could show one of these states.
+fn reach(candidates: [Candidate], states: Mask) -> Int {
+  candidates.count(candidate => candidate.states & states != 0)
 }
 
 fn size_of(mask: Mask) -> Int { Int(u32(mask).count_ones()) }

@@ -23,6 +23,7 @@ figcaption { margin: 0; color: var(--muted-foreground); font-size: 0.8rem; text-
 }
 
 .marker { --leaf-size: 1.9rem; width: auto; padding: 0.15rem; border-radius: 0.4rem; line-height: 0; outline-offset: -2px; }
+.crowded .marker { --leaf-size: 1rem; padding: 0.05rem; }
 .marker:hover, .marker[aria-pressed="true"] { background: color-mix(in oklab, var(--primary) 18%, var(--paper)); }
 .unnamed:not(:hover, [aria-pressed="true"]) { opacity: 0.42; }
 

@@ -21,7 +21,7 @@ pub view Scoreboard() {
       </div>
     </dl>
     <figure>
-      <ol class="ladder">
+      <ol class="ladder" class.crowded={results.outcomes.size > 50}>
         for rung in results.by_steps() key rung.steps {
           <li style.flex-grow="{rung.outcomes.size}">
             <div>
