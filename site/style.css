@@ -17,6 +17,8 @@
   --bad: light-dark(#ac3320, #f59a89);
 }
 
+:root:has(.season-winter) { --desk: light-dark(#e8edf2, var(--background)); }
+
 @media screen {
   html, body { background: var(--desk); }
 }

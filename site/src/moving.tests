@@ -1,4 +1,4 @@
-import test_tabs { BrowserTab, css }
+import test_tabs { BrowserTab, css, wait }
 import ./steps { open_page, rows, select }
 
 with test_tabs
@@ -88,4 +88,26 @@ test "a move is called off by Escape, by another season, and by Undo" {
     tab.click(back)
     expect not tab.is_visible("Cancel the move")
   }
+}
+
+test "a finger moves a question, unless its touch is interrupted" {
+  tab = open_page()
+  for is_interrupted in [true, false] {
+    tab.finger_down(question("7 Leaf edges?"), 10.0, 10.0)
+    tab.finger_move(question("7 Leaf edges?"), 30.0, 12.0)
+    tab.finger_move(lead("6b"), 5.0, 5.0)
+    expect tab.is_visible("Move it here")
+    if is_interrupted { tab.cancel_touch() } else { tab.finger_up() }
+    expect tab.is_disabled("Undo") == is_interrupted and not tab.is_visible("Cancel the move")
+  }
+}
+
+test "the outline scrolls while a question is held near its edge" {
+  tab = open_page()
+  tab.resize(1280, 700)
+  top = tab.bounding_box(lead("1b")).y
+  hold(tab, "2 Needles?", "2b")
+  tab.point_at(css(".outline"), 200.0, tab.bounding_box(css(".outline")).height - 4.0)
+  wait(200ms)
+  expect tab.bounding_box(lead("1b")).y < top
 }

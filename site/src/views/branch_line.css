@@ -8,7 +8,7 @@
 }
 
 /* The dots lead the eye from an answer to its outcome, as in a printed key. */
-.lead { display: flex; flex: 1; align-items: center; gap: 0.5rem; }
+.lead { display: flex; flex: 1 1 auto; align-items: center; gap: 0.5rem; }
 .lead::after { content: ""; flex: 1; border-block-end: 2px dotted var(--border); }
 .lead b { font-weight: 600; }
 
@@ -58,11 +58,19 @@
 .question.held { border-style: dashed; background: none; }
 [data-status="out_of_season"] .question { border-color: var(--tone); background: none; color: var(--tone); }
 
+/* When a row is short of room, its leaves wrap before its words do. */
+.branch-line > :global(.leaves) { flex-shrink: 100000;  }
+
+@container (width < 50rem) {
+  .next { width: 11rem; }
+  .branch-line > :global(.leaves) { --leaf-size: 1.1rem; }
+}
+
 /* In a narrow outline, the answer has a line to itself. */
 @container (width < 40rem) {
   .branch-line { flex-wrap: wrap; gap: 0.15rem 0.5rem; }
   .lead { flex-basis: 100%; align-items: baseline; }
   .lead::after { content: none; }
   .next { flex: initial; order: 1; width: auto; margin-inline-start: 2rem; }
-  .branch-line > :global(.leaves) { --leaf-size: 1.1rem; flex: 1; order: 2; justify-content: start; }
+  .branch-line > :global(.leaves) { flex: 1; order: 2; justify-content: start; }
 }

@@ -1,5 +1,6 @@
 // Where the key is written.
 import ../notebook
+import ../rules/traits { Season }
 import ../screens
 import ../workbench
 import ./branch_panel { BranchPanel }
@@ -37,10 +38,21 @@ view Bench() {
     <section class="board sheet-of-paper">
       <OutlineBar/>
       <OutlineView/>
+      if workbench.outline.questions.is_empty() { <BareSeason/> }
       <p class="how-to">
         "Pick a row to see its species. Drag a question to move it. The dashed ones are suggestions."
       </p>
     </section>
     <BranchPanel branch={workbench.selected}/>
+  </div>
+}
+
+view BareSeason() {
+  <div class="bare">
+    <p>"Each season has its own key, and {notebook.season.name}'s has no questions yet."</p>
+    for lender in Season.all {
+      if notebook.guide.outline(lender).questions.is_empty() { continue }
+      <button on.click={workbench.borrow(lender)}>"Start from {lender.name}'s"</button>
+    }
   </div>
 }

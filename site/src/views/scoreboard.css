@@ -22,7 +22,7 @@ figcaption { margin: 0; color: var(--muted-foreground); font-size: 0.8rem; text-
   border-block-end: 3px solid color-mix(in oklab, var(--primary) 35%, var(--paper));
 }
 
-.marker { --leaf-size: 1.9rem; width: auto; padding: 0.15rem; border-radius: 0.4rem; line-height: 0; outline-offset: -2px; }
+.marker { --leaf-size: clamp(1.4rem, 2.2vw, 1.9rem); width: auto; padding: 0.15rem; border-radius: 0.4rem; line-height: 0; outline-offset: -2px; }
 .crowded .marker { --leaf-size: 1rem; padding: 0.05rem; }
 .marker:hover, .marker[aria-pressed="true"] { background: color-mix(in oklab, var(--primary) 18%, var(--paper)); }
 .unnamed:not(:hover, [aria-pressed="true"]) { opacity: 0.42; }
@@ -31,5 +31,4 @@ figcaption { margin: 0; color: var(--muted-foreground); font-size: 0.8rem; text-
   .scoreboard { flex-direction: column; align-items: stretch; }
   dl { justify-content: space-around; text-align: center; }
   .ladder div { max-height: 7.5rem; }
-  .marker { --leaf-size: 1.4rem; }
 }

@@ -43,6 +43,9 @@ test "finishing names all but the lookalikes, and keeps the questions that were 
 test "a winter key asks nothing about leaves or fruit, whether it's borrowed or suggested" {
   tab = open_page()
   tab.click("Winter")
+  tab.click("Start from summer's")
+  expect tab.texts(css(".question")) == ["1 Foliage?", "2 Needles?", "3 Twigs?"]
+  tab.click("Finish with suggestions")
   tab.click("More for this outline")
   tab.click("Replace with summer's questions")
   expect tab.texts(css(".question")) == ["1 Foliage?", "2 Needles?", "3 Twigs?"]
