@@ -21,8 +21,8 @@ It's written in Stet, whose pages are experimental. It has been tried only in Ch
    other, it takes along the questions under it, and swaps with what was there.
 5. **Try it** as a visitor would, and **Print** it.
 
-Your work is kept in the browser, and every change can be undone until the page is reloaded or
-another tab changes the guide. **Guide** saves it to a file, opens one, or starts an empty one.
+Your work is kept in the browser, and the last 200 changes can be undone until the page is
+reloaded or another tab changes the guide. **Guide** saves it to a file, opens one, or starts an empty one.
 
 ## The rules that it keeps
 
@@ -32,8 +32,8 @@ These are proved, for every guide, in site/src/rules:
   other (flow.stet).
 - **A branch is called finished only when one species remains** (survey.stet).
 - **No suggestion relies on a trait that's invisible in the chosen season,** and nor does a question
-  that's added by finishing or rebuilding the key. Each suggestion rules out some species, and
-  neither of its answers is a dead end (suggest.stet, arrange.stet).
+  that's added by finishing or rebuilding the key. At least one of a suggestion's answers rules
+  out some species, and neither is a dead end (suggest.stet, arrange.stet).
 - **The outline never loses or misnames a tree.** If a real tree agrees with what's recorded of its
   species, its answers lead to the end of some branch, and every branch that they lead to has its
   species (survey.stet).

@@ -57,6 +57,11 @@ test "taking a question out keeps those under it" {
     == outline_of([("", foliage, needles), ("b", leaves, lobed)])
 }
 
+test "taking a question out keeps those under both of its answers" {
+  guide = wood([("", leaves, lobed), ("a", foliage, needles), ("b", bark, smooth)])
+  expect take_out(guide, :summer, []) == outline_of([("", foliage, needles), ("b", bark, smooth)])
+}
+
 test "an outline that's borrowed for winter loses its questions about leaves" {
   guide = wood([("", foliage, needles), ("b", leaves, lobed), ("bb", bark, smooth)])
   expect borrow(guide, :winter, :summer)

@@ -37,6 +37,9 @@ test "a trait that's out of season isn't suggested" {
 test "a question that only sometimes helps isn't decisive" {
   [only] = suggestions(all_traits, :summer, [oak, sassafras], []) else panic("expected one")
   expect not only.is_decisive
+
+  // One tree in 56 gives answer a, which is 0.1292 bits, but a sassafras's answer is a coin's toss.
+  expect only.information.is_near(0.1292 - 1.0 / 28.0, 0.0001)
   expect names(only.a) == ["Sassafras"] and names(only.b) == ["Oak", "Sassafras"]
 }
 

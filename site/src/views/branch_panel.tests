@@ -62,3 +62,17 @@ test "two tabs build on each other's work, and neither can undo the other's" {
   two.click("Ask about Needles at 3b")
   expect rows(one).size == 19 and one.is_disabled("Undo")
 }
+
+test "an answer with many species draws some leaves, and counts the rest" {
+  tab = open_page()
+  tab.click("Winter")
+  tab.click("Ask about Foliage")
+  expect tab.count(css(".asked .leaf")) == 4 + 7
+  tab.click("Change answers")
+  tab.click("evergreen: answer b")
+  tab.click("broad and deciduous: answer a")
+  tab.click("Save")
+  expect tab.attribute(css(".asked .answer:first-of-type .leaves"), "aria-label") == "14 species"
+  tab.click("Spring")
+  expect tab.texts(css(".suggestion:first-of-type .leaves small")) == ["+2", "+3"]
+}

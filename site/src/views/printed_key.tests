@@ -51,3 +51,11 @@ test "printing from any screen gives the key alone" {
   tab.set_printing(true)
   expect tab.is_visible("A key for summer") and not tab.is_visible("Finish with suggestions")
 }
+
+test "a tip is printed where a visitor first meets its trait, and not again on the same way" {
+  tab = open_page()
+  tab.click("Ask about Needles at 2b")
+  tab.click(role(:tab, "Print"))
+  expect tab.texts(css(".couplet:has(.tip) .choice:first-child .label"))
+    == ["1a", "2a", "4a", "5a", "7a"]
+}
