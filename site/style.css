@@ -38,8 +38,22 @@ h2, h3 { font-family: var(--font-heading); }
 [data-status="dead_end"], [data-status="out_of_season"] { --tone: var(--bad); }
 
 /* The screens that have a table. */
-.page-of-notes { --background: var(--paper); display: grid; grid-template-columns: minmax(0, 1fr); gap: 0.75rem; padding: 1rem 1.25rem; }
-.page-of-notes > header { display: flex; flex-wrap: wrap; align-items: center; gap: 0.5rem 0.75rem; margin: 0; }
+.page-of-notes {
+  --background: var(--paper);
+  display: grid;
+  grid-template-columns: minmax(0, 1fr);
+  gap: 0.75rem;
+  padding: 1rem 1.25rem;
+}
+
+.page-of-notes > header {
+  display: flex;
+  flex-wrap: wrap;
+  align-items: center;
+  gap: 0.5rem 0.75rem;
+  margin: 0;
+}
+
 .page-of-notes > header p { flex: 1 1 20rem; margin: 0; color: var(--muted-foreground); }
 
 .form-buttons .danger { margin-inline-end: auto; }
@@ -56,4 +70,8 @@ h2, h3 { font-family: var(--font-heading); }
   font-weight: 400;
 }
 
-.toggle[aria-pressed="true"] { border-color: var(--primary); background: var(--primary); color: var(--primary-foreground); }
+.toggle[aria-pressed="true"] {
+  border-color: var(--primary);
+  background: var(--primary);
+  color: var(--primary-foreground);
+}

@@ -56,7 +56,12 @@
 
 .question :global(svg) { opacity: 0.55; }
 .question.held { border-style: dashed; background: none; }
-[data-status="out_of_season"] .question { border-color: var(--tone); background: none; color: var(--tone); }
+
+[data-status="out_of_season"] .question {
+  border-color: var(--tone);
+  background: none;
+  color: var(--tone);
+}
 
 /* When a row is short of room, its leaves wrap before its words do. */
 .branch-line > :global(.leaves) { flex-shrink: 100000;  }

@@ -20,9 +20,12 @@ hgroup p, .note { margin: 0; color: var(--muted-foreground); font-size: 0.85rem;
 .present, .advice { display: flex; padding: 0; list-style: none; }
 .present { flex-wrap: wrap; gap: 0.3rem; }
 
-
 /* A long list goes last, so that it doesn't push the buttons out of sight. */
-.present.long { order: 1; padding-block-start: 0.8rem; border-block-start: 1px solid var(--border); }
+.present.long {
+  order: 1;
+  padding-block-start: 0.8rem;
+  border-block-start: 1px solid var(--border);
+}
 
 .present li {
   --leaf-size: 1.2rem;

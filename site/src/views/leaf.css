@@ -35,6 +35,13 @@
 .needles { --tint: light-dark(#1f6b5a, #62bfa8); }
 .needles:is(.tint-1, .tint-3, .tint-5) { --tint: light-dark(#3f7d3a, #84c47a); }
 
-.leaves { --leaf-size: 1.4rem; display: flex; flex-wrap: wrap; align-items: center; justify-content: end; }
+.leaves {
+  --leaf-size: 1.4rem;
+  display: flex;
+  flex-wrap: wrap;
+  align-items: center;
+  justify-content: end;
+}
+
 .leaves .leaf { margin-inline-start: -0.15rem; }
 .leaves small { margin-inline-start: 0.2rem; color: var(--muted-foreground); }

@@ -6,8 +6,23 @@
 }
 
 hgroup { flex: 1 1 18rem; margin: 0; }
-hgroup p { margin: 0; color: var(--primary-text); font-size: 0.7rem; font-weight: 600; letter-spacing: 0.14em; line-height: 1; text-transform: uppercase; }
-h1 { margin: 0; font-size: clamp(1.3rem, 2.4vw, 1.75rem); line-height: 1.15; overflow-wrap: anywhere; }
+
+hgroup p {
+  margin: 0;
+  color: var(--primary-text);
+  font-size: 0.7rem;
+  font-weight: 600;
+  letter-spacing: 0.14em;
+  line-height: 1;
+  text-transform: uppercase;
+}
+
+h1 {
+  margin: 0;
+  font-size: clamp(1.3rem, 2.4vw, 1.75rem);
+  line-height: 1.15;
+  overflow-wrap: anywhere;
+}
 
 .tools { display: flex; }
 

@@ -7,8 +7,22 @@
   border-block-end: 1px solid var(--border);
 }
 
-.to-do { display: inline-flex; align-items: center; gap: 0.4rem; padding-inline: 0.5rem; color: var(--tone); font-weight: 500; }
-.to-do::before { content: ""; width: 0.5rem; height: 0.5rem; border-radius: 50%; background: currentColor; }
+.to-do {
+  display: inline-flex;
+  align-items: center;
+  gap: 0.4rem;
+  padding-inline: 0.5rem;
+  color: var(--tone);
+  font-weight: 500;
+}
+
+.to-do::before {
+  content: "";
+  width: 0.5rem;
+  height: 0.5rem;
+  border-radius: 50%;
+  background: currentColor;
+}
 
 .actions { display: flex; gap: 0.25rem; margin-inline-start: auto; }
 

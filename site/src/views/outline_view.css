@@ -1,4 +1,11 @@
-.frame { display: flex; flex: 1 1 auto; flex-direction: column; min-height: 0; container-type: inline-size; }
+.frame {
+  display: flex;
+  flex: 1 1 auto;
+  flex-direction: column;
+  min-height: 0;
+  container-type: inline-size;
+}
+
 .outline { flex: 1; min-height: 0; outline-offset: -2px; padding: 0.5rem; font: inherit; }
 
 .branch {

@@ -2,7 +2,15 @@
 
 dl { display: flex; gap: 1.5rem; margin: 0; }
 dl > div { display: flex; flex-direction: column-reverse; }
-dt { margin: 0; color: var(--muted-foreground); font-size: 0.8rem; font-weight: 400; white-space: nowrap; }
+
+dt {
+  margin: 0;
+  color: var(--muted-foreground);
+  font-size: 0.8rem;
+  font-weight: 400;
+  white-space: nowrap;
+}
+
 dd { margin: 0; color: var(--primary-text); font: 700 2.1rem / 1.1 var(--font-heading); }
 dd small { color: var(--muted-foreground); font-size: 1rem; font-weight: 400; }
 
@@ -22,9 +30,21 @@ figcaption { margin: 0; color: var(--muted-foreground); font-size: 0.8rem; text-
   border-block-end: 3px solid color-mix(in oklab, var(--primary) 35%, var(--paper));
 }
 
-.marker { --leaf-size: clamp(1.4rem, 2.2vw, 1.9rem); width: auto; padding: 0.15rem; border-radius: 0.4rem; line-height: 0; outline-offset: -2px; }
+.marker {
+  --leaf-size: clamp(1.4rem, 2.2vw, 1.9rem);
+  width: auto;
+  padding: 0.15rem;
+  border-radius: 0.4rem;
+  line-height: 0;
+  outline-offset: -2px;
+}
+
 .crowded .marker { --leaf-size: 1rem; padding: 0.05rem; }
-.marker:hover, .marker[aria-pressed="true"] { background: color-mix(in oklab, var(--primary) 18%, var(--paper)); }
+
+.marker:hover, .marker[aria-pressed="true"] {
+  background: color-mix(in oklab, var(--primary) 18%, var(--paper));
+}
+
 .unnamed:not(:hover, [aria-pressed="true"]) { opacity: 0.42; }
 
 @media (width < 60rem) {

@@ -1,4 +1,12 @@
-.name { --leaf-size: 1.75rem; display: flex; align-items: center; gap: 0.5rem; text-align: start; white-space: nowrap; }
+.name {
+  --leaf-size: 1.75rem;
+  display: flex;
+  align-items: center;
+  gap: 0.5rem;
+  text-align: start;
+  white-space: nowrap;
+}
+
 .name b { font-weight: 600; }
 .name:hover b { color: var(--primary-text); text-decoration: underline; }
 .name i { display: block; font-size: 0.8rem; }

@@ -1,6 +1,20 @@
-.walk { max-width: 56rem; min-height: 30rem; margin-inline: auto; padding: clamp(1rem, 4vw, 2.5rem); outline: none; text-align: center; }
+.walk {
+  max-width: 56rem;
+  min-height: 30rem;
+  margin-inline: auto;
+  padding: clamp(1rem, 4vw, 2.5rem);
+  outline: none;
+  text-align: center;
+}
 
-.canopy { --leaf-size: clamp(1.6rem, 4vw, 2.6rem); display: flex; flex-wrap: wrap; justify-content: center; margin-block-end: 2.75rem; }
+.canopy {
+  --leaf-size: clamp(1.6rem, 4vw, 2.6rem);
+  display: flex;
+  flex-wrap: wrap;
+  justify-content: center;
+  margin-block-end: 2.75rem;
+}
+
 .canopy .fallen { translate: 0 1.75rem; rotate: 100deg; opacity: 0.16; }
 .canopy .fallen:nth-child(odd) { rotate: -80deg; }
 
@@ -13,7 +27,12 @@
 .hint { min-height: 1.5em; }
 h2 { margin: 0.2rem 0; font-size: clamp(1.5rem, 4vw, 2.2rem); }
 
-.ways { display: grid; grid-template-columns: repeat(auto-fit, minmax(min(15rem, 100%), 1fr)); gap: 1rem; margin-block-start: 1.25rem; }
+.ways {
+  display: grid;
+  grid-template-columns: repeat(auto-fit, minmax(min(15rem, 100%), 1fr));
+  gap: 1rem;
+  margin-block-start: 1.25rem;
+}
 
 .way {
   display: grid;
@@ -30,7 +49,17 @@ h2 { margin: 0.2rem 0; font-size: clamp(1.5rem, 4vw, 2.2rem); }
 
 .way:hover { border-color: var(--primary); background: var(--desk); }
 
-.found { --leaf-size: 5.5rem; display: flex; flex-wrap: wrap; justify-content: center; gap: 1.25rem; margin: 1rem 0 0; padding: 0; list-style: none; }
+.found {
+  --leaf-size: 5.5rem;
+  display: flex;
+  flex-wrap: wrap;
+  justify-content: center;
+  gap: 1.25rem;
+  margin: 1rem 0 0;
+  padding: 0;
+  list-style: none;
+}
+
 .found li { display: flex; flex-direction: column; align-items: center; width: 13rem; margin: 0; }
 .found b { margin-block-start: 0.5rem; font: 700 1.3rem var(--font-heading); }
 .found small { margin-block-start: 0.25rem; color: var(--muted-foreground); }
