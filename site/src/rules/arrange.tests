@@ -1,4 +1,5 @@
 import ./fixtures { bark, foliage, leaves, lobed, needles, outline_of, route, smooth, wood }
+import ./parks { Plan }
 import ./survey
 
 const about_bark = Question { trait_id: bark.id, first: [smooth] }
@@ -114,26 +115,25 @@ test "moving a question up never makes the key less exact for any tree" (
 }
 
 test "moving a question across loses none, and moving it back restores the outline" (
-  growth: List<fixtures.Growth>,
+  plan: Plan,
+  season: Season,
   pick: u8,
-  target: u8,
 ) {
-  guide = fixtures.grown([], growth)
-  found = survey.branches(guide, :summer)
-  (from, to) = (found[Int(pick) % found.size], found[Int(target) % found.size].route)
-  if from.asked is none or is_within(from.route, to) or is_within(to, from.route) { return }
-  moved = with_outline(guide, move(guide, :summer, from.route, to))
-  expect survey.branches(moved, :summer).size == found.size
-  expect move(moved, :summer, to, from.route) == guide.outline(:summer)
+  guide = parks.park(plan)
+  found = survey.branches(guide, season)
+  to = found[Int(pick) % found.size].route
+  for from, question in guide.outline(season).questions {
+    if is_within(from, to) or is_within(to, from) { continue }
+    moved = parks.with_outline(guide, season, move(guide, season, from, to))
+    expect moved.outline(season).questions.get(to) == question
+    expect survey.branches(moved, season).size == found.size
+    expect move(moved, season, to, from) == guide.outline(season)
+  }
 }
 
-test "finishing leaves no unfinished branch that a visitor can reach" (
-  recorded: List<fixtures.Recorded>,
-  growth: List<fixtures.Growth>,
-  season: Season,
-) {
-  var guide = fixtures.grown(recorded, growth)
-  guide.outlines[season] = finish(guide, season)
-  expect not survey.branches(guide, season)
+test "finishing leaves no unfinished branch that a visitor can reach" (plan: Plan, season: Season) {
+  guide = parks.park(plan)
+  finished = parks.with_outline(guide, season, finish(guide, season))
+  expect not survey.branches(finished, season)
     .any(branch => branch.status == :unfinished and branch.is_reachable(season))
 }

@@ -1,5 +1,6 @@
 import ./fixtures { bark, foliage, leaves, lobed, names, needles, smooth, wood }
 import ./guide { Guide }
+import ./parks { Arrival, Plan, Tree }
 
 fn printed(guide: Guide, season: Season) -> List<Text> {
   numbered(survey.branches(guide, season), season).flat_map(couplet => couplet.leads.map(lead => {
@@ -26,28 +27,30 @@ test "the key stops short of a question that's out of season" {
     == ["1a Foliage needles: Pine", "1b Foliage broad: Oak/Beech/Sassafras"]
 }
 
-test "a visitor who reads the key always has one lead to follow, and ends with the right species" (
-  recorded: List<fixtures.Recorded>,
-  growth: List<fixtures.Growth>,
-  season: Season,
+test "the printed key takes a visitor where the outline does, by its words and numbers alone" (
+  plan: Plan,
 ) {
-  guide = fixtures.grown(recorded, growth)
-  couplets = numbered(survey.branches(guide, season), season)
-  if couplets.is_empty() { return }
-  for shown in fixtures.every_tree() {
-    for species in guide.species.filter(species => fixtures.could_be(shown, species)) {
-      expect read_through(couplets, 1, shown).has(species)
+  guide = parks.park(plan)
+  for season in Season.all {
+    key = numbered(survey.branches(guide, season), season)
+    for tree in parks.trees(guide, plan.seed) {
+      expected = parks.walk(guide, season, tree)
+      expect expected.species.has(tree.species)
+      expect key.is_empty() == expected.route.is_empty()
+      if not key.is_empty() { expect read_through(key, 1, tree) == expected }
     }
   }
 }
 
-// Follows the key by its words alone, with a tree that shows these states.
-fn read_through(couplets: [Couplet], number: Int, shown: [Int]) -> List<Species> {
-  couplet = couplets[number - 1]
-  seen = couplet.trait.labels(shown)[0]
+// Follows the key by its words alone.
+fn read_through(key: [Couplet], number: Int, tree: Tree) -> Arrival {
+  couplet = key[number - 1]
+  seen = couplet.trait.states.filter(state => tree.shown.has(state.id))[0].label
   fitting = couplet.leads.filter(lead => lead.wording.contains(seen))
   expect fitting.size == 1
-  next = fitting[0].goes_to else return fitting[0].species
+  lead = fitting[0]
+  next = lead.goes_to
+    else return Arrival { route: couplet.route + [lead.side], species: lead.species }
   expect next > number
-  read_through(couplets, next, shown)
+  read_through(key, next, tree)
 }

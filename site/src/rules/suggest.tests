@@ -1,6 +1,8 @@
 import ./fixtures {
   bark, beech, foliage, leaves, lobed, names, needles, oak, pine, sassafras, smooth, trees,
 }
+import ./parks { Plan }
+import ./survey
 
 const all_traits: List<Trait> = [foliage, leaves, bark]
 
@@ -53,18 +55,23 @@ test "there's nothing to ask about one species, or none" {
 }
 
 test "something decisive is found whenever a visible trait tells any two species apart" (
-  recorded: List<fixtures.Recorded>,
+  plan: Plan,
   season: Season,
 ) {
-  here = fixtures.species_from(recorded)
-  can_tell_apart = all_traits.filter(trait => trait.seasons.has(season)).any(trait => {
-    here.any(one => here.any(other => {
-      trait.states.all(
-        state => not (one.could_show(trait, state.id) and other.could_show(trait, state.id))
-      )
-    }))
-  })
+  guide = parks.park(plan)
+  for end in survey.branches(guide, season).filter(branch => branch.asked is none) {
+    can_tell_apart = guide.traits.filter(trait => trait.seasons.has(season)).any(trait => {
+      left = end.species.map(species => states_left(species, trait, end.trail))
+      left.any(one => left.any(other => not one.any(state => other.has(state))))
+    })
 
-  best_is_decisive = suggestions(all_traits, season, here, []).first()?.is_decisive else false
-  expect best_is_decisive == can_tell_apart
+    expect (end.suggestions.first()?.is_decisive else false) == can_tell_apart
+    expect (end.status == :lookalikes) == (end.species.size > 1 and not can_tell_apart)
+  }
+}
+
+// The states that a tree of this species may show, if it gave the answers on the trail.
+fn states_left(species: Species, trait: Trait, trail: [Answer]) -> List<Int> {
+  parks.possible(species, trait)
+    .filter(state => trail.all(given => given.trait != trait or given.states.has(state)))
 }

@@ -1,0 +1,121 @@
+// Generated guides of any shape, and a slow model of what a visitor finds with one.
+import random { Rng }
+import ./flow { Question, Side }
+import ./guide { Guide }
+import ./outline { Outline, Route }
+import ./species { Abundance, Species }
+import ./traits { Season, State, Trait, max_states }
+
+pub type TraitCount = Int where 1 <= it <= 5
+pub type SpeciesCount = Int where 0 <= it <= 9
+pub type QuestionCount = Int where 0 <= it <= 14
+
+// A guide's sizes, which shrink when a test fails, and a seed for the rest of it.
+pub data Plan { seed: u64, traits: TraitCount, species: SpeciesCount, questions: QuestionCount }
+
+// Each trait has its own states and seasons, and each season has its own outline.
+pub fn park(plan: Plan) -> Guide {
+  var rng = random.new(plan.seed)
+  var ids = List.filled_by(100, at => at + 1)
+  rng.shuffle(edit ids)
+  traits = List.filled_by(plan.traits, at => draw_trait(edit rng, at, ids[at * 10..]))
+  species = List.filled_by(plan.species, at => Species {
+    id: ids[50 + at],
+    name: "Tree {at}",
+    abundance: Abundance.all[rng.below(Abundance.all.size)],
+    marks: traits.flat_map(trait => draw_marks(edit rng, trait)),
+  })
+
+  var outlines = Map<Season, Outline>()
+  for season in Season.all {
+    outlines[season] = draw_outline(edit rng, traits, plan.questions)
+  }
+
+  Guide { title: "A park", traits, species, outlines }
+}
+
+fn draw_trait(edit rng: Rng, number: Int, ids: [Int]) -> Trait {
+  count = 2 + rng.below(if rng.chance(0.5) { 3 } else { max_states - 1 })
+  Trait {
+    id: ids[0],
+    name: "Trait {number}",
+    states: List.filled_by(count, at => State { id: ids[1 + at], label: "form {at}" }),
+    seasons: Season.all.filter(_ => rng.chance(0.75)),
+  }
+}
+
+// A trait is as likely to be variable as to have one state, and is sometimes unknown.
+fn draw_marks(edit rng: Rng, trait: Trait) -> List<Int> {
+  match rng.below(7) {
+    0 => []
+    1..=3 => rng.sample(trait.state_ids(), 1)
+    else => draw_states(edit rng, trait)
+  }
+}
+
+pub fn draw_states(edit rng: Rng, trait: Trait) -> List<Int> {
+  trait.state_ids().filter(_ => rng.chance(0.5))
+}
+
+fn draw_outline(edit rng: Rng, traits: [Trait], size: Int) -> Outline {
+  var outline = Outline {}
+  var open: List<Route> = [[]]
+  for _ in 0..size {
+    at = open.remove(rng.below(open.size))
+    trait = traits[rng.below(traits.size)]
+    outline.questions[at] = Question { trait_id: trait.id, first: draw_states(edit rng, trait) }
+    open.extend([at + [Side.a], at + [Side.b]])
+  }
+
+  outline
+}
+
+pub fn with_outline(guide: Guide, season: Season, outline: Outline) -> Guide {
+  var changed = guide
+  changed.outlines[season] = outline
+  changed
+}
+
+// The states that a species' trees may show. The model uses none of the rules' own functions.
+pub fn possible(species: Species, trait: Trait) -> List<Int> {
+  all = trait.states.map(state => state.id)
+  known = all.filter(state => species.marks.has(state))
+  if known.is_empty() { all } else { known }
+}
+
+// A real tree, with the one state that it shows of each trait.
+pub data Tree { species: Species, shown: List<Int> }
+
+// Returns a dozen trees of each species.
+pub fn trees(guide: Guide, seed: u64) -> List<Tree> {
+  var rng = random.stream(seed, 1)
+  guide.species.flat_map(species => List.filled_by(12, _ => Tree {
+    species,
+    shown: guide.traits.flat_map(trait => rng.sample(possible(species, trait), 1)),
+  }))
+}
+
+// Where a tree's answers lead, and the species that have some tree which would get there too.
+pub data Arrival { route: Route, species: List<Species> }
+
+// The model: answers the outline's questions, for as long as they're in season.
+pub fn walk(guide: Guide, season: Season, tree: Tree) -> Arrival {
+  var route: Route = []
+  var ruled_out = List<Int>()
+  while guide.outlines.get(season)?.questions.get(route) is some(question) {
+    trait = guide.traits.filter(it => it.id == question.trait_id)[0]
+    if not trait.seasons.has(season) { break }
+    is_first = trait.states.any(state => tree.shown.has(state.id) and question.first.has(state.id))
+    for state in trait.states {
+      if question.first.has(state.id) != is_first { ruled_out.push(state.id) }
+    }
+
+    route.push(if is_first { :a } else { :b })
+  }
+
+  species = guide.species.filter(species => {
+    guide.traits.all(trait => possible(species, trait).any(state => not ruled_out.has(state)))
+  })
+
+  Arrival { route, species }
+}
