@@ -40,12 +40,13 @@ These are proved, for every guide, in site/src/rules:
 - The printed key's questions are numbered from 1 with no gaps, and none is out of season
   (couplets.stet).
 
-These are only tested, the first four on generated guides:
+These are only tested, the first five on generated guides:
 
 - Whenever a trait in season tells two species on a branch apart, a question is suggested.
 - A visitor who follows the printed words and numbers ends at a line that has their tree.
-- Moving a question up never leaves a tree with more candidates, and moving it across loses no
-  question.
+- Moving up a question that's in season never leaves a tree with more candidates in that season's
+  printed key. If it's out of season, the key stops at the branch that it's moved to.
+- Moving a question across loses no question.
 - After any edits, the guide can be saved and read back.
 - The order of the suggestions, the counts of steps, the advice on lookalikes, and all that the page
   draws, saves and does when it's clicked, typed in or dragged.
@@ -65,7 +66,8 @@ These are only tested, the first four on generated guides:
   of a branch's species come first. This looks one question ahead, so the key may not be the
   shortest possible.
 - **Asking a question first, or taking one out,** keeps only those under it that are in season and
-  still divide the species. Removing a trait takes out its questions in the same way.
+  still divide the species, alone or with a later question about the same trait. Removing a trait
+  takes out its questions in the same way.
 - **Limits.** A trait has 2 to 8 states, and a season up to 500 questions. With 150 species and 30
   traits, a change took about a second in a test build, and finishing the key about three.
 

@@ -4,7 +4,7 @@ import ./guide { Guide }
 import ./outline { Outline, Route, is_within, max_questions }
 import ./species { Species }
 import ./suggest
-import ./traits { Season }
+import ./traits { Season, Trait }
 
 pub type Refusal = no_such_branch | inside_itself | too_many_questions
 
@@ -167,7 +167,8 @@ fn Layout.ask(
 }
 
 // Fills the branch at `route` with the questions of the old branches in `waiting`, one branch after
-// another. It leaves out any question that's out of season, or that no longer divides the species.
+// another. It leaves out any question that's out of season, or that no longer helps to divide the
+// species.
 fn Layout.refit(edit self, route: [Side], trail: [Answer], waiting: [Route]) fails Refusal {
   here = flow.remaining(@guide.species, trail)
   if here.size <= 1 { return }
@@ -175,7 +176,7 @@ fn Layout.refit(edit self, route: [Side], trail: [Answer], waiting: [Route]) fai
   rest = waiting[1..]
   question = copy (@before.questions.get(next) else return @refit(route, trail, rest))
   (under_a, under_b) = ([next + [Side.a]], [next + [Side.b]])
-  match usefulness(@guide, @season, here, trail, question) {
+  match @usefulness(next, here, trail) {
     :divides => @ask(route, trail, question, under_a + rest, under_b + rest)
     :always_a => @refit(route, trail, under_a + rest)
     :always_b => @refit(route, trail, under_b + rest)
@@ -185,17 +186,28 @@ fn Layout.refit(edit self, route: [Side], trail: [Answer], waiting: [Route]) fai
 
 type Usefulness = divides | always_a | always_b | tells_nothing
 
-fn usefulness(
-  guide: Guide,
-  season: Season,
-  here: [Species],
-  trail: [Answer],
-  question: Question,
-) -> Usefulness {
-  trait = guide.find_trait(question.trait_id) else return :tells_nothing
-  a = suggest.followers(here, trail, trait, question.first, :a).size
-  b = suggest.followers(here, trail, trait, question.first, :b).size
-  if b == 0 { return :always_a }
-  if a == 0 { return :always_b }
-  if trait.is_visible(season) and min(a, b) < here.size { :divides } else { :tells_nothing }
+// What the old question at `from` would do for the species that are here.
+fn Layout.usefulness(self, from: [Side], here: [Species], trail: [Answer]) -> Usefulness {
+  question = @before.questions[from]
+  trait = @guide.find_trait(question.trait_id) else return :tells_nothing
+  if suggest.followers(here, trail, trait, question.first, :b).is_empty() { return :always_a }
+  if suggest.followers(here, trail, trait, question.first, :a).is_empty() { return :always_b }
+  if trait.is_visible(@season) and @rules_out(trait, from, here, trail) {
+    :divides
+  } else {
+    :tells_nothing
+  }
+}
+
+// Whether the old questions about a trait, from one branch down, rule out any of these species.
+// Answers add up, so two questions may do that together when neither would alone.
+fn Layout.rules_out(self, trait: Trait, from: [Side], here: [Species], trail: [Answer]) -> Bool {
+  question = @before.questions.get(from) else return false
+  Side.all.any(side => {
+    under = from + [side]
+    if question.trait_id != trait.id { return @rules_out(trait, under, here, trail) }
+    given = flow.answer(trail, trait, question.first, side)
+    left = here.count(species => given.could_match(species))
+    left > 0 and (left < here.size or @rules_out(trait, under, here, trail + [given]))
+  })
 }

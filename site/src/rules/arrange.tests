@@ -1,4 +1,7 @@
-import ./fixtures { bark, foliage, leaves, lobed, needles, outline_of, route, smooth, wood }
+import ./couplets
+import ./fixtures {
+  bark, divided, foliage, leaves, lobed, needles, outline_of, plain, rough, route, smooth, wood,
+}
 import ./parks { Plan }
 import ./survey
 
@@ -82,35 +85,59 @@ test "an outline can't grow past its limit" {
   expect ask(guide, :summer, route("a"), about_bark) fails Refusal.too_many_questions
 }
 
-// Returns the species that are left where a visitor ends up, with a tree that shows these states.
-fn left_for(guide: Guide, shown: [Int]) -> List<Species> {
-  ends = survey.branches(guide, :summer).filter(branch => {
-    branch.asked is none and branch.trail.all(given => given.states.any(state => shown.has(state)))
-  })
+test "a question that rules nothing out is kept if a later one about its trait relies on it" {
+  // Both trees can have divided leaves. It's only once those are set aside that the rest tell.
+  guide = Guide {
+    ..wood([("", leaves, divided), ("a", bark, smooth), ("b", leaves, lobed)]),
+    species: [
+      Species { id: 101, name: "Maple", marks: [lobed, divided, rough] },
+      Species { id: 102, name: "Ash", marks: [plain, divided, rough] },
+    ],
+  }
 
-  expect ends.size == 1
-  ends[0].species
+  expect move(guide, :summer, route("a"), [])
+    == outline_of([("", bark, smooth), ("b", leaves, divided), ("bb", leaves, lobed)])
+
+  // Once that later question has been moved above it, it divides the species by itself.
+  expect move(guide, :summer, route("b"), [])
+    == outline_of([("", leaves, lobed), ("b", leaves, divided)])
+
+  // With no later question about leaves, it goes.
+  alone =
+    parks.with_outline(guide, :summer, outline_of([("", leaves, divided), ("a", bark, smooth)]))
+  expect move(alone, :summer, route("a"), []) == outline_of([("", bark, smooth)])
 }
 
-fn with_outline(guide: Guide, outline: Outline) -> Guide {
-  Guide { ..guide, outlines: Map.of_pairs([(Season.summer, outline)]) }
+test "a question that's out of season and moved to the start empties the printed key" {
+  guide = wood([("", foliage, needles), ("b", leaves, lobed)])
+  moved = parks.with_outline(guide, :winter, move(guide, :winter, route("b"), []))
+  expect couplets.numbered(survey.branches(guide, :winter), :winter).size == 1
+  expect couplets.numbered(survey.branches(moved, :winter), :winter).is_empty()
 }
 
-test "moving a question up never makes the key less exact for any tree" (
-  recorded: List<fixtures.Recorded>,
-  growth: List<fixtures.Growth>,
-  pick: u8,
-  height: u8,
-) {
-  guide = fixtures.grown(recorded, growth)
-  routes = guide.outline(:summer).questions.keys().filter(it => it.size > 0)
-  if routes.is_empty() { return }
-  from = routes[Int(pick) % routes.size]
-  moved = with_outline(guide, move(guide, :summer, from, from[..Int(height) % from.size]))
-  for shown in fixtures.every_tree() {
-    if not guide.species.any(species => fixtures.could_be(shown, species)) { continue }
-    before = left_for(guide, shown)
-    expect left_for(moved, shown).all(species => before.has(species))
+test "moving a question up leaves no tree more candidates, unless it's out of season" (plan: Plan) {
+  set_time_limit(120s)
+  guide = parks.park(plan)
+  trees = parks.trees(guide, plan.seed)
+  for season in Season.all {
+    arrivals = trees.map(tree => parks.walk(guide, season, tree))
+    for from, question in guide.outline(season).questions {
+      is_in_season = guide.traits.any(it => it.id == question.trait_id and it.seasons.has(season))
+      for depth in 0..from.size {
+        to = from[..depth]
+        moved = parks.with_outline(guide, season, move(guide, season, from, to))
+        for at, before in arrivals {
+          after = parks.walk(moved, season, trees[at])
+          if not is_within(before.route, to) {
+            expect after == before
+          } else if is_in_season {
+            expect after.species.all(species => before.species.has(species))
+          } else {
+            expect after.route == to
+          }
+        }
+      }
+    }
   }
 }
 
