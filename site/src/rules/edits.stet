@@ -2,6 +2,7 @@
 import unicode
 import ./arrange
 import ./guide { Guide }
+import ./names
 import ./species { Species }
 import ./traits { Season, Trait, max_states }
 
@@ -39,12 +40,10 @@ pub fn put_trait(edit guide: Guide, take trait: Trait) {
   trait.hint = unicode.trim(trait.hint)
   for edit state in trait.states { state.label = unicode.trim(state.label) }
 
-  trait.states.retain(state => not state.label.is_empty())
+  trait.states.retain(state => not names.is_blank(state.label))
   if trait.states.size < 2 { fail Problem.too_few_states }
   if trait.states.size > max_states { fail Problem.too_many_states }
-  if Set.of(trait.states.map(state => unicode.name_key(state.label))).size < trait.states.size {
-    fail Problem.repeated_state
-  }
+  if not names.are_distinct(trait.states.map(state => state.label)) { fail Problem.repeated_state }
 
   give_ids(edit trait, guide)
   if guide.traits.find_where(other => other.id == trait.id) is some(at) {
@@ -77,7 +76,7 @@ pub fn remove_trait(edit guide: Guide, id: Int) {
 
 fn checked_name(typed: Str, taken: [Text]) -> Text {
   name = unicode.trim(typed)
-  if name.is_empty() { fail Problem.no_name }
+  if names.is_blank(name) { fail Problem.no_name }
   if taken.any(other => unicode.name_key(other) == unicode.name_key(name)) {
     fail Problem.name_taken
   }

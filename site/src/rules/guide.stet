@@ -1,5 +1,6 @@
 // All that the naturalist has written: the traits, the species, and an outline for each season.
 import json { Json }
+import ./names
 import ./outline { Outline, max_questions }
 import ./species { Species }
 import ./traits { Season, Trait, max_states }
@@ -46,7 +47,11 @@ fn Guide.holds_together(self) -> Bool {
   states = Set.of(@traits.flat_map(trait => trait.state_ids()))
   Set.of(ids).size == ids.size
     and ids.all(id => 0 < id <= max_id)
+    and not names.is_blank(@title)
+    and names.are_clear(@species.map(species => species.name))
+    and names.are_clear(@traits.map(trait => trait.name))
     and @traits.all(trait => 2 <= trait.states.size <= max_states)
+    and @traits.all(trait => names.are_clear(trait.states.map(state => state.label)))
     and @species.all(species => species.marks.all(state => states.has(state)))
     and @outlines.all((_, outline) => @can_ask(outline))
 }

@@ -1,4 +1,7 @@
-import test_tabs { css, role }
+import json
+import test_tabs { BrowserTab, css, role }
+import ../rules/guide { Guide }
+import ../rules/sample
 import ../steps { open_page, rows }
 
 with test_tabs
@@ -82,4 +85,20 @@ test "a saved guide that's damaged is reported" {
   )
   tab.reload()
   expect tab.has_text(role(:alert), "couldn't be read") and rows(tab).size == 15
+}
+
+fn choose_file(tab: BrowserTab, guide: Guide) {
+  tab.add_file("park.json", "application/json", json.encode(guide).bytes)
+  tab.click("Guide")
+  tab.type(css("input[type=file]"), "park.json")
+}
+
+test "a file in which both leads of a question would read alike isn't opened" {
+  var guide = sample.park
+  guide.traits[0].states[1].label = "Evergreen"
+  tab = open_page()
+  choose_file(tab, guide)
+  expect tab.has_text(role(:alert), "That file isn't a guide")
+  tab.click("Done")
+  expect tab.is_disabled("Undo")
 }
