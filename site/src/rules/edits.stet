@@ -1,7 +1,7 @@
 // Adding, changing and removing species and traits, so that the outlines stay in step with them.
 import unicode
 import ./arrange
-import ./guide { Guide }
+import ./guide { Guide, max_id }
 import ./names
 import ./species { Species }
 import ./traits { Season, Trait, max_states }
@@ -21,7 +21,7 @@ pub fn put_species(edit guide: Guide, take species: Species) {
   if guide.species.find_where(other => other.id == species.id) is some(at) {
     guide.species[at] = species
   } else {
-    guide.species.push(Species { ..species, id: fresh_id(guide) })
+    guide.species.push(Species { ..species, id: fresh_id(guide.ids()) })
   }
 
   forget_missing_states(edit guide)
@@ -84,16 +84,32 @@ fn checked_name(typed: Str, taken: [Text]) -> Text {
   name
 }
 
-fn fresh_id(guide: Guide) -> Int { (guide.ids().max() else unsaved) + 1 }
+// Returns the id after the highest. A file may have left no room there, and then it's the lowest
+// that's free.
+fn fresh_id(taken: [Int]) -> Int {
+  highest = taken.max() else unsaved
+  if 0 <= highest < max_id { return highest + 1 }
+  used = Set.of(taken)
+  for id in 1..=max_id {
+    if not used.has(id) { return id }
+  }
+
+  panic("no guide is large enough to use every id")
+}
 
 // Gives fresh ids to the trait and to each of its states, where the guide doesn't have them yet.
 fn give_ids(edit trait: Trait, guide: Guide) {
-  var next = fresh_id(guide)
+  var taken = guide.ids()
   known_states = guide.find_trait(trait.id)?.state_ids() else []
-  if guide.find_trait(trait.id) is none { trait.id = next }
+  if guide.find_trait(trait.id) is none {
+    trait.id = fresh_id(taken)
+    taken.push(trait.id)
+  }
+
   for edit state in trait.states {
-    next += 1
-    if not known_states.has(state.id) { state.id = next }
+    if known_states.has(state.id) { continue }
+    state.id = fresh_id(taken)
+    taken.push(state.id)
   }
 }
 

@@ -1,6 +1,9 @@
 import json
+import random { Rng }
+import ./flow { Question }
 import ./guide as reader
 import ./fixtures { bark, foliage, leaves, lobed, needles, oak, outline_of, plain, smooth, wood }
+import ./parks { Plan }
 import ./survey
 import ./traits { State }
 
@@ -49,36 +52,101 @@ test "removing a trait keeps the questions that were under it, in every season" 
   }
 }
 
+test "a guide that has the highest id still gives new species, traits and states their own" {
+  var guide = Guide { ..wood([]), species: [Species { ..oak, id: 1_099_511_627_775 }] }
+  thorns = Trait { id: unsaved, name: "Thorns", states: states(["yes", "no"]), seasons: [] }
+  put_trait(edit guide, thorns)
+  put_species(edit guide, Species { id: unsaved, name: "Elm" })
+  expect guide.traits[3].id == 1_099_511_627_776 and guide.traits[3].state_ids() == [4, 5]
+  expect guide.species[1].id == 6
+  expect reader.read(json.encode(guide)) == guide
+}
+
+// Each u8 picks a species, a trait or a branch.
 type Edit =
-  | add_species(marks: u8)
+  | add_species
+  | rename_species(u8, name: u8)
   | drop_species(u8)
-  | restate(trait: u8, kept: u8, added: Bool)
+  | add_trait
+  | restate(u8, added: Bool)
   | drop_trait(u8)
+  | ask(at: u8, trait: u8)
+  | reword(at: u8)
+  | move(from: u8, to: u8)
+  | take_out(at: u8)
+  | clear(at: u8)
+  | borrow(lender: Season)
+  | finish
+  | rebuild
 
-test "whatever is edited, the guide can be saved and read back" (
-  recorded: List<fixtures.Recorded>,
-  growth: List<fixtures.Growth>,
-  steps: List<Edit>,
+test "whatever is edited in a file that was opened, it can be saved and read back" (
+  plan: Plan,
+  steps: List<(Season, Edit)>,
 ) {
-  var guide = fixtures.grown(recorded, growth)
-  for at, step in steps {
-    match step {
-      :add_species(marks) => put_species(edit guide, Species {
-        id: unsaved,
-        name: "New {at}",
-        marks: fixtures.states_in(marks),
-      })
-      :drop_species(which) => remove_species(edit guide, 100 + Int(which) % 4)
-      :restate(which, kept, added) => {
-        // This is a draft from before the other edits, as a second tab might have.
-        var draft = copy [foliage, leaves, bark][which % 3]
-        draft.states.retain(state => fixtures.states_in(kept).has(state.id))
-        if added { draft.states.extend(states(["new", "newer"])) }
-        put_trait(edit guide, draft) catch _ { continue }
-      }
-      :drop_trait(which) => remove_trait(edit guide, 1 + Int(which) % 3)
-    }
-
+  set_time_limit(120s)
+  opened = reader.read(json.encode(parks.park(plan))) else panic("a generated guide is sound")
+  var guide = copy opened
+  var rng = random.new(plan.seed)
+  for at, (season, step) in steps {
+    // The drafts are from before the other edits, as a second tab's might be.
+    take_step(edit guide, opened, season, step, "New {at}", edit rng) catch _ {}
     expect reader.read(json.encode(guide)) == guide
   }
+}
+
+fn take_step(
+  edit guide: Guide,
+  stale: Guide,
+  season: Season,
+  step: Edit,
+  name: Str,
+  edit rng: Rng,
+) {
+  routes = survey.branches(guide, season).map(branch => branch.route)
+  marks = stale.traits.flat_map(trait => parks.draw_states(edit rng, trait))
+  var outline = guide.outline(season)
+  match step {
+    :add_species => return put_species(edit guide, Species { id: unsaved, name, marks })
+    :rename_species(which, number) => {
+      draft = Species { ..picked(stale.species, which), name: " tree {number % 12}", marks }
+      return put_species(edit guide, draft)
+    }
+    :drop_species(which) => return remove_species(edit guide, picked(guide.species, which).id)
+    :add_trait => {
+      draft = Trait { id: unsaved, name, states: states(["yes", "no"]), seasons: [season] }
+      return put_trait(edit guide, draft)
+    }
+    :restate(which, added) => {
+      var draft = picked(stale.traits, which)
+      draft.states.retain(state => marks.has(state.id))
+      if added { draft.states.extend(states(["new", " ", "form 1"])) }
+      return put_trait(edit guide, draft)
+    }
+    :drop_trait(which) => return remove_trait(edit guide, picked(guide.traits, which).id)
+    :ask(at, which) => {
+      question = Question { trait_id: picked(stale.traits, which).id, first: marks }
+      outline = arrange.ask(guide, season, picked(routes, at), question)
+    }
+    :reword(at) => {
+      question = outline.questions.get(picked(routes, at)) else return
+      outline =
+        arrange.reword(guide, season, picked(routes, at), Question { ..question, first: marks })
+    }
+    :move(from, to) =>
+      outline = arrange.move(guide, season, picked(routes, from), picked(routes, to))
+    :take_out(at) => outline = arrange.take_out(guide, season, picked(routes, at))
+    :clear(at) => outline.clear_from(picked(routes, at))
+    :borrow(lender) => outline = arrange.borrow(guide, season, lender)
+    :finish => outline = arrange.finish(guide, season)
+    :rebuild => outline = arrange.rebuild(guide, season)
+  }
+
+  guide.outlines[season] = outline
+}
+
+type NothingToPick {}
+
+fn picked<T: Copy>(items: [T], which: u8) -> T {
+  if items.is_empty() { fail NothingToPick {} }
+  items[Int(which) % items.size]
 }

@@ -39,8 +39,8 @@ pub fn read(text: Str) -> Guide? {
   if guide.holds_together() { guide } else { none }
 }
 
-// This leaves room above it for new ids.
-const max_id = 1 << 40
+// Ids are from 1 to this, which any reader of JSON holds exactly.
+pub const max_id = 1 << 40
 
 fn Guide.holds_together(self) -> Bool {
   ids = @ids()

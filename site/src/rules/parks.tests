@@ -10,13 +10,20 @@ pub type TraitCount = Int where 1 <= it <= 5
 pub type SpeciesCount = Int where 0 <= it <= 9
 pub type QuestionCount = Int where 0 <= it <= 14
 
-// A guide's sizes, which shrink when a test fails, and a seed for the rest of it.
-pub data Plan { seed: u64, traits: TraitCount, species: SpeciesCount, questions: QuestionCount }
+// A guide's sizes, which shrink when a test fails, and a seed for the rest of it. High ids are
+// among the last hundred that a file may have.
+pub data Plan {
+  seed: u64,
+  traits: TraitCount,
+  species: SpeciesCount,
+  questions: QuestionCount,
+  has_high_ids: Bool,
+}
 
 // Each trait has its own states and seasons, and each season has its own outline.
 pub fn park(plan: Plan) -> Guide {
   var rng = random.new(plan.seed)
-  var ids = List.filled_by(100, at => at + 1)
+  var ids = List.filled_by(100, at => if plan.has_high_ids { (1 << 40) - at } else { at + 1 })
   rng.shuffle(edit ids)
   traits = List.filled_by(plan.traits, at => draw_trait(edit rng, at, ids[at * 10..]))
   species = List.filled_by(plan.species, at => Species {

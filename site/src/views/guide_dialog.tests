@@ -102,3 +102,17 @@ test "a file in which both leads of a question would read alike isn't opened" {
   tab.click("Done")
   expect tab.is_disabled("Undo")
 }
+
+test "a species that's added to a file with the highest id is still there after a reload" {
+  var guide = Guide { ..sample.park, title: "Mill Woods" }
+  guide.species[0].id = 1_099_511_627_776
+  tab = open_page()
+  choose_file(tab, guide)
+  tab.click("Replace")
+  tab.click(role(:tab, "Species"))
+  tab.click("Add species")
+  tab.type("Name", "Elm")
+  tab.click("Save")
+  tab.reload()
+  expect tab.texts(css("h1")) == ["Mill Woods"] and tab.texts(css("dd"))[0] == "0 of 19"
+}
