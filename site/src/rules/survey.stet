@@ -1,11 +1,12 @@
 // Pours the species down an outline, and says what becomes of each branch.
 import ./flow { Answer, Side }
 import ./guide { Guide }
-import ./outline { Outline, Route }
+import ./outline { Outline, Route, is_within }
 import ./species { Species }
 import ./specimen { Specimen }
 import ./suggest { Suggestion }
 import ./traits { Season, Trait }
+import ./written
 
 pub type Status =
   | asks           // It has a question that a visitor can answer.
@@ -33,6 +34,7 @@ pub type Branch {
 // Returns every branch of a season's key, each followed by those under it.
 pub fn branches(guide: Guide, season: Season) -> List<Branch> {
   claim every branch in result { is_sound(branch, guide, season) }
+  claim is_whole(result, [])
 
   // However its variable and unknown traits turn out, a real tree leads to the end of a branch.
   claim every tree: Specimen {
@@ -50,7 +52,10 @@ fn branches_from(
   trail: List<Answer>,
 ) -> List<Branch> {
   proved require specimen.is_about(trail, guide.traits)
+  proved require written.is_trail_to(guide, season, route, trail)
+  proved require identical(outline, guide.outline(season))
   claim every branch in result { is_sound(branch, guide, season) }
+  claim is_whole(result, route)
   claim every tree: Specimen {
     if specimen.is_complete(tree, guide.traits) and specimen.gives(tree, trail) {
       reaches_an_end(tree, result)
@@ -87,13 +92,35 @@ pub fn Branch.is_reachable(self, season: Season) -> Bool {
   @trail.all(given => given.trait.is_visible(season))
 }
 
-// A branch has just the species that could give its answers, and asks or suggests nothing that's
-// out of season without saying so.
+// A branch has the question that she wrote there, the answers that lead to it, and just the species
+// that could give those. It asks or suggests nothing that's out of season without saying so.
 pub spec fn is_sound(branch: Branch, guide: Guide, season: Season) -> Bool {
-  branch.species == flow.remaining(guide.species, branch.trail)
+  branch.asked == written.trait_at(guide, season, branch.route)
+    and written.is_trail_to(guide, season, branch.route, branch.trail)
+    and branch.species == flow.remaining(guide.species, branch.trail)
     and specimen.is_about(branch.trail, guide.traits)
     and (every it in branch.suggestions { it.trait.seasons.has(season) })
     and (branch.status == :asks) == (branch.asked is some(trait) and trait.seasons.has(season))
+}
+
+// These are all the branches from `top` down, in the outline's order.
+pub spec fn is_whole(found: [Branch], top: [Side]) -> Bool {
+  found.size > 0
+    and found[0].route == top
+    and (every branch in found { is_within(branch.route, top) })
+    and (every branch in found {
+      branch.asked is none
+        or (has_route(found, branch.route + [:a]) and has_route(found, branch.route + [:b]))
+    })
+    and every later in 0..found.size {
+      every earlier in 0..later {
+        written.comes_before(found[earlier].route, found[later].route)
+      }
+    }
+}
+
+pub spec fn has_route(found: [Branch], route: [Side]) -> Bool {
+  any branch in found { branch.route == route }
 }
 
 spec fn reaches_an_end(tree: Specimen, found: [Branch]) -> Bool {
