@@ -115,7 +115,7 @@ fn give_ids(edit trait: Trait, guide: Guide) {
 
 // An id may be given out again, so nothing can be left that refers to a state which has gone.
 fn forget_missing_states(edit guide: Guide) {
-  states = Set.of(guide.traits.flat_map(trait => trait.state_ids()))
+  states = guide.state_ids()
   for edit species in guide.species { species.marks.retain(state => states.has(state)) }
 
   for _, edit outline in guide.outlines {

@@ -4,6 +4,7 @@ import ./names
 import ./outline { Outline, max_questions }
 import ./species { Species }
 import ./traits { Season, Trait, max_states }
+import ./valid
 
 pub data Guide is Json {
   title: Text,
@@ -30,11 +31,52 @@ pub fn Guide.season_changed_from(self, other: Guide) -> Season? {
 
 // The ids of all its species, traits and states.
 pub fn Guide.ids(self) -> List<Int> {
-  @species.map(species => species.id) + @traits.flat_map(trait => [trait.id] + trait.state_ids())
+  claim every id: Int {
+    result.has(id)
+      == ((any it in @species { it.id == id }) or any trait in @traits { valid.uses(trait, id) })
+  }
+
+  claim (result.all_distinct(id => id) and every id in result { 0 < id <= max_id })
+    == valid.has_own_ids(@species, @traits)
+
+  var ids = @species.map(species => species.id)
+  for at, trait in @traits {
+    invariant every id: Int {
+      ids.has(id)
+        == ((any it in @species { it.id == id })
+          or any done in @traits[..at] { valid.uses(done, id) })
+    }
+
+    invariant (ids.all_distinct(id => id) and every id in ids { 0 < id <= max_id })
+      == valid.has_own_ids(@species, @traits[..at])
+
+    ids.push(trait.id)
+    ids.extend(trait.state_ids())
+  }
+
+  ids
+}
+
+pub fn Guide.state_ids(self) -> Set<Int> {
+  claim every id: Int { result.has(id) == valid.is_state(id, @traits) }
+
+  var ids = Set<Int>()
+  for at, trait in @traits {
+    invariant every id: Int { ids.has(id) == valid.is_state(id, @traits[..at]) }
+
+    for state in trait.states { ids.add(state.id) }
+  }
+
+  ids
 }
 
 // Reads a guide that was saved as JSON. Returns none if it's damaged, or doesn't hold together.
 pub fn read(text: Str) -> Guide? {
+  claim if result is some(guide) { valid.is_guide(guide) }
+  claim if json.try_decode<Guide>(text) is some(guide) and valid.is_guide(guide) {
+    identical(result, some(guide))
+  }
+
   guide = try json.try_decode<Guide>(text)
   if guide.holds_together() { guide } else { none }
 }
@@ -43,8 +85,10 @@ pub fn read(text: Str) -> Guide? {
 pub const max_id = 1 << 40
 
 fn Guide.holds_together(self) -> Bool {
+  claim result == valid.is_guide(self)
+
   ids = @ids()
-  states = Set.of(@traits.flat_map(trait => trait.state_ids()))
+  states = @state_ids()
   Set.of(ids).size == ids.size
     and ids.all(id => 0 < id <= max_id)
     and not names.is_blank(@title)
@@ -57,8 +101,16 @@ fn Guide.holds_together(self) -> Bool {
 }
 
 fn Guide.can_ask(self, outline: Outline) -> Bool {
+  claim result == valid.is_outline(outline, @traits)
+
   outline.questions.size <= max_questions and outline.questions.all((route, question) => {
     has_parent = route.is_empty() or outline.questions.has(route[..route.size - 1])
     has_parent and @find_trait(question.trait_id) is not none
   })
+}
+
+// What's saved is read back as it was.
+pub proof fn reads_back(guide: Guide) {
+  require valid.is_guide(guide)
+  claim read(json.encode(guide)) == guide
 }
