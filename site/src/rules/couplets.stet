@@ -6,8 +6,21 @@ import ./survey { Branch }
 import ./traits { Season, Trait }
 import ./words
 
-// A lead sends the visitor to the couplet `goes_to`, or else ends with its species.
-pub data Lead { side: Side, wording: Text, goes_to: Int?, species: List<Species> }
+// A lead is for a tree that shows a state with one of its `labels`. It sends the visitor to the
+// couplet `goes_to`, or else ends with its species.
+pub data Lead { side: Side, labels: List<Text>, goes_to: Int?, species: List<Species> }
+
+pub fn Lead.wording(self) -> Text {
+  claim if @labels.size > 0 { words.says(result, @labels, "or") }
+
+  words.choices(@labels)
+}
+
+pub fn Lead.names(self) -> Text {
+  claim words.says(result, @species.map(species => species.name), "or")
+
+  words.listed(@species.map(species => species.name), "or")
+}
 
 pub data Couplet { key number: Int, route: Route, trait: Trait, leads: List<Lead> }
 
@@ -18,26 +31,96 @@ pub fn numbered(branches: [Branch], season: Season) -> List<Couplet> {
     couplet.number == at + 1 and couplet.trait.seasons.has(season)
   }
 
+  claim is_key_to(result, branches, season)
+
   var couplets = List<Couplet>()
   asking = branches.filter(branch => is_printed(branch, season))
+  proof filter_same(
+    branches,
+    branch => is_printed(branch, season),
+    branch => is_answerable(branch, season),
+  )
   numbers = Map.of_pairs(List.filled_by(asking.size, at => (asking[at].route, at + 1)))
   by_route = Map.of(branches, branch => (branch.route, branch))
-  for at, branch in asking {
-    trait = branch.asked else panic("a printed branch has a question")
-    leads = Side.all.map(side => {
-      under = by_route[copy branch.route + [side]]
-      Lead {
-        side,
-        wording: wording(under),
-        goes_to: numbers.get(under.route),
-        species: under.species,
-      }
-    })
+  prove every route, number in numbers {
+    1 <= number <= asking.size and asking[number - 1].route == route
+  }
 
-    couplets.push(Couplet { number: at + 1, route: branch.route, trait, leads })
+  prove every branch in asking { numbers.has(branch.route) }
+  prove every route, under in by_route {
+    any branch in branches { branch.route == route and identical(branch, under) }
+  }
+
+  for at, branch in asking {
+    invariant couplets.size == at
+    invariant every done, couplet in couplets {
+      is_couplet(couplet, asking[done], branches, asking)
+    }
+
+    trait = branch.asked else panic("a printed branch has a question")
+    a = lead_to(by_route[copy branch.route + [:a]], :a, numbers)
+    b = lead_to(by_route[copy branch.route + [:b]], :b, numbers)
+    prove is_lead(a, branch.route, :a, branches, asking)
+    prove is_lead(b, branch.route, :b, branches, asking)
+    couplets.push(Couplet { number: at + 1, route: branch.route, trait, leads: [a, b] })
   }
 
   couplets
+}
+
+fn lead_to(under: Branch, side: Side, numbers: Map<Route, Int>) -> Lead {
+  Lead { side, labels: labels(under), goes_to: numbers.get(under.route), species: under.species }
+}
+
+// The key has a couplet for each question that a visitor can get to and answer, in the same order.
+pub spec fn is_key_to(key: [Couplet], branches: [Branch], season: Season) -> Bool {
+  asking = branches.filter(branch => is_answerable(branch, season))
+  key.size == asking.size
+    and every at, couplet in key { is_couplet(couplet, asking[at], branches, asking) }
+}
+
+pub spec fn is_couplet(
+  couplet: Couplet,
+  branch: Branch,
+  branches: [Branch],
+  asking: [Branch],
+) -> Bool {
+  couplet.route == branch.route
+    and couplet.trait == branch.asked
+    and couplet.leads.size == 2
+    and is_lead(couplet.leads[0], branch.route, :a, branches, asking)
+    and is_lead(couplet.leads[1], branch.route, :b, branches, asking)
+}
+
+pub spec fn is_answerable(branch: Branch, season: Season) -> Bool {
+  branch.asked is some(trait)
+    and trait.seasons.has(season)
+    and every given in branch.trail { given.trait.seasons.has(season) }
+}
+
+// A lead has the labels and the species of the branch under its answer. It goes to that branch's
+// couplet, if there is one.
+pub spec fn is_lead(
+  lead: Lead,
+  from: [Side],
+  side: Side,
+  branches: [Branch],
+  asking: [Branch],
+) -> Bool {
+  to = from + [side]
+  lead.side == side
+    and (any under in branches { is_made_from(lead, under, to) })
+    and if lead.goes_to is some(number) {
+      1 <= number <= asking.size and asking[number - 1].route == to
+    } else {
+      every branch in asking { branch.route != to }
+    }
+}
+
+pub spec fn is_made_from(lead: Lead, under: Branch, route: [Side]) -> Bool {
+  under.route == route
+    and lead.species == under.species
+    and if under.trail.last() is some(given) { words.are_labels(lead.labels, given, under.species) }
 }
 
 fn is_printed(branch: Branch, season: Season) -> Bool {
@@ -46,6 +129,9 @@ fn is_printed(branch: Branch, season: Season) -> Bool {
 
 // Says what a visitor sees who gives the last answer on the way to a branch.
 pub fn wording(branch: Branch) -> Text {
-  given = branch.trail.last() else return ""
-  words.states(given, branch.species)
+  if branch.trail.is_empty() { "" } else { words.choices(labels(branch)) }
+}
+
+fn labels(branch: Branch) -> List<Text> {
+  words.labels(branch.trail.last() else return [], branch.species)
 }

@@ -5,7 +5,7 @@ import ./parks { Arrival, Plan, Tree }
 fn printed(guide: Guide, season: Season) -> List<Text> {
   numbered(survey.branches(guide, season), season).flat_map(couplet => couplet.leads.map(lead => {
     target = if lead.goes_to is some(number) { "{number}" } else { names(lead.species).join("/") }
-    "{couplet.number}{lead.side.name} {couplet.trait.name} {lead.wording}: {target}"
+    "{couplet.number}{lead.side.name} {couplet.trait.name} {lead.wording()}: {target}"
   }))
 }
 
@@ -46,7 +46,7 @@ test "the printed key takes a visitor where the outline does, by its words and n
 fn read_through(key: [Couplet], number: Int, tree: Tree) -> Arrival {
   couplet = key[number - 1]
   seen = couplet.trait.states.filter(state => tree.shown.has(state.id))[0].label
-  fitting = couplet.leads.filter(lead => lead.wording.contains(seen))
+  fitting = couplet.leads.filter(lead => lead.wording().contains(seen))
   expect fitting.size == 1
   lead = fitting[0]
   next = lead.goes_to

@@ -22,6 +22,11 @@ pub spec fn is_of(tree: Specimen, species: Species, traits: [Trait]) -> Bool {
   }
 }
 
+// The state is one that's recorded for the species, or else nothing is known of the trait.
+pub spec fn may_show(species: Species, trait: Trait, state: Int) -> Bool {
+  species.marks.has(state) or every it in trait.states { not species.marks.has(it.id) }
+}
+
 // Every answer on the trail is true of the tree.
 pub spec fn gives(tree: Specimen, trail: [Answer]) -> Bool {
   every given in trail {

@@ -38,5 +38,13 @@ pub fn Trait.state_ids(self) -> List<Int> { @states.map(state => state.id) }
 
 // Returns the labels of those of its states that are among `ids`, in the trait's own order.
 pub fn Trait.labels(self, ids: [Int]) -> List<Text> {
+  claim every state in @states {
+    if ids.has(state.id) { result.has(state.label) }
+  }
+
+  claim every label in result {
+    any state in @states { state.label == label and ids.has(state.id) }
+  }
+
   @states.filter(state => ids.has(state.id)).map(state => state.label)
 }

@@ -1,22 +1,60 @@
 // Lists, as they're said in a sentence.
 import ./flow { Answer }
 import ./species { Species }
+import ./specimen
 
 // Returns "a", "a or b" or "a, b or c", with `last` in the place of "or".
 pub fn listed(items: [Text], last: Str) -> Text {
+  claim says(result, items, last)
+
   if items.size <= 1 { return items.join("") }
   "{items[..items.size - 1].join(", ")} {last} {items[items.size - 1]}"
 }
 
-// Lists the states of an answer. To keep it short, that's only those which one of its `followers`
-// could show, unless it has none.
-pub fn states(given: Answer, followers: [Species]) -> Text {
-  if given.states.is_empty() { return "none of these" }
+// The text has each of the items in turn, with commas between all but the last two.
+pub spec fn says(text: Str, items: [Text], last: Str) -> Bool {
+  if items.size == 0 { return text == "" }
+  if items.size == 1 { return text == items[0] }
+  text == items[..items.size - 1].join(", ") + " " + last + " " + items[items.size - 1]
+}
+
+// Lists the states of an answer.
+pub fn states(given: Answer, followers: [Species]) -> Text { choices(labels(given, followers)) }
+
+pub fn choices(offered: [Text]) -> Text {
+  claim if offered.size == 0 { result == "none of these" } else { says(result, offered, "or") }
+
+  if offered.is_empty() { "none of these" } else { listed(offered, "or") }
+}
+
+// Returns the labels of an answer's states. To keep it short, that's only those which one of its
+// `followers` could show, unless it has none.
+pub fn labels(given: Answer, followers: [Species]) -> List<Text> {
+  claim are_labels(result, given, followers)
+
   shown = given.states.filter(state => {
     followers.is_empty() or followers.any(species => species.could_show(given.trait, state))
   })
 
-  listed(given.trait.labels(shown), "or")
+  prove every state: Int { shown.has(state) == is_offered(state, given, followers) }
+  given.trait.labels(shown)
+}
+
+pub spec fn are_labels(offered: [Text], given: Answer, followers: [Species]) -> Bool {
+  (every state in given.trait.states {
+    if is_offered(state.id, given, followers) { offered.has(state.label) }
+  })
+    and every label in offered {
+      any state in given.trait.states {
+        state.label == label and is_offered(state.id, given, followers)
+      }
+    }
+}
+
+pub spec fn is_offered(state: Int, given: Answer, followers: [Species]) -> Bool {
+  given.states.has(state)
+    and (followers.size == 0
+      or any species in followers { specimen.may_show(species, given.trait, state) })
 }
 
 expect listed([], "or") == "" and listed(["a"], "or") == "a"

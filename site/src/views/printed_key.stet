@@ -4,7 +4,6 @@ import unicode
 import ../notebook
 import ../rules/couplets { Couplet, Lead }
 import ../rules/outline
-import ../rules/words
 import ./leaf { Leaf }
 
 pub view PrintScreen() {
@@ -68,7 +67,7 @@ view CoupletText(couplet: Couplet) {
     for lead in couplet.leads key lead.side {
       <p class="choice">
         <b class="label">"{couplet.number}{lead.side.name} "</b>
-        <span class="wording">"{couplet.trait.name} {lead.wording} "</span>
+        <span class="wording">"{couplet.trait.name} {lead.wording()} "</span>
         <Destination lead={lead}/>
       </p>
     }
@@ -85,7 +84,7 @@ view Destination(lead: Lead) {
     } else if lead.species.is_empty() {
       <i>"not in this key"</i>
     } else {
-      <b>{words.listed(lead.species.map(species => species.name), "or")}</b>
+      <b>{lead.names()}</b>
       if lead.species.size == 1 { <Leaf species={lead.species[0]}/> }
     }
   </span>

@@ -48,8 +48,8 @@ view Fork(couplet: Couplet, on.choose: Side) {
   <p class="hint">{couplet.trait.hint}</p>
   <div class="ways">
     for lead in couplet.leads key lead.side {
-      <button class="plain way" aria-label={lead.wording} on.click={on.choose(lead.side)}>
-        {lead.wording}
+      <button class="plain way" aria-label={lead.wording()} on.click={on.choose(lead.side)}>
+        {lead.wording()}
         <Leaves species={lead.species} most={12}/>
       </button>
     }
