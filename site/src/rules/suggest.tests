@@ -3,6 +3,7 @@ import ./fixtures {
 }
 import ./parks { Plan }
 import ./survey
+import ./traits { State }
 
 const all_traits: List<Trait> = [foliage, leaves, bark]
 
@@ -52,6 +53,19 @@ test "a question that's been answered isn't suggested again" {
 
 test "there's nothing to ask about one species, or none" {
   expect suggested(:summer, [sassafras]).is_empty() and suggested(:summer, []).is_empty()
+}
+
+test "two species that differ only in the last of eight states are still told apart" {
+  color = Trait {
+    id: 5,
+    name: "Color",
+    states: List.filled_by(8, at => State { id: 51 + at, label: "shade {at}" }),
+    seasons: [:summer],
+  }
+
+  here = [Species { ..oak, marks: color.state_ids()[..7] }, Species { ..beech, marks: [58] }]
+  [only] = suggestions([color], :summer, here, []) else panic("expected one")
+  expect only.is_decisive and only.a.size == 1 and only.b.size == 1
 }
 
 test "something decisive is found whenever a visible trait tells any two species apart" (

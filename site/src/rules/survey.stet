@@ -5,7 +5,9 @@ import ./outline { Outline, Route, is_within }
 import ./species { Species }
 import ./specimen { Specimen }
 import ./suggest { Suggestion }
+import ./telling
 import ./traits { Season, Trait }
+import ./valid
 import ./written
 
 pub type Status =
@@ -35,6 +37,9 @@ pub type Branch {
 pub fn branches(guide: Guide, season: Season) -> List<Branch> {
   claim every branch in result { is_sound(branch, guide, season) }
   claim is_whole(result, [])
+  claim if valid.is_guide(guide) {
+    every branch in result { is_well_judged(branch, guide, season) }
+  }
 
   // However its variable and unknown traits turn out, a real tree leads to the end of a branch.
   claim every tree: Specimen {
@@ -56,6 +61,10 @@ fn branches_from(
   proved require identical(outline, guide.outline(season))
   claim every branch in result { is_sound(branch, guide, season) }
   claim is_whole(result, route)
+  claim if valid.is_guide(guide) {
+    every branch in result { is_well_judged(branch, guide, season) }
+  }
+
   claim every tree: Specimen {
     if specimen.is_complete(tree, guide.traits) and specimen.gives(tree, trail) {
       reaches_an_end(tree, result)
@@ -74,6 +83,7 @@ fn branches_from(
     return [fork] + under_a + under_b
   }
 
+  proof has_states_left(guide, season, route, trail, species)
   suggestions = suggest.suggestions(guide.traits, season, species, trail)
   [Branch { route, trail, species, asked: none, suggestions, status: ending(species, suggestions) }]
 }
@@ -101,6 +111,50 @@ pub spec fn is_sound(branch: Branch, guide: Guide, season: Season) -> Bool {
     and specimen.is_about(branch.trail, guide.traits)
     and (every it in branch.suggestions { it.trait.seasons.has(season) })
     and (branch.status == :asks) == (branch.asked is some(trait) and trait.seasons.has(season))
+}
+
+// Species are lookalikes just when no trait in season always tells any two of them apart. Where a
+// branch has no question, one is suggested about each trait in season that could help.
+pub spec fn is_well_judged(branch: Branch, guide: Guide, season: Season) -> Bool {
+  is_open = branch.asked is none and branch.species.size > 1
+  can_go_on = telling.can_tell_apart(branch.species, guide.traits, season, branch.trail)
+  (branch.status == :lookalikes) == (is_open and not can_go_on)
+    and (branch.status == :unfinished) == (is_open and can_go_on)
+    and every trait in guide.traits {
+      if is_open
+          and trait.seasons.has(season)
+          and telling.could_help(trait, branch.species, branch.trail) {
+        any it in branch.suggestions { it.trait == trait }
+      }
+    }
+}
+
+// Answers add up, so a species that could give the last one about a trait could give them all.
+proof fn has_states_left(
+  guide: Guide,
+  season: Season,
+  route: [Side],
+  trail: [Answer],
+  here: [Species],
+) {
+  require written.is_trail_to(guide, season, route, trail)
+    and specimen.is_about(trail, guide.traits)
+  require every species in here {
+    every given in trail { flow.could_give(species, given) }
+  }
+
+  claim if valid.is_guide(guide) { telling.are_possible(here, guide.traits, trail) }
+
+  if not valid.is_guide(guide) { return }
+  prove every trait in guide.traits { telling.are_possible_for(trait, here, trail) } by {
+    if trail.find_last_where(given => given.trait.id == trait.id) is some(last) {
+      prove trail[last].trait == trait
+      prove every state in trail[last].states { written.is_open(trait, state, trail) }
+    } else {
+      prove every state in trait.states { written.is_open(trait, state.id, trail) }
+      prove written.is_open(trait, trait.states[0].id, trail)
+    }
+  }
 }
 
 // These are all the branches from `top` down, in the outline's order.
