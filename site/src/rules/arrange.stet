@@ -1,16 +1,19 @@
 // The ways to nest and move questions. Each returns the season's new outline, or is refused.
 import ./flow { Answer, Question, Side }
 import ./guide { Guide }
-import ./outline { Outline, Route, is_within, max_questions }
+import ./outline { Outline, Route, is_within, max_questions, place_after_swap }
 import ./species { Species }
 import ./suggest
 import ./traits { Season, Trait }
+import ./valid
 
 pub type Refusal = no_such_branch | inside_itself | too_many_questions
 
 // Asks a question at a branch. Whatever was asked there before moves down under both answers, as
 // far as it still helps.
 pub fn ask(guide: Guide, season: Season, route: [Side], question: Question) -> Outline {
+  claim if succeeds and valid.is_guide(guide) { valid.is_outline(result, guide.traits) }
+
   var layout = Layout.at(guide, season, route)
   layout.ask(route, trail_to(guide, layout.before, route), question, [route], [route])
   layout.after
@@ -18,6 +21,8 @@ pub fn ask(guide: Guide, season: Season, route: [Side], question: Question) -> O
 
 // Changes which states go with each of a question's answers, and leaves the rest as it is.
 pub fn reword(guide: Guide, season: Season, route: [Side], question: Question) -> Outline {
+  claim if succeeds and valid.is_guide(guide) { valid.is_outline(result, guide.traits) }
+
   var outline = guide.outline(season)
   if outline.questions.get(route)?.trait_id != question.trait_id { fail Refusal.no_such_branch }
   outline.questions[route] = question
@@ -26,6 +31,8 @@ pub fn reword(guide: Guide, season: Season, route: [Side], question: Question) -
 
 // Removes one question, and closes the gap with those under it that still help.
 pub fn take_out(guide: Guide, season: Season, route: [Side]) -> Outline {
+  claim if succeeds and valid.is_guide(guide) { valid.is_outline(result, guide.traits) }
+
   var layout = Layout.at(guide, season, route)
   layout.refit(route, trail_to(guide, layout.before, route), [route + [:a], route + [:b]])
   layout.after
@@ -33,6 +40,8 @@ pub fn take_out(guide: Guide, season: Season, route: [Side]) -> Outline {
 
 // Returns another season's outline, with just the questions that still help in this one.
 pub fn borrow(guide: Guide, season: Season, lender: Season) -> Outline {
+  claim if succeeds and valid.is_guide(guide) { valid.is_outline(result, guide.traits) }
+
   var layout = Layout { guide, season, before: guide.outline(lender), after: Outline {} }
   layout.refit([], [], [[]])
   layout.after
@@ -50,6 +59,15 @@ pub fn landing(outline: Outline, from: [Side], to: [Side]) -> Landing {
 // Moved to a branch above it, a question is asked first there. Anywhere else, it takes along those
 // under it, and changes places with whatever was there.
 pub fn move(guide: Guide, season: Season, from: [Side], to: [Side]) -> Outline {
+  claim if succeeds and valid.is_guide(guide) { valid.is_outline(result, guide.traits) }
+
+  // Moving a question across loses none.
+  claim if succeeds and not is_within(from, to) {
+    every route, question in guide.outline(season).questions {
+      result.questions.get(place_after_swap(route, from, to)) == question
+    }
+  }
+
   var outline = guide.outline(season)
   question = outline.questions.get(from) else fail Refusal.no_such_branch
   _ = trail_to(guide, outline, to)
@@ -64,6 +82,7 @@ pub fn move(guide: Guide, season: Season, from: [Side], to: [Side]) -> Outline {
 
 // Takes the best suggestion at every unfinished branch, until none is left.
 pub fn finish(guide: Guide, season: Season) -> Outline {
+  claim if succeeds and valid.is_guide(guide) { valid.is_outline(result, guide.traits) }
   claim if succeeds {
     only_adds_in_season(guide.outline(season), result, guide, season)
   }
@@ -75,6 +94,7 @@ pub fn finish(guide: Guide, season: Season) -> Outline {
 
 // Returns an outline that's made of suggestions alone.
 pub fn rebuild(guide: Guide, season: Season) -> Outline {
+  claim if succeeds and valid.is_guide(guide) { valid.is_outline(result, guide.traits) }
   claim if succeeds { only_adds_in_season(Outline {}, result, guide, season) }
 
   var outline = Outline {}
@@ -90,6 +110,7 @@ fn finish_from(
   trail: [Answer],
 ) {
   claim only_adds_in_season(old outline, outline, guide, season)
+  claim if has_room_at(route, old outline, guide) { valid.is_outline(outline, guide.traits) }
 
   if not outline.questions.has(route) {
     here = flow.remaining(guide.species, trail)
@@ -104,6 +125,8 @@ fn finish_from(
   if not trait.is_visible(season) { return }
   for side in Side.all {
     invariant only_adds_in_season(old outline, outline, guide, season)
+    invariant outline.questions.has(route)
+    invariant if has_room_at(route, old outline, guide) { valid.is_outline(outline, guide.traits) }
 
     given = flow.answer(trail, trait, question.first, side)
     finish_from(edit outline, guide, season, route + [side], trail + [given])
@@ -126,12 +149,19 @@ pub spec fn only_adds_in_season(
     })
 }
 
+// The outline is valid, and a question at this route would be part of it.
+spec fn has_room_at(route: [Side], outline: Outline, guide: Guide) -> Bool {
+  valid.is_outline(outline, guide.traits) and valid.is_branch(route, outline)
+}
+
 fn put(edit outline: Outline, route: [Side], question: Question) {
   if outline.questions.size >= max_questions { fail Refusal.too_many_questions }
   outline.questions[route] = question
 }
 
 fn trail_to(guide: Guide, outline: Outline, route: [Side]) -> List<Answer> {
+  claim if succeeds { valid.is_branch(route, outline) }
+
   var trail = List<Answer>()
   for depth, side in route {
     question = outline.questions.get(route[..depth]) else fail Refusal.no_such_branch
@@ -151,6 +181,15 @@ fn Layout.at(guide: Guide, season: Season, route: [Side]) -> Layout {
   Layout { guide, season, before: guide.outline(season), after }
 }
 
+// The new outline has only gained questions, and is still valid.
+spec fn grows_at(route: [Side], earlier: Layout, later: Layout) -> Bool {
+  identical(later.guide, earlier.guide)
+    and (every kept, _ in earlier.after.questions { later.after.questions.has(kept) })
+    and if has_room_at(route, earlier.after, earlier.guide) {
+      valid.is_outline(later.after, later.guide.traits)
+    }
+}
+
 // Puts a question at `route`, and refits old branches under each of its answers.
 fn Layout.ask(
   edit self,
@@ -160,6 +199,8 @@ fn Layout.ask(
   for_a: [Route],
   for_b: [Route],
 ) fails Refusal {
+  claim grows_at(route, old self, self)
+
   trait = @guide.find_trait(question.trait_id) else fail Refusal.no_such_branch
   put(edit @after, route, question)
   @refit(route + [:a], trail + [flow.answer(trail, trait, question.first, :a)], for_a)
@@ -170,6 +211,8 @@ fn Layout.ask(
 // another. It leaves out any question that's out of season, or that no longer helps to divide the
 // species.
 fn Layout.refit(edit self, route: [Side], trail: [Answer], waiting: [Route]) fails Refusal {
+  claim grows_at(route, old self, self)
+
   here = flow.remaining(@guide.species, trail)
   if here.size <= 1 { return }
   [next, ..] = waiting else return

@@ -1,5 +1,6 @@
 // What a guide has to be like to be read back, for claims about the reader and the edits.
 import unicode
+import ./flow { Side }
 import ./guide { Guide, max_id }
 import ./outline { Outline, max_questions }
 import ./species { Species }
@@ -71,10 +72,19 @@ pub spec fn is_state(id: Int, traits: [Trait]) -> Bool {
   }
 }
 
-// Each question is at the start or under another, and is about one of the traits.
 pub spec fn is_outline(outline: Outline, traits: [Trait]) -> Bool {
-  outline.questions.size <= max_questions and every route, question in outline.questions {
-    (route.size == 0 or outline.questions.has(route[..route.size - 1]))
-      and any trait in traits { trait.id == question.trait_id }
-  }
+  outline.questions.size <= max_questions
+    and is_joined(outline)
+    and every _, question in outline.questions {
+      any trait in traits { trait.id == question.trait_id }
+    }
+}
+
+// Each question is at the start, or under another.
+pub spec fn is_joined(outline: Outline) -> Bool {
+  every route, _ in outline.questions { is_branch(route, outline) }
+}
+
+pub spec fn is_branch(route: [Side], outline: Outline) -> Bool {
+  route.size == 0 or outline.questions.has(route[..route.size - 1])
 }
