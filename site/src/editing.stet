@@ -15,11 +15,7 @@ pub fn save_species(species: Species) -> Text? {
 }
 
 pub fn set_mark(species_id: Int, state: Int, is_marked: Bool) {
-  notebook.change(guide => {
-    if edit guide.species.first_where(it => it.id == species_id) is some(species) {
-      species.set_mark(state, is_marked)
-    }
-  })
+  notebook.change(guide => edits.set_mark(edit guide, species_id, state, is_marked))
 }
 
 pub fn remove_species(species: Species) {
@@ -37,11 +33,7 @@ pub fn save_trait(trait: Trait) -> Text? {
 }
 
 pub fn toggle_season(trait_id: Int, season: Season) {
-  notebook.change(guide => {
-    if edit guide.traits.first_where(it => it.id == trait_id) is some(trait) {
-      trait.toggle_season(season)
-    }
-  })
+  notebook.change(guide => edits.toggle_season(edit guide, trait_id, season))
 }
 
 pub fn remove_trait(trait: Trait) {

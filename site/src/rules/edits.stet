@@ -5,6 +5,7 @@ import ./guide { Guide, max_id }
 import ./names
 import ./species { Species }
 import ./traits { Season, Trait, max_states }
+import ./valid
 
 // The id of a species, a trait or a state that hasn't been saved. It's given a real one then.
 pub const unsaved = 0
@@ -13,6 +14,7 @@ pub type Problem = no_name | name_taken | too_few_states | too_many_states | rep
 
 // Replaces the species that has this one's id, or adds it if there's none.
 pub fn put_species(edit guide: Guide, take species: Species) {
+  claim if valid.is_guide(old guide) { valid.is_guide(guide) }
   claim if fails { identical(guide, old guide) }
 
   species.name =
@@ -28,11 +30,37 @@ pub fn put_species(edit guide: Guide, take species: Species) {
 }
 
 pub fn remove_species(edit guide: Guide, id: Int) {
+  claim if valid.is_guide(old guide) { valid.is_guide(guide) }
+
   guide.species.retain(species => species.id != id)
+}
+
+pub fn set_mark(edit guide: Guide, species_id: Int, state: Int, is_marked: Bool) {
+  claim if valid.is_guide(old guide) { valid.is_guide(guide) }
+
+  if not guide.state_ids().has(state) { return }
+  at = guide.species.find_where(species => species.id == species_id) else return
+  guide.species[at].set_mark(state, is_marked)
+}
+
+pub fn toggle_season(edit guide: Guide, trait_id: Int, season: Season) {
+  claim if valid.is_guide(old guide) { valid.is_guide(guide) }
+
+  at = guide.traits.find_where(trait => trait.id == trait_id) else return
+  guide.traits[at].toggle_season(season)
+}
+
+// A blank title is ignored.
+pub fn set_title(edit guide: Guide, typed: Str) {
+  claim if valid.is_guide(old guide) { valid.is_guide(guide) }
+
+  title = unicode.trim(typed)
+  if not names.is_blank(title) { guide.title = title }
 }
 
 // Replaces the trait that has this one's id, or adds it if there's none. Blank states are dropped.
 pub fn put_trait(edit guide: Guide, take trait: Trait) {
+  claim if valid.is_guide(old guide) { valid.is_guide(guide) }
   claim if fails { identical(guide, old guide) }
 
   trait.name =
@@ -57,24 +85,62 @@ pub fn put_trait(edit guide: Guide, take trait: Trait) {
 
 // Removes a trait, and takes the questions about it out of every outline.
 pub fn remove_trait(edit guide: Guide, id: Int) {
+  claim if valid.is_guide(old guide) { valid.is_guide(guide) }
+
   // Once it's in no season, taking out one question about it takes out those under that too.
   if edit guide.traits.first_where(trait => trait.id == id) is some(trait) { trait.seasons = [] }
-  for season in Season.all {
-    while guide.outline(season).first_about(id) is some(route) {
-      guide.outlines[season] = arrange.take_out(guide, season, route) catch _ {
-        // There's no room for the questions under it, so they go too.
-        var cleared = guide.outline(season)
-        cleared.clear_from(route)
-        cleared
-      }
-    }
+  for at, season in Season.all {
+    invariant if valid.is_guide(old guide) { valid.is_guide(guide) }
+    invariant every done in Season.all[..at] { never_asks(guide, done, id) }
+
+    take_out_all(edit guide, season, id)
   }
 
+  prove every season: Season { never_asks(guide, season, id) }
   guide.traits.retain(trait => trait.id != id)
+  prove if valid.is_guide(old guide) {
+    every _, outline in guide.outlines { valid.is_outline(outline, guide.traits) }
+  }
+
   forget_missing_states(edit guide)
 }
 
+fn take_out_all(edit guide: Guide, season: Season, trait_id: Int) {
+  claim if valid.is_guide(old guide) { valid.is_guide(guide) }
+  claim never_asks(guide, season, trait_id)
+  claim every other: Season {
+    other == season or identical(guide.outlines.get(other), (old guide.outlines).get(other))
+  }
+
+  while guide.outline(season).first_about(trait_id) is some(route) {
+    invariant if valid.is_guide(old guide) { valid.is_guide(guide) }
+    invariant every other: Season {
+      other == season or identical(guide.outlines.get(other), (old guide.outlines).get(other))
+    }
+
+    guide.outlines[season] = arrange.take_out(guide, season, route) catch _ {
+      // There's no room for the questions under it, so they go too.
+      var cleared = guide.outline(season)
+      cleared.clear_from(route)
+      cleared
+    }
+  }
+}
+
+spec fn never_asks(guide: Guide, season: Season, trait_id: Int) -> Bool {
+  if guide.outlines.get(season) is some(outline) {
+    every _, question in outline.questions { question.trait_id != trait_id }
+  } else {
+    true
+  }
+}
+
 fn checked_name(typed: Str, taken: [Text]) -> Text {
+  claim if succeeds {
+    valid.is_name(result)
+      and every other in taken { unicode.name_key(other) != unicode.name_key(result) }
+  }
+
   name = unicode.trim(typed)
   if names.is_blank(name) { fail Problem.no_name }
   if taken.any(other => unicode.name_key(other) == unicode.name_key(name)) {
@@ -87,6 +153,8 @@ fn checked_name(typed: Str, taken: [Text]) -> Text {
 // Returns the id after the highest. A file may have left no room there, and then it's the lowest
 // that's free.
 fn fresh_id(taken: [Int]) -> Int {
+  claim 0 < result <= max_id and not taken.has(result)
+
   highest = taken.max() else unsaved
   if 0 <= highest < max_id { return highest + 1 }
   used = Set.of(taken)
@@ -99,26 +167,74 @@ fn fresh_id(taken: [Int]) -> Int {
 
 // Gives fresh ids to the trait and to each of its states, where the guide doesn't have them yet.
 fn give_ids(edit trait: Trait, guide: Guide) {
+  claim trait.name == old trait.name and trait.states.size == old trait.states.size
+  claim every at, state in trait.states { state.label == (old trait.states)[at].label }
+  claim trait.id == old trait.id or every other in guide.traits { other.id != old trait.id }
+  claim if valid.has_own_ids(guide.species, guide.traits) { has_room_for(trait, guide) }
+
   var taken = guide.ids()
-  known_states = guide.find_trait(trait.id)?.state_ids() else []
+  var kept = guide.find_trait(trait.id)?.state_ids() else []
   if guide.find_trait(trait.id) is none {
     trait.id = fresh_id(taken)
     taken.push(trait.id)
   }
 
-  for edit state in trait.states {
-    if known_states.has(state.id) { continue }
-    state.id = fresh_id(taken)
-    taken.push(state.id)
+  spec draft = trait
+  for at in 0..trait.states.size {
+    invariant trait.id == draft.id
+      and trait.name == draft.name
+      and trait.states.size == draft.states.size
+    invariant every it, state in trait.states { state.label == draft.states[it].label }
+    invariant taken.has(trait.id) and every id in kept { taken.has(id) }
+    invariant every id: Int {
+      if is_anothers(id, trait.id, guide) { taken.has(id) }
+    }
+
+    invariant every state in trait.states[..at] { taken.has(state.id) and not kept.has(state.id) }
+    invariant trait.states[..at].all_distinct(state => state.id)
+    invariant if valid.has_own_ids(guide.species, guide.traits) {
+      (every id in kept { is_spare(id, trait.id, guide) })
+        and every state in trait.states[..at] { is_spare(state.id, trait.id, guide) }
+    }
+
+    id = trait.states[at].id
+    if kept.has(id) {
+      kept.retain(other => other != id)
+    } else {
+      trait.states[at].id = fresh_id(taken)
+      taken.push(trait.states[at].id)
+    }
   }
+}
+
+// The trait's ids are all different, and nothing has any of them but the trait that it replaces.
+spec fn has_room_for(trait: Trait, guide: Guide) -> Bool {
+  valid.is_numbered(trait)
+    and not is_anothers(trait.id, trait.id, guide)
+    and every state in trait.states { not is_anothers(state.id, trait.id, guide) }
+}
+
+spec fn is_spare(id: Int, trait_id: Int, guide: Guide) -> Bool {
+  0 < id <= max_id and id != trait_id and not is_anothers(id, trait_id, guide)
+}
+
+spec fn is_anothers(id: Int, trait_id: Int, guide: Guide) -> Bool {
+  (any species in guide.species { species.id == id })
+    or any other in guide.traits { other.id != trait_id and valid.uses(other, id) }
 }
 
 // An id may be given out again, so nothing can be left that refers to a state which has gone.
 fn forget_missing_states(edit guide: Guide) {
+  claim if valid.is_guide_but_for_marks(old guide) { valid.is_guide(guide) }
+
   states = guide.state_ids()
   for edit species in guide.species { species.marks.retain(state => states.has(state)) }
 
-  for _, edit outline in guide.outlines {
-    for _, edit question in outline.questions { question.first.retain(state => states.has(state)) }
+  prove valid.has_known_marks(guide.species, guide.traits)
+  prove if valid.is_guide_but_for_marks(old guide) { valid.is_guide(guide) }
+  for season in Season.all {
+    invariant if valid.is_guide_but_for_marks(old guide) { valid.is_guide(guide) }
+
+    if edit guide.outlines.get(season) is some(outline) { outline.keep_states(states) }
   }
 }

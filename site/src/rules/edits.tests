@@ -62,12 +62,25 @@ test "a guide that has the highest id still gives new species, traits and states
   expect reader.read(json.encode(guide)) == guide
 }
 
+test "a state that's in a draft twice keeps its id only once" {
+  var guide = wood([])
+  put_trait(edit guide, Trait {
+    ..bark,
+    states: bark.states + [State { id: smooth, label: "shaggy" }],
+  })
+
+  expect guide.traits[2].state_ids() == [31, 32, 105]
+}
+
 // Each u8 picks a species, a trait or a branch.
 type Edit =
   | add_species
   | rename_species(u8, name: u8)
   | drop_species(u8)
+  | mark(species: u8, trait: u8)
   | add_trait
+  | toggle(trait: u8)
+  | retitle(is_blank: Bool)
   | restate(u8, added: Bool)
   | drop_trait(u8)
   | ask(at: u8, trait: u8)
@@ -112,6 +125,12 @@ fn take_step(
       return put_species(edit guide, draft)
     }
     :drop_species(which) => return remove_species(edit guide, picked(guide.species, which).id)
+    :mark(which, trait) => {
+      state = picked(stale.traits, trait).states[0].id
+      return set_mark(edit guide, picked(stale.species, which).id, state, marks.has(state))
+    }
+    :toggle(which) => return toggle_season(edit guide, picked(stale.traits, which).id, season)
+    :retitle(is_blank) => return set_title(edit guide, if is_blank { " " } else { name })
     :add_trait => {
       draft = Trait { id: unsaved, name, states: states(["yes", "no"]), seasons: [season] }
       return put_trait(edit guide, draft)

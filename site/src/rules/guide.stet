@@ -84,7 +84,7 @@ pub fn read(text: Str) -> Guide? {
 // Ids are from 1 to this, which any reader of JSON holds exactly.
 pub const max_id = 1 << 40
 
-fn Guide.holds_together(self) -> Bool {
+pub fn Guide.holds_together(self) -> Bool {
   claim result == valid.is_guide(self)
 
   ids = @ids()

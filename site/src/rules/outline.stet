@@ -47,6 +47,7 @@ pub fn Outline.clear_from(edit self, top: [Side]) {
 
   claim every route, question in @questions { (old @questions).get(route) == question }
   claim @questions.size <= old @questions.size
+  claim if valid.is_joined(old self) { valid.is_joined(self) }
 
   @questions.retain((route, _) => not is_within(route, top))
 }
@@ -112,8 +113,20 @@ fn swapped(route: [Side], one: [Side], other: [Side]) -> Route {
   route
 }
 
+// Takes every other state out of the questions.
+pub fn Outline.keep_states(edit self, states: Set<Int>) {
+  claim @questions.size == old @questions.size
+  claim every route: Route {
+    @questions.get(route)?.trait_id == (old @questions).get(route)?.trait_id
+  }
+
+  for _, edit question in @questions { question.first.retain(state => states.has(state)) }
+}
+
 // Returns the route of the highest question about a trait.
 pub fn Outline.first_about(self, trait_id: Int) -> Route? {
+  claim (result is none) == every _, question in @questions { question.trait_id != trait_id }
+
   @questions
     .filter((_, question) => question.trait_id == trait_id)
     .keys()

@@ -7,10 +7,13 @@ import ./species { Species }
 import ./traits { Trait, max_states }
 
 pub spec fn is_guide(guide: Guide) -> Bool {
+  is_guide_but_for_marks(guide) and has_known_marks(guide.species, guide.traits)
+}
+
+pub spec fn is_guide_but_for_marks(guide: Guide) -> Bool {
   is_name(guide.title)
     and has_clear_names(guide.species, guide.traits)
     and has_own_ids(guide.species, guide.traits)
-    and has_known_marks(guide.species, guide.traits)
     and every _, outline in guide.outlines { is_outline(outline, guide.traits) }
 }
 

@@ -2,10 +2,10 @@
 import browser
 import icons { Icon }
 import json
-import unicode
 import uploads
 import widgets/dialog
 import ../notebook
+import ../rules/edits
 import ../rules/guide { Guide }
 import ../rules/sample
 
@@ -17,8 +17,7 @@ pub view GuideDialog(on.close) {
 
   // A field gets no change event when Escape closes its dialog, so closing saves the title too.
   fn keep_title() {
-    title = unicode.trim(@typed_title.take() else "")
-    if title != "" { notebook.change(it => it.title = title) }
+    if @typed_title.take() is some(title) { notebook.change(it => edits.set_title(edit it, title)) }
   }
 
   fn close() {
