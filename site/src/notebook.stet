@@ -31,6 +31,14 @@ pub fn change<E>(make_change: fn(edit Guide) fails E) fails E {
   make_change(edit changed)
   if changed == @guide { return }
   @history.record(@guide)
+  save(changed)
+}
+
+// The edits are proved to keep this, but a handler can make any change. It's better to lose that
+// one change than to save a guide that the next visit can't read.
+fn save(changed: Guide) {
+  require changed.holds_together()
+
   @saved.set(changed)
 }
 
@@ -50,5 +58,5 @@ pub fn redo_step() {
 // If the step changed another season's outline, this turns to that season, so that it's seen.
 fn restore(restored: Guide) {
   if restored.season_changed_from(@guide) is some(changed) { choose_season(changed) }
-  @saved.set(restored)
+  save(restored)
 }
