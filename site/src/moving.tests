@@ -1,4 +1,4 @@
-import test_tabs { BrowserTab, css, wait }
+import test_tabs { BrowserTab, css, role, wait }
 import ./steps { open_page, rows, select }
 
 with test_tabs
@@ -49,6 +49,23 @@ test "a question that's dragged up is asked first, and the trees that were named
   expect tab.texts(css(".question"))[2..]
     == ["3 Leaves?", "4 Twigs?", "5 Leaf edges?", "6 Leaf edges?", "7 Twigs?"]
   expect tab.texts(css("dd"))[0] == "3 of 18"
+}
+
+test "a question that's out of season and dragged to the start is flagged, and nothing is printed" {
+  tab = open_page()
+  tab.click("Winter")
+  tab.click("Write your own question")
+  tab.type("Trait", "Foliage")
+  tab.click("Ask it")
+  select(tab, "1b")
+  tab.click("Write your own question")
+  tab.type("Trait", "Leaves (out of season)")
+  tab.click("Ask it")
+  expect tab.texts(css(".question")) == ["1 Foliage?", "Leaves? Not in winter"]
+  tab.drag(question("Leaves? Not in winter"), css(".lead", text: "Any tree in the park"))
+  expect rows(tab)[0] == "Any tree in the park > Leaves? Not in winter"
+  tab.click(role(:tab, "Print"))
+  expect tab.count(css(".choice")) == 0
 }
 
 test "a drag changes nothing if it ends under itself, off the outline, or with Escape" {

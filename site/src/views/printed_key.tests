@@ -1,4 +1,7 @@
+import json
 import test_tabs { css, role }
+import ../rules/parks { Plan, Tree }
+import ../rules/traits { Season, Trait }
 import ../steps { open_page, select }
 
 with test_tabs
@@ -58,4 +61,35 @@ test "a tip is printed where a visitor first meets its trait, and not again on t
   tab.click(role(:tab, "Print"))
   expect tab.texts(css(".couplet:has(.tip) .choice:first-child .label"))
     == ["1a", "2a", "4a", "5a", "7a"]
+}
+
+test "a visitor with only the text on the paper finds what the slow model does, in every season" {
+  // With this seed, every season's key is at least four questions deep.
+  guide = parks.park(Plan { seed: 2, traits: 5, species: 9, questions: 14, has_high_ids: true })
+  tab = open_page()
+  tab.store(:local, "guide", json.encode(guide))
+  tab.reload()
+  tab.click(role(:tab, "Print"))
+  for season in Season.all {
+    tab.click(season.title)
+    lines = tab.texts(css(".choice"))
+    expect lines.size >= 6
+    for tree in parks.trees(guide, 7) {
+      ending = last_line(lines, 1, tree, guide.traits)
+      named = guide.species.filter(species => ending.contains(species.name))
+      expect named == parks.walk(guide, season, tree).species
+    }
+  }
+}
+
+// Follows lines such as "3a Trait 1 form 0 or form 2 go to 4", and returns the one that ends.
+fn last_line(lines: [Text], number: Int, tree: Tree, traits: [Trait]) -> Text {
+  fitting = lines.filter(line => traits.any(trait => {
+    (line.starts_with("{number}a {trait.name} ") or line.starts_with("{number}b {trait.name} "))
+      and trait.states.any(state => tree.shown.has(state.id) and line.contains(state.label))
+  }))
+
+  expect fitting.size == 1
+  next = fitting[0].cut_text(" go to ").1 else return fitting[0]
+  last_line(lines, next.to_int() else panic("expected a number"), tree, traits)
 }
