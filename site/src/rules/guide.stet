@@ -13,7 +13,15 @@ pub data Guide is Json {
   outlines: Map<Season, Outline> = Map(),
 }
 
-pub fn Guide.outline(self, season: Season) -> Outline { @outlines.get(season) else Outline {} }
+pub fn Guide.outline(self, season: Season) -> Outline {
+  claim if @outlines.get(season) is some(kept) {
+    identical(result, kept)
+  } else {
+    result.questions.size == 0
+  }
+
+  @outlines.get(season) else Outline {}
+}
 
 pub fn Guide.find_trait(self, id: Int) -> read Trait? {
   @traits.first_where(trait => trait.id == id)

@@ -34,7 +34,11 @@ pub fn Trait.toggle_season(edit self, toggled: Season) {
   @seasons = Season.all.filter(season => @is_visible(season) != (season == toggled))
 }
 
-pub fn Trait.state_ids(self) -> List<Int> { @states.map(state => state.id) }
+pub fn Trait.state_ids(self) -> List<Int> {
+  claim result.size == @states.size and every at, state in @states { result[at] == state.id }
+
+  @states.map(state => state.id)
+}
 
 // Returns the labels of those of its states that are among `ids`, in the trait's own order.
 pub fn Trait.labels(self, ids: [Int]) -> List<Text> {
