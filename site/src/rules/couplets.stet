@@ -52,6 +52,7 @@ pub fn numbered(branches: [Branch], season: Season) -> List<Couplet> {
   }
 
   for at, branch in asking {
+    // Each question that's been passed has its couplet.
     invariant couplets.size == at
     invariant every done, couplet in couplets {
       is_couplet(couplet, asking[done], branches, asking)

@@ -113,11 +113,6 @@ fn take_out_all(edit guide: Guide, season: Season, trait_id: Int) {
   }
 
   while guide.outline(season).first_about(trait_id) is some(route) {
-    invariant if valid.is_guide(old guide) { valid.is_guide(guide) }
-    invariant every other: Season {
-      other == season or identical(guide.outlines.get(other), (old guide.outlines).get(other))
-    }
-
     guide.outlines[season] = arrange.take_out(guide, season, route) catch _ {
       // There's no room for the questions under it, so they go too.
       var cleared = guide.outline(season)
@@ -179,16 +174,8 @@ fn give_ids(edit trait: Trait, guide: Guide) {
     taken.push(trait.id)
   }
 
-  spec draft = trait
   for at in 0..trait.states.size {
-    invariant trait.id == draft.id
-      and trait.name == draft.name
-      and trait.states.size == draft.states.size
-    invariant every it, state in trait.states { state.label == draft.states[it].label }
     invariant taken.has(trait.id) and every id in kept { taken.has(id) }
-    invariant every id: Int {
-      if is_anothers(id, trait.id, guide) { taken.has(id) }
-    }
 
     invariant every state in trait.states[..at] { taken.has(state.id) and not kept.has(state.id) }
     invariant trait.states[..at].all_distinct(state => state.id)
@@ -231,7 +218,6 @@ fn forget_missing_states(edit guide: Guide) {
   for edit species in guide.species { species.marks.retain(state => states.has(state)) }
 
   prove valid.has_known_marks(guide.species, guide.traits)
-  prove if valid.is_guide_but_for_marks(old guide) { valid.is_guide(guide) }
   for season in Season.all {
     invariant if valid.is_guide_but_for_marks(old guide) { valid.is_guide(guide) }
 

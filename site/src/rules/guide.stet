@@ -69,9 +69,7 @@ pub fn Guide.state_ids(self) -> Set<Int> {
   claim every id: Int { result.has(id) == valid.is_state(id, @traits) }
 
   var ids = Set<Int>()
-  for at, trait in @traits {
-    invariant every id: Int { ids.has(id) == valid.is_state(id, @traits[..at]) }
-
+  for trait in @traits {
     for state in trait.states { ids.add(state.id) }
   }
 

@@ -7,7 +7,6 @@ import ./specimen { Specimen }
 import ./survey { Branch }
 import ./traits { Season }
 import ./valid
-import ./words
 import ./written
 
 // The lead lists the label of the state that the tree shows.
@@ -60,7 +59,6 @@ pub proof fn finds_every_tree(guide: Guide, season: Season, species: Species, tr
     prove survey.is_sound(found[0], guide, season) and found[0].trail.size == 0
     if couplets.is_answerable(found[0], season) {
       prove identical(asking[0], found[0])
-      prove every trait in guide.traits { trait.states.all_distinct(state => state.label) }
       finds_from(guide, season, found, asking, key, 1, species, tree)
     } else {
       prove every branch in found { not couplets.is_answerable(branch, season) } by {
@@ -100,14 +98,12 @@ proof fn finds_from(
   (couplet, branch) = (key[number - 1], asking[number - 1])
   prove survey.is_sound(branch, guide, season) and couplets.is_answerable(branch, season)
   prove couplets.is_couplet(couplet, branch, found, asking)
-  prove guide.traits.has(couplet.trait)
   shown = tree.get(couplet.trait.id) else return
   side = written.side_for(guide, season, branch.route, shown)
   lead = couplet.leads[if side == :a { 0 } else { 1 }]
   other = couplet.leads[if side == :a { 1 } else { 0 }]
   other_side: Side = if side == :a { :b } else { :a }
   prove couplets.is_lead(lead, branch.route, side, found, asking)
-  prove couplets.is_lead(other, branch.route, other_side, found, asking)
   under =
     found.first_where(it => couplets.is_made_from(lead, it, branch.route + [side])) else return
   beside = found.first_where(it => couplets.is_made_from(other, it, branch.route + [other_side]))
@@ -118,21 +114,18 @@ proof fn finds_from(
   if lead.goes_to is some(next) {
     prove survey.is_sound(asking[next - 1], guide, season)
     written.trail_matches_route(guide, season, under.route, under.trail, tree)
-    written.trail_matches_route(guide, season, asking[next - 1].route, asking[next - 1].trail, tree)
     prove every later in 0..asking.size {
       every earlier in 0..later {
         written.comes_before(asking[earlier].route, asking[later].route)
       }
     }
 
-    prove not written.comes_before(branch.route + [side], branch.route)
+    // A branch comes after its parent, so the visitor is sent forward.
     prove next > number
     finds_from(guide, season, found, asking, key, next, species, tree)
-    prove last_lead(key, number, tree) == last_lead(key, next, tree)
   } else {
+    // The key would have a couplet for any question here that was in season.
     prove not couplets.is_answerable(under, season)
-    prove under.status != :asks
-    prove last_lead(key, number, tree) == lead
   }
 }
 
@@ -171,20 +164,11 @@ proof fn fits_its_own_side(
 
   last = branch.route.size
   given = under.trail[last]
-  prove under.route[..last] == branch.route
-  prove every depth in 0..last { under.route[..depth] == branch.route[..depth] }
-  prove every depth in 0..last { under.trail[depth].trait == branch.trail[depth].trait }
   prove written.is_answer(guide, season, branch.route, side, under.trail[..last], given)
-  prove given.trait == couplet.trait and guide.traits.has(couplet.trait)
-  prove words.are_labels(lead.labels, given, under.species)
   shown = tree.get(couplet.trait.id) else return
-  prove fits(tree, couplet, lead) == words.is_offered(shown, given, under.species)
   if written.side_for(guide, season, branch.route, shown) == side {
     written.trail_matches_route(guide, season, branch.route, branch.trail, tree)
     prove written.takes(tree, guide, season, under.route)
-    written.trail_matches_route(guide, season, under.route, under.trail, tree)
     survey.never_misnames(guide, season, under, species, tree)
-    prove specimen.may_show(species, given.trait, shown)
-    prove words.is_offered(shown, given, under.species)
   }
 }

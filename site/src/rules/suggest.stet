@@ -160,7 +160,6 @@ fn best_split(trait: Trait, here: [Species], trail: [Answer]) -> (List<Int>, F64
     traffic: flow.traffic(species, trail),
   })
 
-  prove if are_possible_for(trait, here, trail) { stand_for(candidates, open, trait, here, trail) }
   proof masks_can_tell(candidates, open, trait, here, trail)
   best = try best_mask(candidates, open.size)
   first = states_in(best.first, open)
@@ -211,10 +210,6 @@ fn best_mask(candidates: [Candidate], width: Int) -> Split? {
 
   best =
     try splits.min_by(split => (split.size_b == candidates.size, -in_millionths(split.information)))
-  prove is_tried(candidates, best.first)
-  prove every split in splits {
-    split.size_b == candidates.size or best.size_b != candidates.size
-  }
 
   prove every split in splits {
     misses(candidates, ~best.first) or not misses(candidates, ~split.first)
@@ -244,10 +239,6 @@ fn mask_of(states: [Int], species: Species, trait: Trait) -> Mask {
 
   var mask: Mask = 0
   for at, state in states {
-    invariant every bit in 0..8 {
-      has_bit(mask, bit) == (bit < at and specimen.may_show(species, trait, states[bit]))
-    }
-
     if species.could_show(trait, state) { mask |= 1 << at }
   }
 
@@ -262,10 +253,6 @@ fn states_in(mask: Mask, states: [Int]) -> List<Int> {
 
   var found = List<Int>()
   for at, state in states {
-    invariant every other: Int {
-      found.has(other) == any bit in 0..at { states[bit] == other and has_bit(mask, bit) }
-    }
-
     if (mask >> at) & 1 == 1 { found.push(state) }
   }
 

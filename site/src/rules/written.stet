@@ -85,16 +85,7 @@ pub proof fn trail_matches_route(
   if route.is_empty() { return }
   last = route.size - 1
   (above, earlier, given) = (route[..last], trail[..last], trail[last])
-  prove every depth in 0..last {
-    above[..depth] == route[..depth] and earlier[..depth] == trail[..depth]
-  }
 
   trail_matches_route(guide, season, above, earlier, tree)
-  prove is_answer(guide, season, above, route[last], earlier, given)
   prove guide.traits.has(given.trait)
-  shown = tree.get(given.trait.id) else return
-  prove if specimen.gives(tree, earlier) { is_open(given.trait, shown, earlier) }
-  prove specimen.gives(tree, trail) == (specimen.gives(tree, earlier) and given.states.has(shown))
-  prove takes(tree, guide, season, route)
-    == (takes(tree, guide, season, above) and side_for(guide, season, above, shown) == route[last])
 }

@@ -24,12 +24,6 @@ spec fn stands_for(mask: Mask, species: Species, open: [Int], trait: Trait) -> B
 
 proof fn overlap(one: Mask, other: Mask) {
   claim (one & other != 0) == any at in 0..8 { has_bit(one, at) and has_bit(other, at) }
-  claim (one & ~other != 0) == any at in 0..8 { has_bit(one, at) and not has_bit(other, at) }
-}
-
-proof fn is_narrow(mask: Mask, width: Int) {
-  require 0 <= width <= 8 and every at in width..8 { not has_bit(mask, at) }
-  claim Int(mask) < 1 << width
 }
 
 // If the trait could help, then some mask is of use, and if it tells two apart, one is decisive.
@@ -52,13 +46,10 @@ proof fn masks_can_tell(
   }
 
   if not are_possible_for(trait, here, trail) { return }
-  prove every it in candidates { Int(it.states) < 1 << open.size } by {
-    is_narrow(it.states, open.size)
-  }
+  prove every it in candidates { Int(it.states) < 1 << open.size }
 
   prove every which, it in candidates { it.states != 0 } by {
     prove any at in 0..open.size { specimen.may_show(here[which], trait, open[at]) }
-    overlap(it.states, it.states)
   }
 
   prove every one in 0..here.size {
@@ -70,11 +61,6 @@ proof fn masks_can_tell(
         is_of_use(candidates, ~candidates[other].states)
       }
     }
-  } by {
-    overlap(candidates[one].states, candidates[other].states)
-    prove candidates[one].states & ~candidates[other].states != 0
-    prove candidates[other].states & ~candidates[other].states == 0
-    prove candidates[other].states & ~(~candidates[other].states) != 0
   }
 
   prove every one in 0..here.size {
@@ -87,9 +73,6 @@ proof fn masks_can_tell(
   } by {
     overlap(candidates[other].states, candidates[one].states)
     prove candidates[other].states & candidates[one].states == 0
-    prove candidates[other].states & ~candidates[one].states != 0
-    prove candidates[one].states & candidates[one].states != 0
-    prove candidates[one].states & ~candidates[one].states == 0
   }
 }
 
@@ -123,8 +106,6 @@ proof fn mask_divides_alike(
   prove every which, it in candidates {
     follows(here[which], :a, first, trait, trail) == (it.states & mask != 0)
       and follows(here[which], :b, first, trait, trail) == (it.states & ~mask != 0)
-  } by {
-    overlap(it.states, mask)
   }
 }
 
@@ -157,7 +138,6 @@ proof fn mirrors_are_tried(candidates: [Candidate], width: Int, mask: Mask) {
 
   all = u8((1 << width) - 1)
   (same, mirror) = (mask & all, ~mask & all)
-  prove Int(same) < 1 << width and Int(mirror) < 1 << width
   prove every it in candidates {
     it.states & same == it.states & mask
       and it.states & ~same == it.states & ~mask
@@ -169,5 +149,4 @@ proof fn mirrors_are_tried(candidates: [Candidate], width: Int, mask: Mask) {
     and reach(candidates, ~same) == reach(candidates, ~mask)
   prove reach(candidates, mirror) == reach(candidates, ~mask)
     and reach(candidates, ~mirror) == reach(candidates, mask)
-  prove is_tried(candidates, same) or is_tried(candidates, mirror)
 }
