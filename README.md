@@ -26,30 +26,72 @@ reloaded or another tab changes the guide. **Guide** saves it to a file, opens o
 
 ## The rules that it keeps
 
-These are proved, for every guide, in site/src/rules:
+### Proved
+
+These are proved in site/src/rules. A *valid* guide is one that the page will read (valid.stet). No
+title, name or label in it is blank. No two species, no two traits and no two states of a trait have
+the same name, ignoring case. Its ids are all different, it's within the limits below, each
+recorded state exists, and each question is about one of its traits, at the start or under another.
 
 - **A species with a variable or unknown trait follows every answer that it could match,** and no
   other (flow.stet).
-- **A branch is called finished only when one species remains** (survey.stet).
+- **The branches are those of the questions that were written,** each once and in the outline's
+  order. Answer a has the states that were put first, and b has the rest, apart from any that an
+  earlier answer ruled out (survey.stet, written.stet).
+- **A branch is called finished only when one species remains.** In a valid guide, a branch with
+  several species and no question is called lookalikes just when no trait in season always tells
+  two of them apart, and is otherwise unfinished (survey.stet, telling.stet).
 - **No suggestion relies on a trait that's invisible in the chosen season,** and nor does a question
   that's added by finishing or rebuilding the key. At least one of a suggestion's answers rules
   out some species, and neither is a dead end (suggest.stet, arrange.stet).
+- **No useful trait is missed.** In a valid guide, a branch with no question has a suggestion for
+  each trait in season that could rule out one of its species and keep another. If some trait always
+  tells two apart, both answers of the first suggestion rule some out (suggest.stet, survey.stet).
 - **The outline never loses or misnames a tree.** If a real tree agrees with what's recorded of its
   species, its answers lead to the end of some branch, and every branch that they lead to has its
   species (survey.stet).
-- The printed key's questions are numbered from 1 with no gaps, and none is out of season
-  (couplets.stet).
+- **The printed key has just the questions that a visitor can reach and answer in the season,** in
+  the outline's order and numbered from 1. Each lead has its branch's labels and species, and goes
+  to that branch's question if it's printed (couplets.stet, words.stet).
+- **The printed key never loses or misnames a tree.** With a valid guide and such a tree, exactly one
+  lead at each number lists what the visitor sees, and every "go to" is forward. They end at a lead
+  that has their species, where the outline asks nothing more in season. The key is empty only if
+  there's no first question, or it's out of season (reading.stet).
+- **Moving a question across loses no question** (arrange.stet).
+- **A guide is read just when it's valid, and is read back as it was saved** (guide.stet). Changing
+  its title, species or traits keeps it valid (edits.stet), and asking, rewording, moving, taking
+  out, borrowing, finishing and rebuilding each give a valid outline (arrange.stet).
 
-These are only tested, the first five on generated guides:
+Where the proofs stop:
 
-- Whenever a trait in season tells two species on a branch apart, a question is suggested.
-- A visitor who follows the printed words and numbers ends at a line that has their tree.
+- They're about calls that return. That none panics or runs forever is only tested.
+- They end at the values that the views are given. Drawing a lead's number, words and names is tested.
+- The visitor in the proof compares whole labels. A label that itself reads like a list, such as
+  "red or brown" beside "red" and "brown", could still confuse a real one.
+- They say that an edit keeps the guide valid. That it's accepted, and does what was asked, is tested.
+
+### Checked at run time
+
+Before each save, the page checks that the guide is valid, and drops the change if it isn't
+(notebook.stet). That covers the handlers, which aren't proved.
+
+### Only tested
+
+These are tested on generated guides, with 1 to 5 traits of 2 to 8 states, any seasons, up to 9
+species, and an outline of up to 14 questions for each season (parks.tests):
+
 - Moving up a question that's in season never leaves a tree with more candidates in that season's
-  printed key. If it's out of season, the key stops at the branch that it's moved to.
-- Moving a question across loses no question.
-- After any edits, the guide can be saved and read back.
-- The order of the suggestions, the counts of steps, the advice on lookalikes, and all that the page
-  draws, saves and does when it's clicked, typed in or dragged.
+  printed key. If it's out of season, the key stops at the branch that it's moved to, and is empty
+  if that's the start. Either way, trees that don't reach that branch end where they did.
+- Moving a question across and back restores the outline.
+- Finishing leaves no unfinished branch that a visitor can reach.
+- After any series of edits to an opened file, the guide can be saved and read back.
+
+These are tested by examples:
+
+- Which questions are kept when one is asked first or taken out, or an outline is borrowed.
+- The order of the suggestions, the counts of steps, and the advice on lookalikes.
+- All that the page draws, saves and does when it's clicked, typed in or dragged.
 
 ## What the brief left open
 
@@ -73,7 +115,8 @@ These are only tested, the first five on generated guides:
 
 ## The code
 
-site/src/rules has the rules, with no vars or views. The page's state is in site/src, starting with
+site/src/rules has the rules, with no vars or views. There, specimen, written, telling, reading and
+valid are only for claims, and aren't built. The page's state is in site/src, starting with
 notebook.stet, and its views are in site/src/views.
 
 It uses Stet's look, tree view, data table, dragging, undo, tabs, menus, dialogs, toasts, tooltips,
