@@ -1,10 +1,20 @@
 // Steps and readings that the page tests share.
+import json
 import test_tabs { BrowserTab, css, open_tab }
+import ./rules/guide { Guide }
 
 // Opens the page in a window that's tall enough for the outline to draw all of its rows.
 pub fn open_page() -> BrowserTab {
   tab = open_tab("/")
   tab.resize(1400, 2200)
+  tab
+}
+
+// Opens the page with this guide saved in the browser.
+pub fn open_guide(saved: Guide) -> BrowserTab {
+  tab = open_page()
+  tab.store(:local, "guide", json.encode(saved))
+  tab.reload()
   tab
 }
 

@@ -1,5 +1,6 @@
 // Generated guides of any shape, and a slow model of what a visitor finds with one.
 import random { Rng }
+import ./arrange
 import ./flow { Question, Side }
 import ./guide { Guide }
 import ./outline { Outline, Route }
@@ -75,6 +76,31 @@ fn draw_outline(edit rng: Rng, traits: [Trait], size: Int) -> Outline {
   }
 
   outline
+}
+
+pub type FamilySize = Int where 1 <= it <= 32
+
+// A park of conifers and broadleaves, with a finished summer key that starts with Foliage. Each
+// family is told apart by five traits that don't apply to the other, so a key that didn't start
+// that way would need far more questions.
+pub fn two_families(conifers: FamilySize, broadleaves: FamilySize) -> Guide {
+  var guide = Guide { title: "A mixed wood", traits: [either_or(100, "Foliage")], species: [] }
+  foliage = guide.traits[0].state_ids()
+  for family, (name, size) in [("Conifer", conifers), ("Broadleaf", broadleaves)] {
+    own = List.filled_by(5, at => either_or(200 + family * 100 + at * 10, "{name} trait {at}"))
+    guide.traits.extend(own)
+    for number in 0..size {
+      marks = List.filled_by(5, at => own[at].states[(number >> at) & 1].id) + [foliage[family]]
+      guide.species.push(Species { id: guide.species.size + 1, name: "{name} {number}", marks })
+    }
+  }
+
+  with_outline(guide, :summer, arrange.rebuild(guide, :summer))
+}
+
+fn either_or(id: Int, name: Str) -> Trait {
+  states = List.filled_by(2, at => State { id: id + 1 + at, label: "form {at}" })
+  Trait { id, name, states, seasons: Season.all }
 }
 
 pub fn with_outline(guide: Guide, season: Season, outline: Outline) -> Guide {

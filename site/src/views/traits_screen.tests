@@ -1,5 +1,6 @@
 import test_tabs { css, role }
-import ../steps { open_page, rows, select }
+import ../rules/parks
+import ../steps { open_guide, open_page, rows, select }
 
 with test_tabs
 
@@ -67,4 +68,18 @@ test "removing a trait takes its questions out, and keeps those under them" {
   tab.click("Write the key")
   expect tab.texts(css(".question"))
     == ["1 Foliage?", "2 Needles?", "3 Twigs?", "4 Leaf edges?", "5 Leaf edges?"]
+}
+
+test "a trait isn't removed if the key would be too large without it" {
+  tab = open_guide(parks.two_families(24, 24))
+  expect tab.texts(css("dd"))[0] == "48 of 48"
+  tab.click(role(:tab, "Traits"))
+  tab.click("Edit Foliage")
+  tab.click("Remove trait")
+  said = tab.texts(css("dialog [role=alert]"))
+  tab.reload()
+  expect tab.texts(css("dd"))[0] == "48 of 48"
+  expect said == [
+    "Without this trait, the summer key would need more than 500 questions. Clear some of them first.",
+  ]
 }
