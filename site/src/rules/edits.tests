@@ -3,7 +3,7 @@ import random { Rng }
 import ./flow { Question }
 import ./guide as reader
 import ./fixtures { bark, foliage, leaves, lobed, needles, oak, outline_of, plain, smooth, wood }
-import ./parks { Plan }
+import ./parks { FamilySize, Plan }
 import ./survey
 import ./traits { State }
 
@@ -50,6 +50,33 @@ test "removing a trait keeps the questions that were under it, in every season" 
   for season in Season.all {
     expect guide.outline(season) == outline_of([("", foliage, needles), ("b", bark, smooth)])
   }
+}
+
+// Removing a trait may be refused. Either way, the key still rules out each species that its
+// questions about other traits did.
+fn expect_removal_keeps_the_rest(before: Guide, trait: Trait, seed: u64) {
+  var after = copy before
+  remove_trait(edit after, trait.id) catch _ {}
+  for tree in parks.trees(before, seed) {
+    for season in Season.all {
+      allowed = parks.walk(before, season, tree, ignoring: trait.id).species.map(it => it.id)
+      expect parks.walk(after, season, tree).species.all(it => allowed.has(it.id))
+    }
+  }
+}
+
+test "removing any trait keeps what the other questions told apart" (plan: Plan, which: u8) {
+  guide = parks.park(plan)
+  expect_removal_keeps_the_rest(guide, picked(guide.traits, which), plan.seed)
+}
+
+test "removing a trait keeps what the other questions told apart, on both sides of the limit" (
+  conifers: FamilySize,
+  broadleaves: FamilySize,
+) {
+  set_time_limit(120s)
+  guide = parks.two_families(conifers, broadleaves)
+  expect_removal_keeps_the_rest(guide, guide.traits[0], 0)
 }
 
 test "a guide that has the highest id still gives new species, traits and states their own" {

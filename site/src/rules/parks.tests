@@ -131,8 +131,9 @@ pub fn trees(guide: Guide, seed: u64) -> List<Tree> {
 // Where a tree's answers lead, and the species that have some tree which would get there too.
 pub data Arrival { route: Route, species: List<Species> }
 
-// The model: answers the outline's questions, for as long as they're in season.
-pub fn walk(guide: Guide, season: Season, tree: Tree) -> Arrival {
+// The model: answers the outline's questions, for as long as they're in season. Answers about
+// the trait `ignoring` are followed, but rule no species out.
+pub fn walk(guide: Guide, season: Season, tree: Tree, ignoring: Int? = none) -> Arrival {
   var route: Route = []
   var ruled_out = List<Int>()
   while guide.outlines.get(season)?.questions.get(route) is some(question) {
@@ -140,7 +141,7 @@ pub fn walk(guide: Guide, season: Season, tree: Tree) -> Arrival {
     if not trait.seasons.has(season) { break }
     is_first = trait.states.any(state => tree.shown.has(state.id) and question.first.has(state.id))
     for state in trait.states {
-      if question.first.has(state.id) != is_first { ruled_out.push(state.id) }
+      if question.first.has(state.id) != is_first and trait.id != ignoring { ruled_out.push(state.id) }
     }
 
     route.push(if is_first { :a } else { :b })
