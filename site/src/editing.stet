@@ -2,6 +2,7 @@
 import widgets/toasts
 import ./notebook
 import ./rules/edits { Problem }
+import ./rules/outline { max_questions }
 import ./rules/species { Species }
 import ./rules/traits { Season, Trait, max_states }
 
@@ -36,9 +37,14 @@ pub fn toggle_season(trait_id: Int, season: Season) {
   notebook.change(guide => edits.toggle_season(edit guide, trait_id, season))
 }
 
-pub fn remove_trait(trait: Trait) {
+// Returns why the trait has to stay, or none if it was removed.
+pub fn remove_trait(trait: Trait) -> Text? {
+  notebook.change(guide => edits.remove_trait(edit guide, trait.id)) catch problem {
+    return explain(problem)
+  }
+
   toasts.show("Removed {trait.name}, and any questions about it. Undo brings them back.")
-  notebook.change(guide => edits.remove_trait(edit guide, trait.id))
+  none
 }
 
 fn explain(problem: Problem) -> Text {
@@ -48,5 +54,7 @@ fn explain(problem: Problem) -> Text {
     :too_few_states => "A trait needs at least two states."
     :too_many_states => "A trait can have up to {max_states} states."
     :repeated_state => "Two of the states are the same."
+    :too_many_questions(season) =>
+      "Without this trait, the {season.name} key would need more than {max_questions} questions. Clear some of them first."
   }
 }

@@ -10,7 +10,13 @@ import ./valid
 // The id of a species, a trait or a state that hasn't been saved. It's given a real one then.
 pub const unsaved = 0
 
-pub type Problem = no_name | name_taken | too_few_states | too_many_states | repeated_state
+pub type Problem =
+  | no_name
+  | name_taken
+  | too_few_states
+  | too_many_states
+  | repeated_state
+  | too_many_questions(Season)
 
 // Replaces the species that has this one's id, or adds it if there's none.
 pub fn put_species(edit guide: Guide, take species: Species) {
@@ -83,8 +89,18 @@ pub fn put_trait(edit guide: Guide, take trait: Trait) {
   forget_missing_states(edit guide)
 }
 
-// Removes a trait, and takes the questions about it out of every outline.
+// Removes a trait, and takes the questions about it out of every outline. It's refused if an
+// outline has no room for the questions that were under them.
 pub fn remove_trait(edit guide: Guide, id: Int) {
+  claim if valid.is_guide(old guide) { valid.is_guide(guide) }
+  claim if fails { identical(guide, old guide) }
+
+  var changed = copy guide
+  drop_trait(edit changed, id)
+  guide = changed
+}
+
+fn drop_trait(edit guide: Guide, id: Int) {
   claim if valid.is_guide(old guide) { valid.is_guide(guide) }
 
   // Once it's in no season, taking out one question about it takes out those under that too.
@@ -107,17 +123,15 @@ pub fn remove_trait(edit guide: Guide, id: Int) {
 
 fn take_out_all(edit guide: Guide, season: Season, trait_id: Int) {
   claim if valid.is_guide(old guide) { valid.is_guide(guide) }
-  claim never_asks(guide, season, trait_id)
+  claim if succeeds { never_asks(guide, season, trait_id) }
   claim every other: Season {
     other == season or identical(guide.outlines.get(other), (old guide.outlines).get(other))
   }
 
   while guide.outline(season).first_about(trait_id) is some(route) {
-    guide.outlines[season] = arrange.take_out(guide, season, route) catch _ {
-      // There's no room for the questions under it, so they go too.
-      var cleared = guide.outline(season)
-      cleared.clear_from(route)
-      cleared
+    guide.outlines[season] = arrange.take_out(guide, season, route) catch refusal {
+      if refusal != :too_many_questions { panic("a question that was just found is on a branch") }
+      fail Problem.too_many_questions(season)
     }
   }
 }

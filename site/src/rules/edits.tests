@@ -52,6 +52,17 @@ test "removing a trait keeps the questions that were under it, in every season" 
   }
 }
 
+test "removing a trait is refused only past the limit, and then changes nothing" {
+  // There are 14 questions about conifers, and 31 about broadleaves at each of their 15 ends.
+  var guide = parks.two_families(15, 32)
+  remove_trait(edit guide, guide.traits[0].id)
+  expect guide.outline(:summer).questions.size == 14 + 15 * 31
+
+  guide = parks.two_families(16, 32)
+  expect remove_trait(edit guide, guide.traits[0].id) fails Problem.too_many_questions(:summer)
+  expect guide == parks.two_families(16, 32)
+}
+
 // Removing a trait may be refused. Either way, the key still rules out each species that its
 // questions about other traits did.
 fn expect_removal_keeps_the_rest(before: Guide, trait: Trait, seed: u64) {

@@ -26,8 +26,8 @@ pub view TraitDialog(trait: Trait, on.close) {
   }
 
   fn remove() {
-    editing.remove_trait(trait)
-    on.close()
+    @problem = editing.remove_trait(trait)
+    if @problem is none { on.close() }
   }
 
   <dialog.AlertDialog aria-label="Trait" on.close={on.close()}>
