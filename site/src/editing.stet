@@ -54,7 +54,6 @@ fn explain(problem: Problem) -> Text {
     :too_few_states => "A trait needs at least two states."
     :too_many_states => "A trait can have up to {max_states} states."
     :repeated_state => "Two of the states are the same."
-    :too_many_questions(season) =>
-      "Without this trait, the {season.name} key would need more than {max_questions} questions. Clear some of them first."
+    :too_many_questions(season) => "Without this trait, the {season.name} key would need more than {max_questions} questions. Clear some of them first."
   }
 }

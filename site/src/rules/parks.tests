@@ -141,7 +141,9 @@ pub fn walk(guide: Guide, season: Season, tree: Tree, ignoring: Int? = none) -> 
     if not trait.seasons.has(season) { break }
     is_first = trait.states.any(state => tree.shown.has(state.id) and question.first.has(state.id))
     for state in trait.states {
-      if question.first.has(state.id) != is_first and trait.id != ignoring { ruled_out.push(state.id) }
+      if question.first.has(state.id) != is_first and trait.id != ignoring {
+        ruled_out.push(state.id)
+      }
     }
 
     route.push(if is_first { :a } else { :b })

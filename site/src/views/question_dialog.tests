@@ -66,3 +66,16 @@ test "clearing a branch removes all that's under it" {
   tab.click("Clear from here")
   expect tab.texts(css(".question")) == ["1 Foliage?", "2 Needles?"]
 }
+
+test "a question's form starts over if another tab changes its answers" {
+  (one, two) = (open_page(), open_page())
+  for tab in [one, two] {
+    select(tab, "3a")
+    tab.click("Change answers")
+  }
+
+  two.click("unlobed: answer a")
+  two.click("Save")
+  one.click("Save")
+  expect rows(two)[6] == "4a Leaves lobed or unlobed > 5 Leaf edges?"
+}

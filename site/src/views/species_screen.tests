@@ -1,4 +1,4 @@
-import test_tabs { css, role, wait }
+import test_tabs { BrowserTab, css, role, wait }
 import ../steps { open_page, rows, select }
 
 with test_tabs
@@ -71,4 +71,40 @@ test "removing a species leaves a dead end, until it's undone" {
   expect rows(tab)[2] == "2a Needles in fives > Dead end"
   tab.click("Undo")
   expect rows(tab)[2] == "2a Needles in fives > White pine"
+}
+
+test "a form that was left open doesn't overwrite what another tab recorded" {
+  (one, two) = (open_page(), open_page())
+  for tab in [one, two] { tab.click(role(:tab, "Species")) }
+
+  one.click("Edit Red maple")
+  one.type("Note for visitors", "By the pond.")
+  two.click("Leaf edges of Red maple: toothed")
+  two.click(css("[role=menuitemcheckbox]", text: "untoothed"))
+  two.press("escape")
+  one.click("Save")
+  expect two.is_visible("Leaf edges of Red maple: untoothed or toothed")
+  expect one.has_text(role(:alert), "Another tab has changed this")
+  expect one.value("Note for visitors") == "By the pond."
+}
+
+fn add_species(tab: BrowserTab, name: Str) {
+  tab.click("Add species")
+  tab.type("Name", name)
+  tab.click("Save")
+}
+
+test "a form that was left open doesn't replace or remove a new species that has the same id" {
+  (one, two) = (open_page(), open_page())
+  for tab in [one, two] { tab.click(role(:tab, "Species")) }
+
+  add_species(two, "Yew")
+  for tab in [one, two] { tab.click("Edit Yew") }
+
+  two.click("Remove species")
+  add_species(two, "Elm")
+  for button in ["Save", "Remove species"] {
+    one.click(button)
+    expect two.is_visible("Edit Elm")
+  }
 }

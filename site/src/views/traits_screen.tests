@@ -83,3 +83,20 @@ test "a trait isn't removed if the key would be too large without it" {
     "Without this trait, the summer key would need more than 500 questions. Clear some of them first.",
   ]
 }
+
+test "a form that was left open doesn't drop a state that another tab added" {
+  (one, two) = (open_page(), open_page())
+  for tab in [one, two] {
+    tab.click(role(:tab, "Traits"))
+    tab.click("Edit Twigs")
+  }
+
+  two.click("Add a state")
+  two.type("State 3", "whorled")
+  two.click("Save")
+  for button in ["Save", "Remove trait"] {
+    one.click(button)
+    expect two.is_visible("opposite · alternate · whorled")
+    expect one.has_text(role(:alert), "Another tab has changed this")
+  }
+}
