@@ -7,8 +7,8 @@ import ./rules/species { Species }
 import ./rules/traits { Season, Trait, max_states }
 
 // Returns what's wrong with the species, or none if it was saved.
-pub fn save_species(species: Species) -> Text? {
-  notebook.change(guide => edits.put_species(edit guide, species)) catch problem {
+pub fn save_species(species: Species, opened: Species) -> Text? {
+  notebook.change(guide => edits.put_species(edit guide, species, opened: opened)) catch problem {
     return explain(problem)
   }
 
@@ -21,12 +21,12 @@ pub fn set_mark(species_id: Int, state: Int, is_marked: Bool) {
 
 pub fn remove_species(species: Species) {
   toasts.show("Removed {species.name}. Undo brings it back.")
-  notebook.change(guide => edits.remove_species(edit guide, species.id))
+  notebook.change(guide => edits.remove_species(edit guide, species))
 }
 
 // Returns what's wrong with the trait, or none if it was saved.
-pub fn save_trait(trait: Trait) -> Text? {
-  notebook.change(guide => edits.put_trait(edit guide, trait)) catch problem {
+pub fn save_trait(trait: Trait, opened: Trait) -> Text? {
+  notebook.change(guide => edits.put_trait(edit guide, trait, opened: opened)) catch problem {
     return explain(problem)
   }
 
@@ -39,7 +39,7 @@ pub fn toggle_season(trait_id: Int, season: Season) {
 
 // Returns why the trait has to stay, or none if it was removed.
 pub fn remove_trait(trait: Trait) -> Text? {
-  notebook.change(guide => edits.remove_trait(edit guide, trait.id)) catch problem {
+  notebook.change(guide => edits.remove_trait(edit guide, trait)) catch problem {
     return explain(problem)
   }
 

@@ -18,10 +18,12 @@ pub type Problem =
   | repeated_state
   | too_many_questions(Season)
 
-// Replaces the species that has this one's id, or adds it if there's none.
-pub fn put_species(edit guide: Guide, take species: Species) {
+// Replaces the species that has this one's id, or adds it if there's none. Here and below, `opened`
+// is the record as it was when its form was opened.
+pub fn put_species(edit guide: Guide, take species: Species, opened: Species? = none) {
   claim if valid.is_guide(old guide) { valid.is_guide(guide) }
   claim if fails { identical(guide, old guide) }
+  claim if valid.is_guide(old guide) { loses_only(opened, old guide.species, guide.species) }
 
   species.name =
     checked_name(species.name, guide.species.filter(it => it.id != species.id).map(it => it.name))
@@ -35,10 +37,16 @@ pub fn put_species(edit guide: Guide, take species: Species) {
   forget_missing_states(edit guide)
 }
 
-pub fn remove_species(edit guide: Guide, id: Int) {
+pub fn remove_species(edit guide: Guide, opened: Species) {
   claim if valid.is_guide(old guide) { valid.is_guide(guide) }
+  claim loses_only(some(opened), old guide.species, guide.species)
 
-  guide.species.retain(species => species.id != id)
+  guide.species.retain(species => species.id != opened.id)
+}
+
+// Nothing is replaced or removed but the record that she saw, just as she saw it.
+spec fn loses_only<T: Equal>(opened: T?, before: [T], after: [T]) -> Bool {
+  every it in before { after.has(it) or it == opened }
 }
 
 pub fn set_mark(edit guide: Guide, species_id: Int, state: Int, is_marked: Bool) {
@@ -65,9 +73,10 @@ pub fn set_title(edit guide: Guide, typed: Str) {
 }
 
 // Replaces the trait that has this one's id, or adds it if there's none. Blank states are dropped.
-pub fn put_trait(edit guide: Guide, take trait: Trait) {
+pub fn put_trait(edit guide: Guide, take trait: Trait, opened: Trait? = none) {
   claim if valid.is_guide(old guide) { valid.is_guide(guide) }
   claim if fails { identical(guide, old guide) }
+  claim if valid.is_guide(old guide) { loses_only(opened, old guide.traits, guide.traits) }
 
   trait.name =
     checked_name(trait.name, guide.traits.filter(it => it.id != trait.id).map(it => it.name))
@@ -91,12 +100,13 @@ pub fn put_trait(edit guide: Guide, take trait: Trait) {
 
 // Removes a trait, and takes the questions about it out of every outline. It's refused if an
 // outline has no room for the questions that were under them.
-pub fn remove_trait(edit guide: Guide, id: Int) {
+pub fn remove_trait(edit guide: Guide, opened: Trait) {
   claim if valid.is_guide(old guide) { valid.is_guide(guide) }
   claim if fails { identical(guide, old guide) }
+  claim loses_only(some(opened), old guide.traits, guide.traits)
 
   var changed = copy guide
-  drop_trait(edit changed, id)
+  drop_trait(edit changed, opened.id)
   guide = changed
 }
 

@@ -15,7 +15,7 @@ test "a new species gets its own id, and needs a name that's its own" {
   expect guide.species[4] == Species { id: 105, name: "Elm" }
   expect put_species(edit guide, Species { id: unsaved, name: "ELM" }) fails Problem.name_taken
   expect put_species(edit guide, Species { id: unsaved, name: " " }) fails Problem.no_name
-  put_species(edit guide, Species { ..oak, abundance: :rare })
+  put_species(edit guide, Species { ..oak, abundance: :rare }, opened: oak)
   expect guide.species.size == 5 and guide.species[1].abundance == :rare
 }
 
@@ -38,7 +38,7 @@ test "a trait needs two different states" {
 
 test "a species whose only state is removed becomes unknown" {
   var guide = wood([("", leaves, lobed)])
-  put_trait(edit guide, Trait { ..leaves, states: leaves.states[1..] })
+  put_trait(edit guide, Trait { ..leaves, states: leaves.states[1..] }, opened: leaves)
   expect guide.species[1].is_unknown(guide.traits[1])
   expect guide.species[3].marks.has(plain) and not guide.species[3].marks.has(lobed)
   expect survey.branches(guide, :summer)[1].status == :dead_end
@@ -46,7 +46,7 @@ test "a species whose only state is removed becomes unknown" {
 
 test "removing a trait keeps the questions that were under it, in every season" {
   var guide = wood([("", foliage, needles), ("b", leaves, lobed), ("bb", bark, smooth)])
-  remove_trait(edit guide, leaves.id)
+  remove_trait(edit guide, leaves)
   for season in Season.all {
     expect guide.outline(season) == outline_of([("", foliage, needles), ("b", bark, smooth)])
   }
@@ -55,11 +55,11 @@ test "removing a trait keeps the questions that were under it, in every season" 
 test "removing a trait is refused only past the limit, and then changes nothing" {
   // There are 14 questions about conifers, and 31 about broadleaves at each of their 15 ends.
   var guide = parks.two_families(15, 32)
-  remove_trait(edit guide, guide.traits[0].id)
+  remove_trait(edit guide, copy guide.traits[0])
   expect guide.outline(:summer).questions.size == 14 + 15 * 31
 
   guide = parks.two_families(16, 32)
-  expect remove_trait(edit guide, guide.traits[0].id) fails Problem.too_many_questions(:summer)
+  expect remove_trait(edit guide, copy guide.traits[0]) fails Problem.too_many_questions(:summer)
   expect guide == parks.two_families(16, 32)
 }
 
@@ -67,7 +67,7 @@ test "removing a trait is refused only past the limit, and then changes nothing"
 // questions about other traits did.
 fn expect_removal_keeps_the_rest(before: Guide, trait: Trait, seed: u64) {
   var after = copy before
-  remove_trait(edit after, trait.id) catch _ {}
+  remove_trait(edit after, trait) catch _ {}
   for tree in parks.trees(before, seed) {
     for season in Season.all {
       allowed = parks.walk(before, season, tree, ignoring: trait.id).species.map(it => it.id)
@@ -102,10 +102,11 @@ test "a guide that has the highest id still gives new species, traits and states
 
 test "a state that's in a draft twice keeps its id only once" {
   var guide = wood([])
-  put_trait(edit guide, Trait {
-    ..bark,
-    states: bark.states + [State { id: smooth, label: "shaggy" }],
-  })
+  put_trait(
+    edit guide,
+    Trait { ..bark, states: bark.states + [State { id: smooth, label: "shaggy" }] },
+    opened: bark,
+  )
 
   expect guide.traits[2].state_ids() == [31, 32, 105]
 }
@@ -160,9 +161,9 @@ fn take_step(
     :add_species => return put_species(edit guide, Species { id: unsaved, name, marks })
     :rename_species(which, number) => {
       draft = Species { ..picked(stale.species, which), name: " tree {number % 12}", marks }
-      return put_species(edit guide, draft)
+      return put_species(edit guide, draft, opened: copy guide.find_species(draft.id))
     }
-    :drop_species(which) => return remove_species(edit guide, picked(guide.species, which).id)
+    :drop_species(which) => return remove_species(edit guide, picked(guide.species, which))
     :mark(which, trait) => {
       state = picked(stale.traits, trait).states[0].id
       return set_mark(edit guide, picked(stale.species, which).id, state, marks.has(state))
@@ -177,9 +178,9 @@ fn take_step(
       var draft = picked(stale.traits, which)
       draft.states.retain(state => marks.has(state.id))
       if added { draft.states.extend(states(["new", " ", "form 1"])) }
-      return put_trait(edit guide, draft)
+      return put_trait(edit guide, draft, opened: copy guide.find_trait(draft.id))
     }
-    :drop_trait(which) => return remove_trait(edit guide, picked(guide.traits, which).id)
+    :drop_trait(which) => return remove_trait(edit guide, picked(guide.traits, which))
     :ask(at, which) => {
       question = Question { trait_id: picked(stale.traits, which).id, first: marks }
       outline = arrange.ask(guide, season, picked(routes, at), question)

@@ -13,7 +13,7 @@ pub view SpeciesDialog(species: Species, on.close) {
   live is_new = species.id == edits.unsaved
 
   fn save() {
-    @problem = editing.save_species(@draft)
+    @problem = editing.save_species(@draft, species)
     if @problem is none { on.close() } else { Window.focus("species-name") }
   }
 

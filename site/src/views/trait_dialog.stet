@@ -21,7 +21,7 @@ pub view TraitDialog(trait: Trait, on.close) {
   live is_new = trait.id == unsaved
 
   fn save() {
-    @problem = editing.save_trait(@draft)
+    @problem = editing.save_trait(@draft, trait)
     if @problem is none { on.close() }
   }
 
