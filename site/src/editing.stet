@@ -8,7 +8,9 @@ import ./rules/traits { Season, Trait, max_states }
 
 // Returns what's wrong with the species, or none if it was saved.
 pub fn save_species(species: Species, opened: Species) -> Text? {
-  notebook.change(guide => edits.put_species(edit guide, species, opened: opened)) catch problem {
+  notebook.change(
+    guide => edits.put_species(edit guide, species, opened: copy opened)
+  ) catch problem {
     return explain(problem)
   }
 
@@ -19,14 +21,19 @@ pub fn set_mark(species_id: Int, state: Int, is_marked: Bool) {
   notebook.change(guide => edits.set_mark(edit guide, species_id, state, is_marked))
 }
 
-pub fn remove_species(species: Species) {
+// Returns why the species has to stay, or none if it was removed.
+pub fn remove_species(species: Species) -> Text? {
+  notebook.change(guide => edits.remove_species(edit guide, species)) catch problem {
+    return explain(problem)
+  }
+
   toasts.show("Removed {species.name}. Undo brings it back.")
-  notebook.change(guide => edits.remove_species(edit guide, species))
+  none
 }
 
 // Returns what's wrong with the trait, or none if it was saved.
 pub fn save_trait(trait: Trait, opened: Trait) -> Text? {
-  notebook.change(guide => edits.put_trait(edit guide, trait, opened: opened)) catch problem {
+  notebook.change(guide => edits.put_trait(edit guide, trait, opened: copy opened)) catch problem {
     return explain(problem)
   }
 
@@ -55,5 +62,7 @@ fn explain(problem: Problem) -> Text {
     :too_many_states => "A trait can have up to {max_states} states."
     :repeated_state => "Two of the states are the same."
     :too_many_questions(season) => "Without this trait, the {season.name} key would need more than {max_questions} questions. Clear some of them first."
+    :changed_elsewhere =>
+      "Another tab has changed this since you opened it. Cancel, and open it again."
   }
 }

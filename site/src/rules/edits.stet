@@ -17,6 +17,7 @@ pub type Problem =
   | too_many_states
   | repeated_state
   | too_many_questions(Season)
+  | changed_elsewhere
 
 // Replaces the species that has this one's id, or adds it if there's none. Here and below, `opened`
 // is the record as it was when its form was opened.
@@ -24,6 +25,10 @@ pub fn put_species(edit guide: Guide, take species: Species, opened: Species? = 
   claim if valid.is_guide(old guide) { valid.is_guide(guide) }
   claim if fails { identical(guide, old guide) }
   claim if valid.is_guide(old guide) { loses_only(opened, old guide.species, guide.species) }
+
+  if guide.species.any(it => it.id == species.id and it != opened) {
+    fail Problem.changed_elsewhere
+  }
 
   species.name =
     checked_name(species.name, guide.species.filter(it => it.id != species.id).map(it => it.name))
@@ -39,8 +44,10 @@ pub fn put_species(edit guide: Guide, take species: Species, opened: Species? = 
 
 pub fn remove_species(edit guide: Guide, opened: Species) {
   claim if valid.is_guide(old guide) { valid.is_guide(guide) }
+  claim if fails { identical(guide, old guide) }
   claim loses_only(some(opened), old guide.species, guide.species)
 
+  if guide.species.any(it => it.id == opened.id and it != opened) { fail Problem.changed_elsewhere }
   guide.species.retain(species => species.id != opened.id)
 }
 
@@ -78,6 +85,7 @@ pub fn put_trait(edit guide: Guide, take trait: Trait, opened: Trait? = none) {
   claim if fails { identical(guide, old guide) }
   claim if valid.is_guide(old guide) { loses_only(opened, old guide.traits, guide.traits) }
 
+  if guide.traits.any(it => it.id == trait.id and it != opened) { fail Problem.changed_elsewhere }
   trait.name =
     checked_name(trait.name, guide.traits.filter(it => it.id != trait.id).map(it => it.name))
   trait.hint = unicode.trim(trait.hint)
@@ -95,6 +103,8 @@ pub fn put_trait(edit guide: Guide, take trait: Trait, opened: Trait? = none) {
     guide.traits.push(trait)
   }
 
+  prove if valid.is_guide(old guide) { valid.has_clear_names(guide.species, guide.traits) }
+  prove if valid.is_guide(old guide) { valid.has_own_ids(guide.species, guide.traits) }
   forget_missing_states(edit guide)
 }
 
@@ -105,6 +115,7 @@ pub fn remove_trait(edit guide: Guide, opened: Trait) {
   claim if fails { identical(guide, old guide) }
   claim loses_only(some(opened), old guide.traits, guide.traits)
 
+  if guide.traits.any(it => it.id == opened.id and it != opened) { fail Problem.changed_elsewhere }
   var changed = copy guide
   drop_trait(edit changed, opened.id)
   guide = changed
@@ -189,6 +200,7 @@ fn give_ids(edit trait: Trait, guide: Guide) {
   claim trait.name == old trait.name and trait.states.size == old trait.states.size
   claim every at, state in trait.states { state.label == (old trait.states)[at].label }
   claim trait.id == old trait.id or every other in guide.traits { other.id != old trait.id }
+  claim trait.id == old trait.id or every other in guide.traits { other.id != trait.id }
   claim if valid.has_own_ids(guide.species, guide.traits) { has_room_for(trait, guide) }
 
   var taken = guide.ids()
@@ -237,6 +249,10 @@ spec fn is_anothers(id: Int, trait_id: Int, guide: Guide) -> Bool {
 // An id may be given out again, so nothing can be left that refers to a state which has gone.
 fn forget_missing_states(edit guide: Guide) {
   claim if valid.is_guide_but_for_marks(old guide) { valid.is_guide(guide) }
+  claim identical(guide.traits, old guide.traits)
+  claim every it in old guide.species {
+    if every mark in it.marks { valid.is_state(mark, guide.traits) } { guide.species.has(it) }
+  }
 
   states = guide.state_ids()
   for edit species in guide.species { species.marks.retain(state => states.has(state)) }

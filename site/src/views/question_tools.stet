@@ -50,7 +50,9 @@ pub view QuestionTools(branch: Branch) {
   }
 
   if @writing != :nothing {
+    // If another tab changes the question, the form starts over, so that it can't put back the old.
     <QuestionDialog
+      key={@current}
       branch={branch}
       rewording={if @writing == :rewording { @current } else { none }}
       on.close={@writing = :nothing}

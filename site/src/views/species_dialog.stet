@@ -18,8 +18,8 @@ pub view SpeciesDialog(species: Species, on.close) {
   }
 
   fn remove() {
-    editing.remove_species(species)
-    on.close()
+    @problem = editing.remove_species(species)
+    if @problem is none { on.close() } else { Window.focus("species-name") }
   }
 
   <dialog.AlertDialog class="species-dialog" aria-label="Species" on.close={on.close()}>
