@@ -27,11 +27,17 @@ pub fn choose_season(chosen: Season) { @saved_season.set(chosen) }
 
 // Changes the guide and saves it, as one step for Undo. If `make_change` fails, nothing changes.
 pub fn change<E>(make_change: fn(edit Guide) fails E) fails E {
-  var changed = copy @guide
+  var changed = newest()
   make_change(edit changed)
   if changed == @guide { return }
   @history.record(@guide)
   save(changed)
+}
+
+// A tab that the browser had frozen may have missed another's saves.
+fn newest() -> Guide {
+  @saved.read_again()
+  @guide
 }
 
 // The edits are proved to keep this, but a handler can make any change. It's better to lose that
@@ -46,12 +52,12 @@ pub live can_undo = @history.can_undo()
 pub live can_redo = @history.can_redo()
 
 pub fn undo_step() {
-  var restored = copy @guide
+  var restored = newest()
   if @history.undo(edit restored) { restore(restored) }
 }
 
 pub fn redo_step() {
-  var restored = copy @guide
+  var restored = newest()
   if @history.redo(edit restored) { restore(restored) }
 }
 
