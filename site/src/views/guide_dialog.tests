@@ -87,6 +87,18 @@ test "a saved guide that's damaged is reported" {
   expect tab.has_text(role(:alert), "couldn't be read") and rows(tab).size == 15
 }
 
+test "a saved guide that can't be read can still be saved to a file" {
+  damaged = json.encode(Guide { ..sample.park, title: " " })
+  tab = open_page()
+  tab.click("Guide")
+  expect not tab.is_visible("Save the unread guide to a file")
+  tab.store(:local, "guide", damaged)
+  tab.reload()
+  tab.click("Guide")
+  tab.click("Save the unread guide to a file")
+  expect tab.downloads().map(file => file.text()) == [damaged]
+}
+
 fn choose_file(tab: BrowserTab, guide: Guide) {
   tab.add_file("park.json", "application/json", json.encode(guide).bytes)
   tab.click("Guide")
