@@ -99,6 +99,23 @@ test "a saved guide that can't be read can still be saved to a file" {
   expect tab.downloads().map(file => file.text()) == [damaged]
 }
 
+test "whatever couldn't be read, and whatever she does next, she can get it back exactly" {
+  whole = json.encode(Guide { ..sample.park, title: "Bois d'été" })
+  damaged = each(whole[..whole.size / 2], whole.replace("Red oak", "black OAK"))
+  steps: List<Str> =
+    each([], ["Finish with suggestions", "Undo"], ["Guide", "Start an empty guide", "Replace"])
+
+  tab = open_page()
+  tab.store(:local, "guide", damaged)
+  if each(true, false) { tab.reload() }
+  for step in steps { tab.click(step) }
+
+  tab.reload()
+  tab.click("Guide")
+  tab.click("Save the unread guide to a file")
+  expect tab.downloads().map(file => file.text()) == [damaged]
+}
+
 fn choose_file(tab: BrowserTab, guide: Guide) {
   tab.add_file("park.json", "application/json", json.encode(guide).bytes)
   tab.click("Guide")
