@@ -32,7 +32,7 @@ view Page() {
     <Masthead/>
     if notebook.is_unreadable {
       <p class="alert warning" role="alert">
-        "The guide that was saved here couldn't be read, so this is the sample."
+        "The guide that was saved here couldn't be read, so it isn't the one that's shown. You can save it to a file from Guide."
       </p>
     }
     <tabs.Tabs

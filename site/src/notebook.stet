@@ -23,6 +23,11 @@ pub live branches = survey.branches(@guide, @season)
 pub live numbered = couplets.numbered(@branches, @season)
 pub live results = report.of(@branches, @guide.species, @season)
 
+// Returns the latest saved text that couldn't be read. The slot sets that aside when it next saves.
+pub fn unread_text() -> Text? {
+  Storage.get(:local, if @is_unreadable { "guide" } else { "guide.unread" })
+}
+
 pub fn choose_season(chosen: Season) { @saved_season.set(chosen) }
 
 // Changes the guide and saves it, as one step for Undo. If `make_change` fails, nothing changes.

@@ -14,6 +14,7 @@ const empty_guide = Guide { title: "Trees of the park", traits: [], species: [] 
 pub view GuideDialog(on.close) {
   var problem: Text? = none
   var typed_title: Text? = none
+  var unread = notebook.unread_text()
 
   // A field gets no change event when Escape closes its dialog, so closing saves the title too.
   fn keep_title() {
@@ -67,6 +68,14 @@ pub view GuideDialog(on.close) {
           <Icon name={icons.trees}/>"Load the sample park"
         </button>
       </div>
+      if @unread is some(text) {
+        <p class="muted">
+          "A guide that was saved here couldn't be read. Its file could be mended, and opened again."
+        </p>
+        <button on.click={Files.download(File([text], "Unread guide.json"))}>
+          <Icon name={icons.download}/>"Save the unread guide to a file"
+        </button>
+      }
       if @problem is some(message) { <p class="alert danger" role="alert">{message}</p> }
       <button class="primary done" on.click={close()}>"Done"</button>
     </div>

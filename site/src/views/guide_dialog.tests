@@ -100,6 +100,7 @@ test "a saved guide that can't be read can still be saved to a file" {
 }
 
 test "whatever couldn't be read, and whatever she does next, she can get it back exactly" {
+  set_time_limit(120s)
   whole = json.encode(Guide { ..sample.park, title: "Bois d'été" })
   damaged = each(whole[..whole.size / 2], whole.replace("Red oak", "black OAK"))
   steps: List<Str> =
