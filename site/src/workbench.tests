@@ -1,5 +1,7 @@
-import test_tabs { css }
-import ./steps { open_page, rows }
+import test_tabs { BrowserTab, css, role }
+import ./rules/guide { Guide }
+import ./rules/parks { Plan }
+import ./steps { open_guide, open_page, rows }
 
 with test_tabs
 
@@ -23,4 +25,50 @@ test "she's told when a move leaves out a question that she wrote, and only then
   expect tab.is_visible(
     "Left out of the summer key: questions about End buds, which don't help there. Undo brings them back."
   )
+}
+
+type Rearrangement = move_up | ask_first | take_out | remove_trait
+
+// Makes the change at the start of the summer key.
+fn carry_out(tab: BrowserTab, change: Rearrangement, before: Guide) {
+  questions = before.outline(:summer).questions
+  match change {
+    :move_up => {
+      deepest = questions.keys().max_by(route => route.size) else panic("it has questions")
+      tab.click(css("[data-branch={id_of(deepest)}] .lead"))
+      tab.click("Move")
+      tab.click(css("[data-branch=start] .lead"))
+    }
+    :ask_first => for button in ["Ask another first", "Ask it"] { tab.click(button) }
+    :take_out => tab.click("Take out")
+    :remove_trait => {
+      tab.click(role(:tab, "Traits"))
+      tab.click("Edit {before.find_trait(questions[[]].trait_id)?.name else ""}")
+      tab.click("Remove trait")
+    }
+  }
+}
+
+test "no question leaves any season's key unless she asked for that, or is told" {
+  set_time_limit(120s)
+  before =
+    parks.park(Plan { seed: each(2, 3), traits: 5, species: 6, questions: 10, has_high_ids: false })
+  change = each(Rearrangement.all)
+  tab = open_guide(before)
+  carry_out(tab, change, before)
+  after = guide.read(tab.stored(:local, "guide") else "") else panic("the guide was saved")
+  notices = tab.screen().lines().filter(line => line.contains("Left out of"))
+
+  var lost_count = 0
+  for season in Season.all {
+    kept = after.outline(season).questions.values()
+    for route, question in before.outline(season).questions {
+      trait = after.find_trait(question.trait_id) else continue
+      if kept.has(question) or (change == :take_out and route.is_empty()) { continue }
+      expect notices.any(notice => notice.contains(season.name) and notice.contains(trait.name))
+      lost_count += 1
+    }
+  }
+
+  expect lost_count > 0
 }
