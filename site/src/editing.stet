@@ -5,6 +5,7 @@ import ./rules/edits { Problem }
 import ./rules/outline { max_questions }
 import ./rules/species { Species }
 import ./rules/traits { Season, Trait, max_states }
+import ./workbench
 
 // Returns what's wrong with the species, or none if it was saved.
 pub fn save_species(species: Species, opened: Species) -> Text? {
@@ -46,11 +47,17 @@ pub fn toggle_season(trait_id: Int, season: Season) {
 
 // Returns why the trait has to stay, or none if it was removed.
 pub fn remove_trait(trait: Trait) -> Text? {
+  before = copy notebook.guide
   notebook.change(guide => edits.remove_trait(edit guide, trait)) catch problem {
     return explain(problem)
   }
 
   toasts.show("Removed {trait.name}, and any questions about it. Undo brings them back.")
+  for season in Season.all {
+    after = notebook.guide.outline(season)
+    workbench.tell_left_out(season, before.outline(season).left_out_of(after, []))
+  }
+
   none
 }
 

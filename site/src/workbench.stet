@@ -6,6 +6,7 @@ import ./rules/flow { Question, Side }
 import ./rules/outline { Outline, Route, id_of, is_within, max_questions }
 import ./rules/survey { Branch, Status }
 import ./rules/traits { Season }
+import ./rules/words
 
 var chosen: Route = []
 var traced_id: Int? = none
@@ -47,9 +48,10 @@ pub fn lead_name(route: [Side]) -> Text {
 }
 
 pub fn ask(route: [Side], question: Question) {
-  if rearrange(() => arrange.ask(notebook.guide, notebook.season, route, question)) {
-    select(route)
-  }
+  before = copy @outline
+  if not rearrange(() => arrange.ask(notebook.guide, notebook.season, route, question)) { return }
+  select(route)
+  tell_left_out(notebook.season, before.left_out_of(@outline, route))
 }
 
 // Changes which states go with each answer, and leaves the questions under it where they are.
@@ -58,11 +60,32 @@ pub fn reword(route: [Side], question: Question) {
 }
 
 pub fn move(from: [Side], to: [Side]) {
-  if rearrange(() => arrange.move(notebook.guide, notebook.season, from, to)) { select(to) }
+  before = copy @outline
+  if not rearrange(() => arrange.move(notebook.guide, notebook.season, from, to)) { return }
+  select(to)
+  if is_within(from, to) {
+    tell_left_out(notebook.season, before.left_out_of(@outline, to))
+  }
 }
 
 pub fn take_out(route: [Side]) {
-  rearrange(() => arrange.take_out(notebook.guide, notebook.season, route))
+  before = copy @outline
+  if not rearrange(() => arrange.take_out(notebook.guide, notebook.season, route)) { return }
+  tell_left_out(notebook.season, before.left_out_of(@outline, route).filter((at, _) => at != route))
+}
+
+// Says which questions a change has dropped, apart from those about a trait that has gone.
+pub fn tell_left_out(season: Season, dropped: Map<Route, Question>) {
+  names = notebook.guide.traits
+    .filter(trait => dropped.any((_, question) => question.trait_id == trait.id))
+    .map(trait => trait.name)
+  if names.is_empty() { return }
+  about = words.listed(names, "and")
+  toasts.show(
+    "Left out of the {season.name} key: questions about {about}, which don't help there. Undo brings them back.",
+    kind: :warning,
+    duration: 15s,
+  )
 }
 
 pub fn clear_from(route: [Side]) {

@@ -35,6 +35,12 @@ pub fn Outline.size_from(self, top: [Side]) -> Int {
   @questions.count((route, _) => is_within(route, top))
 }
 
+// Returns its questions from `top` down that `after` doesn't ask anywhere from there down.
+pub fn Outline.left_out_of(self, after: Outline, top: [Side]) -> Map<Route, Question> {
+  kept = after.questions.filter((route, _) => is_within(route, top)).values()
+  @questions.filter((route, question) => is_within(route, top) and not kept.has(question))
+}
+
 // Removes the question at `top`, and all of those under it.
 pub fn Outline.clear_from(edit self, top: [Side]) {
   claim every route, question in old @questions {
