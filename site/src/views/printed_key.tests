@@ -1,8 +1,9 @@
 import json
 import test_tabs { css, role }
 import ../rules/parks { Plan, Tree }
+import ../rules/sample
 import ../rules/traits { Season, Trait }
-import ../steps { open_page, select }
+import ../steps { open_guide, open_page, select }
 
 with test_tabs
 
@@ -92,4 +93,20 @@ fn last_line(lines: [Text], number: Int, tree: Tree, traits: [Trait]) -> Text {
   expect fitting.size == 1
   next = fitting[0].cut_text(" go to ").1 else return fitting[0]
   last_line(lines, next.to_int() else panic("expected a number"), tree, traits)
+}
+
+test "two leads that read alike are flagged in the outline and before printing, but not on paper" {
+  var guide = sample.park
+  for at, label in ["red or brown", "red", "brown"] { guide.traits[3].states[at].label = label }
+
+  warning = "Both answers say “red”, so a visitor may not know which to take."
+  tab = open_guide(guide)
+  expect not tab.is_visible(warning)
+  select(tab, "3a")
+  expect tab.texts(css(".asked .answer")) == ["a red or brown", "b red or brown"]
+  expect tab.is_visible(warning)
+  tab.click(role(:tab, "Print"))
+  expect tab.texts(css(".alike")) == ["4 Leaves? {warning}", "6 Leaves? {warning}"]
+  tab.set_printing(true)
+  expect not tab.is_visible(css(".alike", text: "4 Leaves? {warning}"))
 }
