@@ -1,7 +1,9 @@
 import json
+import random
 import test_tabs { css, role }
 import ../rules/parks { Plan, Tree }
 import ../rules/sample
+import ../rules/survey
 import ../rules/traits { Season, Trait }
 import ../steps { open_guide, open_page, select }
 
@@ -109,4 +111,48 @@ test "two leads that read alike are flagged in the outline and before printing, 
   expect tab.texts(css(".alike")) == ["4 Leaves? {warning}", "6 Leaves? {warning}"]
   tab.set_printing(true)
   expect not tab.is_visible(css(".alike", text: "4 Leaves? {warning}"))
+}
+
+// Ways to write a phrase, and to join two, that a reader can't tell from each other.
+const spellings: List<Text> = ["form #", "Form #", "form  #", "form\u{a0}#", "fo\u{ad}rm #\u{200b}"]
+const joins: List<Text> = [" or ", ", ", ", or ", " OR "]
+
+test "a couplet is flagged just when a reader would find one phrase in both of its leads" {
+  set_time_limit(120s)
+  seed: u64 = each(1, 2, 3)
+  var rng = random.new(seed)
+  var guide = parks.park(Plan { seed, traits: 5, species: 9, questions: 14, has_high_ids: false })
+
+  // Each state gets a phrase of its own, and some get another's too. -1 is an empty lead's phrase.
+  var phrases = Map<Text, List<Int>>()
+  for edit trait in guide.traits {
+    for at, edit state in trait.states {
+      numbers = if rng.chance(0.3) { [at, rng.below(trait.states.size)][..] } else { [at][..] }
+      state.label = numbers
+        .map(number => spellings[rng.below(spellings.size)].replace("#", "{number}"))
+        .join(joins[rng.below(joins.size)])
+      phrases[state.label] = numbers
+    }
+
+    trait.states[0].label = "None of these"
+  }
+
+  phrases["None of these"] = [-1]
+  tab = open_guide(guide)
+  tab.click(role(:tab, "Print"))
+  var kinds = Set<Bool>()
+  for season in Season.all {
+    tab.click(season.title)
+    flagged = tab.texts(css(".alike b")).map(number => number.to_int())
+    for couplet in couplets.numbered(survey.branches(guide, season), season) {
+      [a, b] = couplet.leads.map(lead => lead.labels.flat_map(label => phrases[label]))
+        else panic("a couplet has two leads")
+      is_alike =
+        a.any(it => b.has(it)) or (a.is_empty() and b.has(-1)) or (b.is_empty() and a.has(-1))
+      expect flagged.has(couplet.number) == is_alike
+      kinds.add(is_alike)
+    }
+  }
+
+  expect kinds.size == 2
 }
