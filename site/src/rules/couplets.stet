@@ -24,6 +24,10 @@ pub fn Lead.names(self) -> Text {
 
 pub data Couplet { key number: Int, route: Route, trait: Trait, leads: List<Lead> }
 
+pub fn Couplet.shared_phrase(self) -> Text? {
+  words.shared_phrase(@leads[0].labels, @leads[1].labels)
+}
+
 // Numbers the questions that a visitor can reach and answer, from the top of the outline down. A
 // question that's out of season is left out, so the lead before it lists all of its species.
 pub fn numbered(branches: [Branch], season: Season) -> List<Couplet> {

@@ -1,4 +1,5 @@
 // Lists, as they're said in a sentence.
+import unicode
 import ./flow { Answer }
 import ./species { Species }
 import ./specimen
@@ -17,9 +18,6 @@ pub spec fn says(text: Str, items: [Text], last: Str) -> Bool {
   if items.size == 1 { return text == items[0] }
   text == items[..items.size - 1].join(", ") + " " + last + " " + items[items.size - 1]
 }
-
-// Lists the states of an answer.
-pub fn states(given: Answer, followers: [Species]) -> Text { choices(labels(given, followers)) }
 
 pub fn choices(offered: [Text]) -> Text {
   claim if offered.size == 0 { result == "none of these" } else { says(result, offered, "or") }
@@ -55,6 +53,25 @@ pub spec fn is_offered(state: Int, given: Answer, followers: [Species]) -> Bool 
   given.states.has(state)
     and (followers.size == 0
       or any species in followers { specimen.may_show(species, given.trait, state) })
+}
+
+// Returns a phrase that a reader would find in both of a question's answers, given their labels. A
+// label such as "red or brown" reads as two. Two empty answers share none, as nobody gets to them.
+pub fn shared_phrase(one: [Text], other: [Text]) -> Text? {
+  if one.is_empty() and other.is_empty() { return none }
+  others = phrases(choices(other))
+  phrases(choices(one)).first_where(phrase => others.has(phrase))
+}
+
+// Leaves out what a reader doesn't notice: case, spacing and invisible characters.
+fn phrases(wording: Str) -> List<Text> {
+  var seen = ""
+  for letter in wording.chars {
+    if not unicode.is_default_ignorable(letter) { seen.push_char(letter) }
+  }
+
+  plain = unicode.name_key(unicode.words(seen).join(" ")).replace(" or ", ",")
+  plain.split(',').list().map(part => Text(part.trim())).filter(part => part != "")
 }
 
 expect listed([], "or") == "" and listed(["a"], "or") == "a"

@@ -1,4 +1,4 @@
-.print-bar, .handout { max-width: 56rem; margin-inline: auto; }
+.print-bar, .alike, .handout { max-width: 56rem; margin-inline: auto; }
 
 .print-bar {
   display: flex;
@@ -10,6 +10,7 @@
 }
 
 .print-bar p { margin: 0; color: var(--muted-foreground); }
+.alike { margin-block: 0 0.75rem; }
 
 /* The handout is ink on paper, even when the page is dark. */
 .handout { color-scheme: light; color: #1f1d18; font: 0.98rem / 1.3 var(--font-heading); }
@@ -75,6 +76,6 @@
 }
 
 @media print {
-  .print-bar { display: none; }
+  .print-bar, .alike { display: none; }
   .handout { max-width: none; font-size: 10.5pt; }
 }

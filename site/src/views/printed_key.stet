@@ -5,6 +5,7 @@ import ../notebook
 import ../rules/couplets { Couplet, Lead }
 import ../rules/outline
 import ./leaf { Leaf }
+import ./suggestions { alike_warning }
 
 pub view PrintScreen() {
   loose_ends = notebook.results.ends.count(end => end.species.size > 1)
@@ -23,6 +24,12 @@ pub view PrintScreen() {
       <Icon name={icons.printer}/>"Print the {notebook.season.name} key"
     </button>
   </div>
+  for couplet in notebook.numbered {
+    phrase = couplet.shared_phrase() else continue
+    <p class="alike alert warning">
+      <span><b>"{couplet.number}"</b> " {couplet.trait.name}? {alike_warning(phrase)}"</span>
+    </p>
+  }
   <PrintedKey/>
 }
 

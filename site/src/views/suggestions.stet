@@ -38,11 +38,15 @@ pub view Suggestions(branch: Branch) {
 
 // The two answers to a question at a branch, and the species that follow each.
 pub view Division(branch: Branch, trait: Trait, first: [Int]) {
-  for side in Side.all {
+  live answers = Side.all.map(side => {
     followers = suggest.followers(branch.species, branch.trail, trait, first, side)
+    (side, words.labels(flow.answer(branch.trail, trait, first, side), followers), followers)
+  })
+
+  for (side, labels, followers) in @answers key side {
     <p class="answer">
       <i>"{side.name} "</i>
-      <span>{words.states(flow.answer(branch.trail, trait, first, side), followers)}</span>
+      <span>{words.choices(labels)}</span>
       if followers.is_empty() {
         <small class="danger">" Dead end"</small>
       } else {
@@ -50,4 +54,11 @@ pub view Division(branch: Branch, trait: Trait, first: [Int]) {
       }
     </p>
   }
+  if words.shared_phrase(@answers[0].1, @answers[1].1) is some(phrase) {
+    <p class="alert warning">{alike_warning(phrase)}</p>
+  }
+}
+
+pub fn alike_warning(phrase: Str) -> Text {
+  "Both answers say “{phrase}”, so a visitor may not know which to take."
 }
