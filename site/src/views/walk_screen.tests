@@ -1,5 +1,5 @@
 import test_tabs { css, role }
-import ../steps { open_page }
+import ../steps { open_page, select }
 
 with test_tabs
 
@@ -28,5 +28,17 @@ test "lookalikes are offered together, and a new season starts the walk again" {
   tab.click("Winter")
   expect tab.is_visible("There are no questions for winter yet")
   tab.click("Summer")
+  expect tab.is_visible("Question 1") and tab.count(css(".fallen")) == 0
+}
+
+test "a walk starts again if the key changes under it" {
+  tab = open_page()
+  select(tab, "3a")
+  tab.click("Take out")
+  tab.click(role(:tab, "Try it"))
+  for answer in ["broad and deciduous", "opposite", "toothed"] { tab.click(answer) }
+
+  tab.click("Undo")
+  expect not tab.is_visible("It's one of these") and not tab.is_visible("You've found it")
   expect tab.is_visible("Question 1") and tab.count(css(".fallen")) == 0
 }
