@@ -1,5 +1,8 @@
+import json
 import test_tabs { css, role }
-import ../steps { open_page, select }
+import ../rules/parks { Plan }
+import ../rules/traits { Season }
+import ../steps { open_guide, open_page, select }
 
 with test_tabs
 
@@ -41,4 +44,25 @@ test "a walk starts again if the key changes under it" {
   tab.click("Undo")
   expect not tab.is_visible("It's one of these") and not tab.is_visible("You've found it")
   expect tab.is_visible("Question 1") and tab.count(css(".fallen")) == 0
+}
+
+test "however the questions change during a walk, the visitor's own tree is never ruled out" {
+  set_time_limit(120s)
+  guide = parks.park(Plan { seed: 2, traits: 5, species: 9, questions: 14, has_high_ids: false })
+  at = each(0, 4, 8)
+  tree = parks.trees(guide, 1).filter(it => it.species == guide.species[at])[0]
+  tab = open_guide(guide)
+  for lender in Season.all {
+    tab.store(:local, "guide", json.encode(guide))
+    for screen in ["Print", "Try it"] { tab.click(role(:tab, screen)) }
+
+    for side in parks.walk(guide, :summer, tree).route {
+      tab.click(css(".way:nth-child({Int(side) + 1})"))
+    }
+
+    expect tab.texts(css(".found b")).has(tree.species.name)
+    changed = parks.with_outline(guide, :summer, guide.outline(lender))
+    tab.store(:local, "guide", json.encode(changed))
+    expect tab.count(css(".canopy > :nth-child({at + 1}):not(.fallen)")) == 1
+  }
 }
