@@ -51,7 +51,8 @@ view Page() {
           :outline => <KeyScreen/>
           :species => <SpeciesScreen/>
           :traits => <TraitsScreen/>
-          :walk => <WalkScreen key={notebook.season}/>
+          // Answers to one key mean nothing in another, so the walk starts over if it changes.
+          :walk => <WalkScreen key={(notebook.season, notebook.numbered)}/>
           :print => <PrintScreen/>
         }
       </tabs.Panel>

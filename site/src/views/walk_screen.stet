@@ -10,11 +10,8 @@ import ./leaf { Leaf, Leaves }
 
 pub view WalkScreen() {
   var walked: Route = []
-
-  // If the key changes during a walk, the walk goes as far as the new key does.
-  live here = notebook.branches.last_where(branch => {
-    is_within(@walked, branch.route) and branch.is_reachable(notebook.season)
-  }) else panic("every walk begins at the start")
+  live here = notebook.branches.last_where(branch => is_within(@walked, branch.route))
+    else panic("every walk begins at the start")
 
   <section class="walk sheet-of-paper" tabindex="-1">
     <div class="canopy" role="img" aria-label="{@here.species.size} species left">
