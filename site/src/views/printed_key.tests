@@ -156,3 +156,13 @@ test "a couplet is flagged just when a reader would find one phrase in both of i
 
   expect kinds.size == 2
 }
+
+test "a key that's empty because its first question is out of season says so" {
+  tab = open_page()
+  tab.click(role(:tab, "Traits"))
+  tab.click("Foliage in summer")
+  for screen in ["Print", "Try it"] {
+    tab.click(role(:tab, screen))
+    expect tab.has_text(css("main"), "The first question can't be answered in summer")
+  }
+}
