@@ -166,3 +166,21 @@ test "a key that's empty because its first question is out of season says so" {
     expect tab.has_text(css("main"), "The first question can't be answered in summer")
   }
 }
+
+test "the page says that a season has no questions just when none is written" {
+  set_time_limit(120s)
+  screen = each("Write the key", "Try it", "Print")
+  var guide = parks.park(Plan { seed: 2, traits: 5, species: 9, questions: 3, has_high_ids: false })
+
+  // Spring is as it was drawn, summer has no outline, autumn an empty one, and winter no traits.
+  _ = guide.outlines.swap_remove(:summer)
+  guide.outlines[:autumn].questions.clear()
+  for edit trait in guide.traits { trait.seasons.retain(season => season != :winter) }
+
+  tab = open_guide(guide)
+  tab.click(role(:tab, screen))
+  for season in Season.all {
+    tab.click(season.title)
+    expect tab.has_text(css("main"), "no questions") == guide.outline(season).questions.is_empty()
+  }
+}
