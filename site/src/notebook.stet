@@ -21,6 +21,7 @@ pub live is_unreadable = @saved.is_unreadable
 pub live season: Season = @saved_season.value
 pub live branches = survey.branches(@guide, @season)
 pub live numbered = couplets.numbered(@branches, @season)
+pub live starts_out_of_season = @branches[0].status == :out_of_season
 pub live results = report.of(@branches, @guide.species, @season)
 
 // Returns the latest saved text that couldn't be read. The slot sets that aside when it next saves.

@@ -12,7 +12,9 @@ pub view PrintScreen() {
 
   <div class="print-bar">
     <p>
-      if notebook.numbered.is_empty() {
+      if notebook.starts_out_of_season {
+        "The first question can't be answered in {notebook.season.name}, so the key is empty."
+      } else if notebook.numbered.is_empty() {
         "There are no questions for {notebook.season.name} yet."
       } else if loose_ends > 0 {
         "{loose_ends.with_noun("answer still ends", "answers still end")} with more than one species."

@@ -54,6 +54,12 @@ view Fork(couplet: Couplet, on.choose: Side) {
 }
 
 view Arrival(branch: Branch) {
+  if notebook.starts_out_of_season {
+    <h2>"The first question can't be answered in {notebook.season.name}"</h2>
+    <p class="hint">"Take it out, or ask another first, and then come back."</p>
+    return
+  }
+
   if branch.route.is_empty() {
     <h2>"There are no questions for {notebook.season.name} yet"</h2>
     <p class="hint">"Write some, and then come back to try them as a visitor would."</p>
