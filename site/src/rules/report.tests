@@ -32,3 +32,8 @@ test "nothing under a question that's out of season is counted" {
 test "a guide with no species takes no steps" {
   expect report_on(Guide { ..wood([]), species: [] }, :summer).average_steps() == 0.0
 }
+
+test "a species that's alone where the key stops short is counted as named" {
+  report = report_on(wood([("", foliage, needles), ("a", leaves, lobed)]), :winter)
+  expect described(report)[1] == "Pine 1.0 true"
+}
