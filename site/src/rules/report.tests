@@ -1,5 +1,7 @@
+import ./couplets
 import ./fixtures { bark, foliage, leaves, lobed, needles, smooth, wood }
 import ./guide { Guide }
+import ./parks { Plan }
 
 fn report_on(guide: Guide, season: Season) -> Report {
   of(survey.branches(guide, season), guide.species, season)
@@ -36,4 +38,17 @@ test "a guide with no species takes no steps" {
 test "a species that's alone where the key stops short is counted as named" {
   report = report_on(wood([("", foliage, needles), ("a", leaves, lobed)]), :winter)
   expect described(report)[1] == "Pine 1.0 true"
+}
+
+test "a species is always named just when the printed key never lists it with another" (
+  plan: Plan,
+  season: Season,
+) {
+  guide = parks.park(plan)
+  key = couplets.numbered(survey.branches(guide, season), season)
+  leads = key.flat_map(couplet => couplet.leads.filter(lead => lead.goes_to is none))
+  lists = if key.is_empty() { [guide.species][..] } else { leads.map(lead => lead.species)[..] }
+  for it in report_on(guide, season).outcomes {
+    expect it.is_named == lists.all(listed => listed.size == 1 or not listed.has(it.species))
+  }
 }
