@@ -5,7 +5,7 @@ import ./survey { Branch, Status }
 import ./traits { Season }
 
 // `steps` is how many questions a visitor answers for a tree of this species, on average. It's
-// named if every way that it could go ends at a finished branch.
+// named if every way that it could go ends with no other species.
 pub data Outcome { species: Species, steps: F64, is_named: Bool }
 
 // `ends` are the branches where a visitor runs out of questions. The commonest species come first.
@@ -29,7 +29,7 @@ fn outcome(species: Species, ends: [Branch]) -> Outcome {
   for end in ends {
     if not end.species.any(other => other.id == species.id) { continue }
     steps += flow.traffic(species, end.trail) * F64(end.trail.size)
-    if end.status != :finished { is_named = false }
+    if end.species.size > 1 { is_named = false }
   }
 
   Outcome { species, steps: steps / F64(species.abundance.weight), is_named }
