@@ -184,3 +184,12 @@ test "the page says that a season has no questions just when none is written" {
     expect tab.has_text(css("main"), "no questions") == guide.outline(season).questions.is_empty()
   }
 }
+
+test "a web address in a note stays in its own column on paper" {
+  var guide = sample.park
+  guide.species[0].note = "See parks.example.org/hollowbrook/trees/acer_saccharum_sugaring.html"
+  tab = open_guide(guide)
+  tab.resize(740, 1000)
+  tab.set_printing(true)
+  expect not tab.overflows_horizontally(css(".index li", showing: "Sugar maple"))
+}
