@@ -1,6 +1,7 @@
 import json
 import random
 import test_tabs { css, role }
+import ../rules/guide { Guide }
 import ../rules/parks { Plan, Tree }
 import ../rules/sample
 import ../rules/survey
@@ -192,4 +193,25 @@ test "a web address in a note stays in its own column on paper" {
   tab.resize(740, 1000)
   tab.set_printing(true)
   expect not tab.overflows_horizontally(css(".index li", showing: "Sugar maple"))
+}
+
+test "nothing that she types leaves its place on paper, however long its words are" {
+  long = "Mammutbaum".repeat(9)
+  var guide = Guide { ..sample.park, title: long }
+  for edit it in guide.species { (it.name, it.latin, it.note) = (it.name + long, long, long) }
+
+  for edit it in guide.traits {
+    (it.name, it.hint) = (it.name + long, long)
+    for edit state in it.states { state.label += long }
+  }
+
+  tab = open_guide(guide)
+  tab.resize(740, 1000)
+  tab.set_printing(true)
+  expect not tab.overflows_horizontally(css(".handout header"))
+  for (part, count) in [(".couplet", 7), (".index li", 18)] {
+    for at in 1..=count {
+      expect not tab.overflows_horizontally(css("{part}:nth-child({at})"))
+    }
+  }
 }
