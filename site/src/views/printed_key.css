@@ -13,7 +13,13 @@
 .alike { margin-block: 0 0.75rem; }
 
 /* The handout is ink on paper, even when the page is dark. */
-.handout { color-scheme: light; color: #1f1d18; font: 0.98rem / 1.3 var(--font-heading); }
+.handout {
+  color-scheme: light;
+  color: #1f1d18;
+  font: 0.98rem / 1.3 var(--font-heading);
+  overflow-wrap: anywhere;
+}
+
 .handout :is(p, h2, h3, ul, li) { margin: 0; }
 .handout small { color: #5d594e; font-size: 0.85em; }
 
@@ -30,7 +36,7 @@
 .couplets { columns: 19rem; column-gap: 2.25rem; column-rule: 1px solid #dcd8cb; }
 .couplet { padding-block-end: 0.65rem; break-inside: avoid; }
 .choice { display: flex; align-items: last baseline; gap: 0.3rem; }
-.label { flex: none; align-self: start; width: 1.9rem; }
+.label { flex: none; align-self: start; width: 1.9rem; white-space: nowrap; }
 
 .wording { display: flex; flex: 1; align-items: last baseline; gap: 0.3rem; }
 .wording::after { content: ""; flex: 1 0 1rem; border-block-end: 1px dotted #8b8676; }
@@ -38,7 +44,7 @@
 .destination { --leaf-size: 1.1rem; max-width: 55%; text-align: end; }
 
 .destination :global(.leaf) {
-  margin-inline-start: 0.25rem;
+  margin-inline: 0.25rem 0.1rem;
   margin-block: -0.3rem;
   vertical-align: 0.1rem;
 }
