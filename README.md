@@ -10,6 +10,20 @@ half written. The sample is for illustration, so check it against a field guide 
 
 It's written in Stet, whose pages are experimental. It has been tried only in Chromium.
 
+## Questions for the owner
+
+- **Should a move keep questions that don't help yet?** Asking first, moving up, taking out and
+  removing a trait drop the questions below that are out of season or don't divide the species, and
+  say so. Keeping them would save drafts, but would copy them under both answers.
+- **Should labels that read alike be refused?** "Red or brown" beside "red" gets a warning, and can
+  still be printed. Refusing it would also refuse "long, thin" beside "long, thick".
+- **Should a branch under an out-of-season question get suggestions?** It does, from traits in
+  season, though its species were narrowed by one that isn't. It's faded, and isn't printed.
+- **Should one unknown put a trait last?** A trait that's unknown for even one rare species is
+  suggested after those known for all, since it may not apply. Common trees can take more steps.
+- **Is 500 questions enough?** A made-up park of 60 species, with 40% of its traits unknown, needed
+  more. Finishing is then refused as a whole, where it could instead stop at the limit.
+
 ## Using it
 
 1. Under **Traits**, list what visitors can look for, the states of each, and its seasons.
@@ -22,7 +36,8 @@ It's written in Stet, whose pages are experimental. It has been tried only in Ch
 5. **Try it** as a visitor would, and **Print** it.
 
 Your work is kept in the browser, and the last 200 changes can be undone until the page is
-reloaded or another tab changes the guide. **Guide** saves it to a file, opens one, or starts an empty one.
+reloaded or another tab changes the guide. **Guide** saves it to a file, opens one, or starts an
+empty one. If what's kept in the browser can't be read, Guide offers that as a file too.
 
 ## The rules that it keeps
 
@@ -58,6 +73,9 @@ recorded state exists, and each question is about one of its traits, at the star
   that has their species, where the outline asks nothing more in season. The key is empty only if
   there's no first question, or it's out of season (reading.stet).
 - **Moving a question across loses no question** (arrange.stet).
+- **Saving or removing a species loses no other species,** and nor does it replace or remove one that
+  has changed since its form was opened. The same goes for traits. One that's refused changes
+  nothing (edits.stet).
 - **A guide is read just when it's valid, and is read back as it was saved** (guide.stet). Changing
   its title, species or traits keeps it valid (edits.stet), and asking, rewording, moving, taking
   out, borrowing, finishing and rebuilding each give a valid outline (arrange.stet).
@@ -66,8 +84,8 @@ Where the proofs stop:
 
 - They're about calls that return. That none panics or runs forever is only tested.
 - They end at the values that the views are given. Drawing a lead's number, words and names is tested.
-- The visitor in the proof compares whole labels. A label that itself reads like a list, such as
-  "red or brown" beside "red" and "brown", could still confuse a real one.
+- The visitor in the proof compares whole labels. A real one could find the same phrase in both
+  leads, as with "red or brown" beside "red". The page warns of that, which is only tested.
 - They say that an edit keeps the guide valid. That it's accepted, and does what was asked, is tested.
 
 ### Checked at run time
@@ -84,12 +102,17 @@ species, and an outline of up to 14 questions for each season (parks.tests):
   printed key. If it's out of season, the key stops at the branch that it's moved to, and is empty
   if that's the start. Either way, trees that don't reach that branch end where they did.
 - Moving a question across and back restores the outline.
+- Removing a trait keeps what the other questions in season told apart, or is refused. That's also
+  tested with up to 64 species, on both sides of the limit on questions.
+- A species is counted as always named just when the printed key never lists it with another.
 - Finishing leaves no unfinished branch that a visitor can reach.
 - After any series of edits to an opened file, the guide can be saved and read back.
 
 These are tested by examples:
 
 - Which questions are kept when one is asked first or taken out, or an outline is borrowed.
+- That a tab which missed another's save doesn't erase it. Two saves at the same moment can still
+  lose one, since a browser has no lock on its storage.
 - The order of the suggestions, the counts of steps, and the advice on lookalikes.
 - All that the page draws, saves and does when it's clicked, typed in or dragged.
 
@@ -109,9 +132,12 @@ These are tested by examples:
   shortest possible.
 - **Asking a question first, or taking one out,** keeps only those under it that are in season and
   still divide the species, alone or with a later question about the same trait. Removing a trait
-  takes out its questions in the same way.
-- **Limits.** A trait has 2 to 8 states, and a season up to 500 questions. With 150 species and 30
-  traits, a change took about a second in a test build, and finishing the key about three.
+  takes out its questions in the same way. The page says so when a question is no longer asked
+  anywhere in the part that was rearranged.
+- **Try it** starts over whenever the season or its key changes.
+- **Limits.** A trait has 2 to 8 states, and a season up to 500 questions. A change that would
+  need more is refused, even removing a trait. With 150 species and 30 traits, a change took about a
+  second in a test build, and finishing the key about three.
 
 ## The code
 

@@ -6,7 +6,7 @@ import ./valid
 // The answers that lead from the start to a branch.
 pub type Route = List<Side>
 
-// Rearranging can multiply questions, so there's a limit, which is well above what a park needs.
+// Rearranging can multiply questions, so there's a limit. A change that would pass it is refused.
 pub const max_questions = 500
 
 // A branch that has a question has two more under it, one for each answer.

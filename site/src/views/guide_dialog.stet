@@ -90,7 +90,7 @@ fn download() {
 fn replace_guide(next: Guide) -> Bool {
   is_agreed = await dialog.confirm(
     "Replace “{notebook.guide.title}”?",
-    detail: "Undo can bring it back until you close or reload this page.",
+    detail: "Undo can bring it back until you close or reload this page, or another tab changes the guide.",
     accept: "Replace",
     is_destructive: true,
   )
