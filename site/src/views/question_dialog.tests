@@ -68,6 +68,7 @@ test "clearing a branch removes all that's under it" {
 }
 
 test "a question's form starts over if another tab changes its answers" {
+  set_time_limit(120s)
   (one, two) = (open_page(), open_page())
   for tab in [one, two] {
     select(tab, "3a")

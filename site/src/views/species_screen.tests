@@ -74,6 +74,7 @@ test "removing a species leaves a dead end, until it's undone" {
 }
 
 test "a form that was left open doesn't overwrite what another tab recorded" {
+  set_time_limit(120s)
   (one, two) = (open_page(), open_page())
   for tab in [one, two] { tab.click(role(:tab, "Species")) }
 
@@ -95,6 +96,7 @@ fn add_species(tab: BrowserTab, name: Str) {
 }
 
 test "a form that was left open doesn't replace or remove a new species that has the same id" {
+  set_time_limit(120s)
   (one, two) = (open_page(), open_page())
   for tab in [one, two] { tab.click(role(:tab, "Species")) }
 

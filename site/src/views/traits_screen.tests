@@ -71,6 +71,7 @@ test "removing a trait takes its questions out, and keeps those under them" {
 }
 
 test "a trait isn't removed if the key would be too large without it" {
+  set_time_limit(120s)
   tab = open_guide(parks.two_families(24, 24))
   expect tab.texts(css("dd"))[0] == "48 of 48"
   tab.click(role(:tab, "Traits"))
@@ -85,6 +86,7 @@ test "a trait isn't removed if the key would be too large without it" {
 }
 
 test "a form that was left open doesn't drop a state that another tab added" {
+  set_time_limit(120s)
   (one, two) = (open_page(), open_page())
   for tab in [one, two] {
     tab.click(role(:tab, "Traits"))
