@@ -10,20 +10,6 @@ half written. The sample is for illustration, so check it against a field guide 
 
 It's written in Stet, whose pages are experimental. It has been tried only in Chromium.
 
-## Questions for the owner
-
-- **Should a move keep questions that don't help yet?** Asking first, moving up, taking out and
-  removing a trait drop the questions below that are out of season or don't divide the species, and
-  say so. Keeping them would save drafts, but would copy them under both answers.
-- **Should labels that read alike be refused?** "Red or brown" beside "red" gets a warning, and can
-  still be printed. Refusing it would also refuse "long, thin" beside "long, thick".
-- **Should a branch under an out-of-season question get suggestions?** It does, from traits in
-  season, though its species were narrowed by one that isn't. It's faded, and isn't printed.
-- **Should one unknown put a trait last?** A trait that's unknown for even one rare species is
-  suggested after those known for all, since it may not apply. Common trees can take more steps.
-- **Is 500 questions enough?** A made-up park of 60 species, with 40% of its traits unknown, needed
-  more. Finishing is then refused as a whole, where it could instead stop at the limit.
-
 ## Using it
 
 1. Under **Traits**, list what visitors can look for, the states of each, and its seasons.
@@ -38,6 +24,43 @@ It's written in Stet, whose pages are experimental. It has been tried only in Ch
 Your work is kept in the browser, and the last 200 changes can be undone until the page is
 reloaded or another tab changes the guide. **Guide** saves it to a file, opens one, or starts an
 empty one. If what's kept in the browser can't be read, Guide offers that as a file too.
+
+## When there's nothing to see
+
+A trait can be in season and still not be there, as a young tree has no fruit. Tick **May be
+missing** on its form to *mark* it. New traits, and those of older guides, start unmarked. At a
+branch, a trait is *dependable* if it's in season, unmarked, and recorded for every species there.
+Marking changes no written question, no branch's species or status, and neither of the first two
+scores.
+
+**The backup line.** Each printed question about a marked trait has one, which stays with it on
+paper, and is in its branch's panel too:
+
+> Nothing to see? Bark smooth: 14a; furrowed: 14b; scaly: try both.
+
+- It uses one dependable trait, and lists the states that the species there could show, given the
+  earlier answers.
+- A state goes to lead a if every species there that could show it follows a, and failing that to b
+  on the same terms. Otherwise it's "try both". The groups come in that order, without empty ones.
+- Its trait is the one that sends the most visitors to a single lead, weighing them as average steps
+  does. A tie goes to the earlier trait. If none sends anyone, it's "Nothing to see? Try both."
+- A key with such lines explains at the top that "try both" means following each lead, dropping a
+  path where nothing fits, and keeping every name reached.
+
+**Try it** does as the paper does. "Nothing to see" asks the backup, or tries both if there's none.
+Trying both walks a and then b, and from then on each question also offers "None of these", which
+drops that path. The result lists each species once, in the order reached, and names a tree only
+when there's just one. Each press is a step, and Back undoes one.
+
+**The third score** is shown when a trait in season is marked. It counts a species if every tree
+that agrees with its record ends with that name alone, for a visitor who can see no marked trait,
+and it lists those that don't count.
+
+Two rules must always hold:
+
+- If a tree agrees with its species' record, that species is among the names that the visitor ends
+  with, whichever marked traits they can't see.
+- A backup line never relies on a trait that's out of season, marked, or unknown for a species there.
 
 ## The rules that it keeps
 
@@ -121,23 +144,30 @@ These are tested by examples:
 - **Each season has its own outline,** since a winter key is a different shape from a summer one.
   A season can start from another's questions.
 - **A question of your own may be out of season.** It's flagged, and the printed key stops short of
-  it, with all the species that got that far.
+  it, with all the species that got that far. The branches under it are faded and aren't printed,
+  but still get suggestions, from traits in season.
+- **Labels that read alike get a warning,** such as "red or brown" beside "red", in two leads or in
+  two groups of a backup line. They can still be saved and printed.
 - **Lookalikes** are species on one branch, no two of which are always told apart by a trait in
   season. A question that would only sometimes help is still offered, and says so.
 - **Answers add up.** A second question about a trait is only about the states that are left, and
   an answer lists only the states that its species could show.
 - **Common trees take few steps** because suggestions try to halve the trees that visitors meet,
-  counting abundant, common, occasional and rare as 27, 9, 3 and 1. Traits that are known for more
-  of a branch's species come first. This looks one question ahead, so the key may not be the
-  shortest possible.
-- **Asking a question first, or taking one out,** keeps only those under it that are in season and
-  still divide the species, alone or with a later question about the same trait. Removing a trait
-  takes out its questions in the same way. The page says so when a question is no longer asked
-  anywhere in the part that was rearranged.
+  counting abundant, common, occasional and rare as 27, 9, 3 and 1. This looks one question ahead,
+  so the key may not be the shortest possible.
+- **The order of suggestions.** Those whose answers both rule out a species come first. Within that
+  group, and within the rest, dependable traits lead. After that, traits that are known for more of
+  a branch's species come first, even if the one unknown is a rare tree's, and then those that halve
+  the trees best. Finishing and rebuilding follow this order.
+- **Asking a question first, moving one up, or taking one out** keeps only those under it that are
+  in season and still divide the species, alone or with a later question about the same trait.
+  Removing a trait takes out its questions in the same way. The page says so when a question is no
+  longer asked anywhere in the part that was rearranged.
+- **A guide that can't be read isn't repaired.** The latest one is offered as a file, just as it was.
 - **Try it** starts over whenever the season or its key changes.
 - **Limits.** A trait has 2 to 8 states, and a season up to 500 questions. A change that would
-  need more is refused, even removing a trait. With 150 species and 30 traits, a change took about a
-  second in a test build, and finishing the key about three.
+  need more is refused as a whole, even finishing the key or removing a trait. With 150 species and
+  30 traits, a change took about a second in a test build, and finishing the key about three.
 
 ## The code
 
