@@ -1,6 +1,6 @@
 // Steps and readings that the page tests share.
 import json
-import test_tabs { BrowserTab, css, open_tab }
+import test_tabs { BrowserTab, css, open_tab, role }
 import ./rules/guide { Guide }
 
 // Opens the page in a window that's tall enough for the outline to draw all of its rows.
@@ -16,6 +16,22 @@ pub fn open_guide(saved: Guide) -> BrowserTab {
   tab.store(:local, "guide", json.encode(saved))
   tab.reload()
   tab
+}
+
+// Opens a file from Guide, in place of the guide that's shown.
+pub fn open_file(tab: BrowserTab, body: [u8]) {
+  tab.add_file("park.json", "application/json", body)
+  tab.click("Guide")
+  tab.type(css("input[type=file]"), "park.json")
+  tab.click("Replace")
+}
+
+// Ticks a trait's "May be missing", or unticks it, and stays on Traits.
+pub fn toggle_missing(tab: BrowserTab, trait: Str) {
+  tab.click(role(:tab, "Traits"))
+  tab.click("Edit {trait}")
+  tab.click(role(:checkbox, "May be missing"))
+  tab.click("Save")
 }
 
 // Selects a branch by its number and letter, such as "3b".

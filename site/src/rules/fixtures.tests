@@ -75,6 +75,9 @@ pub fn outline_of(questions: [(Str, Trait, Int)]) -> Outline {
   }
 }
 
+// The sample's file, as it was saved before traits could be marked.
+pub const older_sample: [u8] = embed "older_sample.json"
+
 // The wood, with the same outline in every season.
 pub fn wood(questions: [(Str, Trait, Int)]) -> Guide {
   outlines = Map.of(Season.all, season => (season, outline_of(questions)))

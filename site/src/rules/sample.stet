@@ -59,6 +59,7 @@ const park_traits: List<Trait> = [
     [:summer, :autumn],
     ["an acorn", "a husked nut", "winged", "fleshy", "cone-like"],
     "Look on the ground too.",
+    may_be_missing: true,
   ),
   trait_of(
     8,
@@ -66,6 +67,7 @@ const park_traits: List<Trait> = [
     all_year,
     ["fragrant", "bitter-smelling", "scentless"],
     "Use a twig that has just fallen.",
+    may_be_missing: true,
   ),
   trait_of(
     9,
@@ -81,6 +83,7 @@ const park_traits: List<Trait> = [
     [:spring],
     ["large and showy", "small and red", "small and pale", "in catkins"],
     "",
+    may_be_missing: true,
   ),
 ]
 
@@ -262,10 +265,10 @@ const summer_outline = Outline {
   ]),
 }
 
-fn trait_of(number: Int, name: Str, seasons: [Season], labels: [Str], hint: Str) -> Trait {
+fn trait_of(number: Int, name: Str, seasons: [Season], labels: [Str], hint: Str, may_be_missing: Bool = false) -> Trait {
   id = number * 100
   states = List.filled_by(labels.size, at => State { id: id + at + 1, label: labels[at] })
-  Trait { id, name, states, seasons, hint }
+  Trait { id, name, states, seasons, hint, may_be_missing }
 }
 
 fn tree(

@@ -41,6 +41,9 @@ pub view TraitDialog(trait: Trait, on.close) {
         <legend>"Can be seen in"</legend>
         <SeasonToggles trait={@draft} on.toggle={@draft.toggle_season(value)}/>
       </fieldset>
+      <label>
+        <input type="checkbox" checked={edit @draft.may_be_missing}/>"May be missing"
+      </label>
       <label>"Tip for visitors" <input value={edit @draft.hint}/></label>
       if @problem is some(message) { <p class="alert danger" role="alert">{message}</p> }
       <footer class="form-buttons">

@@ -11,6 +11,7 @@ const columns: List<Column> = [
   data_table.column("labels", "States", cell_class: "wrap", has_data: false),
   data_table.column("visible", "Can be seen in", has_data: false),
   data_table.column("known", "Known for", has_data: false),
+  data_table.column("missing", "May be missing", has_data: false),
 ]
 
 pub view TraitsScreen() {
@@ -45,6 +46,11 @@ pub view TraitsScreen() {
             trait={trait}
             on.toggle={editing.toggle_season(trait.id, value)}
           />
+          "missing" => if trait.may_be_missing {
+            <span class="badge warning">"Yes"</span>
+          } else {
+            <span class="muted">"No"</span>
+          }
           else => "{notebook.guide.species.count(species => not species.is_unknown(trait))} of {notebook.guide.species.size}"
         }
       }

@@ -1,6 +1,7 @@
-import test_tabs { css, role }
+import test_tabs { BrowserTab, css, role }
+import ../rules/fixtures
 import ../rules/parks
-import ../steps { open_guide, open_page, rows, select }
+import ../steps { open_file, open_guide, open_page, rows, select, toggle_missing }
 
 with test_tabs
 
@@ -101,4 +102,38 @@ test "a form that was left open doesn't drop a state that another tab added" {
     expect two.is_visible("opposite · alternate · whorled")
     expect one.has_text(role(:alert), "Another tab has changed this")
   }
+}
+
+// The traits that the table says may be missing.
+fn marked(tab: BrowserTab) -> List<Text> {
+  tab.click(role(:tab, "Traits"))
+  tab.texts(css("tbody tr:has(.badge) .name"))
+}
+
+test "a mark is saved and undone like any change, and survives a reload and a file" {
+  set_time_limit(120s)
+  in_sample: List<Text> = ["Fruit", "Scratched twig", "Flowers"]
+  tab = open_page()
+  expect marked(tab) == in_sample
+  toggle_missing(tab, "Fruit")
+  expect marked(tab) == in_sample[1..]
+  tab.click("Undo")
+  expect marked(tab) == in_sample
+  toggle_missing(tab, "Bark")
+  tab.reload()
+  expect marked(tab) == ["Bark"] + in_sample
+  tab.click("Guide")
+  tab.click("Save to a file")
+  tab.click("Start an empty guide")
+  tab.click("Replace")
+  open_file(tab, tab.downloads()[0].body)
+  expect marked(tab) == ["Bark"] + in_sample
+}
+
+test "the traits of an older file, and new ones, start unmarked" {
+  tab = open_page()
+  open_file(tab, fixtures.older_sample)
+  expect marked(tab).is_empty() and tab.count(css("tbody tr")) == 11
+  tab.click("Add trait")
+  expect not tab.is_checked(role(:checkbox, "May be missing"))
 }
