@@ -24,7 +24,7 @@ test "a question that's dragged to an open branch takes along those under it" {
     "6a Leaves lobed > Try Leaf edges?",
     "6b Leaves unlobed or made of leaflets > 7 Leaf edges?",
     "7a Leaf edges bristle-tipped > Dead end",
-    "7b Leaf edges untoothed or toothed > Try Scratched twig?",
+    "7b Leaf edges untoothed or toothed > Try Bark?",
   ]
   expect tab.is_visible("Branch 6b")
 }

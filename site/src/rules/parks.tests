@@ -10,15 +10,18 @@ import ./traits { Season, State, Trait, max_states }
 pub type TraitCount = Int where 1 <= it <= 5
 pub type SpeciesCount = Int where 0 <= it <= 9
 pub type QuestionCount = Int where 0 <= it <= 14
+pub type TraitBits = Int where 0 <= it < 32
 
 // A guide's sizes, which shrink when a test fails, and a seed for the rest of it. High ids are
-// among the last hundred that a file may have.
+// among the last hundred that a file may have. `marked` has a bit for each trait that may be
+// missing.
 pub data Plan {
   seed: u64,
   traits: TraitCount,
   species: SpeciesCount,
   questions: QuestionCount,
   has_high_ids: Bool,
+  marked: TraitBits = 0,
 }
 
 // Each trait has its own states and seasons, and each season has its own outline.
@@ -26,7 +29,11 @@ pub fn park(plan: Plan) -> Guide {
   var rng = random.new(plan.seed)
   var ids = List.filled_by(100, at => if plan.has_high_ids { (1 << 40) - at } else { at + 1 })
   rng.shuffle(edit ids)
-  traits = List.filled_by(plan.traits, at => draw_trait(edit rng, at, ids[at * 10..]))
+  traits = List.filled_by(plan.traits, at => Trait {
+    ..draw_trait(edit rng, at, ids[at * 10..]),
+    may_be_missing: (plan.marked >> at) & 1 == 1,
+  })
+
   species = List.filled_by(plan.species, at => Species {
     id: ids[50 + at],
     name: "Tree {at}",
@@ -114,6 +121,11 @@ pub fn possible(species: Species, trait: Trait) -> List<Int> {
   all = trait.states.map(state => state.id)
   known = all.filter(state => species.marks.has(state))
   if known.is_empty() { all } else { known }
+}
+
+pub fn is_dependable(trait: Trait, season: Season, here: [Species]) -> Bool {
+  is_recorded = here.all(species => trait.states.any(state => species.marks.has(state.id)))
+  is_recorded and trait.seasons.has(season) and not trait.may_be_missing
 }
 
 // A real tree, with the one state that it shows of each trait.

@@ -265,7 +265,14 @@ const summer_outline = Outline {
   ]),
 }
 
-fn trait_of(number: Int, name: Str, seasons: [Season], labels: [Str], hint: Str, may_be_missing: Bool = false) -> Trait {
+fn trait_of(
+  number: Int,
+  name: Str,
+  seasons: [Season],
+  labels: [Str],
+  hint: Str,
+  may_be_missing: Bool = false,
+) -> Trait {
   id = number * 100
   states = List.filled_by(labels.size, at => State { id: id + at + 1, label: labels[at] })
   Trait { id, name, states, seasons, hint, may_be_missing }

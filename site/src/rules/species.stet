@@ -1,7 +1,8 @@
 // The trees of the park, and what's been recorded of each.
 import fields
 import json { Json }
-import ./traits { Trait }
+import ./telling
+import ./traits { Season, Trait }
 
 // A visitor is taken to meet a tree of each grade three times as often as one of the grade below.
 pub table Abundance | title: Str   | weight: Int {
@@ -50,6 +51,15 @@ pub fn Species.is_unknown(self, trait: Trait) -> Bool {
 
 pub fn Species.could_show(self, trait: Trait, state: Int) -> Bool {
   @marks.has(state) or @is_unknown(trait)
+}
+
+// Whether a visitor can count on finding the trait, whichever of these species their tree is.
+pub fn is_dependable(trait: Trait, season: Season, here: [Species]) -> Bool {
+  claim result == telling.can_depend_on(trait, season, here)
+
+  trait.is_visible(season)
+    and not trait.may_be_missing
+    and not here.any(species => species.is_unknown(trait))
 }
 
 pub fn Species.set_mark(edit self, state: Int, is_marked: Bool) {

@@ -1,10 +1,10 @@
 // Finds the questions that are worth asking next at a branch.
 import ./flow { Answer, Question, Side }
-import ./species { Species }
+import ./species { Species, is_dependable }
 import ./specimen
 import ./telling {
-  are_possible, are_possible_for, can_tell_apart, could_help, follows, is_left, is_taken,
-  never_match, rules_out, tells_apart,
+  are_possible, are_possible_for, can_depend_on, can_tell_apart, could_help, follows, is_left,
+  is_taken, never_match, rules_out, tells_apart,
 }
 import ./traits { Season, Trait }
 import ./written
@@ -19,6 +19,7 @@ pub data Suggestion {
   a: List<Species>,
   b: List<Species>,
   is_decisive: Bool,
+  is_dependable: Bool,
   unknown_count: Int,
   information: F64,
 }
@@ -63,6 +64,12 @@ pub fn suggestions(
     (result.size > 0 and result[0].is_decisive) == can_tell_apart(here, traits, season, trail)
   }
 
+  // Decisive questions come first. Among those, and among the rest, dependable traits lead.
+  claim every it in result { it.is_dependable == can_depend_on(it.trait, season, here) }
+  claim every later in 0..result.size {
+    every earlier in 0..later { not outranks(result[later], result[earlier]) }
+  }
+
   if here.size < 2 { return [] }
   var found = List<Suggestion>()
   for at, trait in traits {
@@ -79,17 +86,29 @@ pub fn suggestions(
     }
 
     if not trait.is_visible(season) { continue }
-    if suggestion(trait, here, trail) is some(it) { found.push(it) }
+    if suggestion(trait, season, here, trail) is some(it) { found.push(it) }
   }
 
   // A trait that's unknown for a species may not apply to it at all, as needles don't to a birch.
-  // So those that are known for more of the species come first.
-  found.sort_by(it => (not it.is_decisive, it.unknown_count, -in_millionths(it.information)))
+  // So after the dependable ones, those that are known for more of the species come first.
+  found.sort_by(
+    it => (
+      not it.is_decisive,
+      not it.is_dependable,
+      it.unknown_count,
+      -in_millionths(it.information),
+    )
+  )
   found
 }
 
+spec fn outranks(one: Suggestion, other: Suggestion) -> Bool {
+  if one.is_decisive != other.is_decisive { return one.is_decisive }
+  one.is_dependable and not other.is_dependable
+}
+
 // Returns the best question about one trait, if any is of use.
-fn suggestion(trait: Trait, here: [Species], trail: [Answer]) -> Suggestion? {
+fn suggestion(trait: Trait, season: Season, here: [Species], trail: [Answer]) -> Suggestion? {
   claim if are_possible_for(trait, here, trail) and could_help(trait, here, trail) {
     result is not none
   }
@@ -105,7 +124,16 @@ fn suggestion(trait: Trait, here: [Species], trail: [Answer]) -> Suggestion? {
   question = Question { trait_id: trait.id, first }
   is_decisive = max(a.size, b.size) < here.size
   unknown_count = here.count(species => species.is_unknown(trait))
-  Suggestion { trait, question, a, b, is_decisive, unknown_count, information }
+  Suggestion {
+    trait,
+    question,
+    a,
+    b,
+    is_decisive,
+    is_dependable: is_dependable(trait, season, here),
+    unknown_count,
+    information,
+  }
 }
 
 // Returns those of the species at a branch that would follow one answer to a new question there.

@@ -2,6 +2,7 @@ import ./fixtures {
   bark, beech, foliage, leaves, lobed, names, needles, oak, pine, sassafras, smooth, trees,
 }
 import ./parks { Plan }
+import ./report
 import ./survey
 import ./traits { State }
 
@@ -88,4 +89,35 @@ test "something decisive is found whenever a visible trait tells any two species
 fn states_left(species: Species, trait: Trait, trail: [Answer]) -> List<Int> {
   parks.possible(species, trait)
     .filter(state => trail.all(given => given.trait != trait or given.states.has(state)))
+}
+
+test "a dependable trait leads one that may be missing, but not if it only sometimes helps" {
+  marked = Trait { ..foliage, may_be_missing: true }
+  names_of = suggestions([marked, leaves, bark], :summer, trees, []).map(it => it.trait.name)
+  expect names_of == ["Bark", "Foliage", "Leaves"]
+
+  either_bark = Species { ..oak, marks: oak.marks + [smooth] }
+  expect suggestions([bark, marked], :summer, [pine, either_bark], []).map(it => it.trait.name)
+    == ["Foliage", "Bark"]
+}
+
+test "marking traits moves dependable suggestions ahead, and changes nothing else" (
+  plan: Plan,
+  season: Season,
+) {
+  (marked, plain) = (parks.park(plan), parks.park(Plan { ..plan, marked: 0 }))
+  (after, before) = (survey.branches(marked, season), survey.branches(plain, season))
+  expect after.map(it => (it.route, it.species, it.status))
+    == before.map(it => (it.route, it.species, it.status))
+  for at, branch in before {
+    dependable = marked.traits
+      .filter(trait => parks.is_dependable(trait, season, branch.species))
+      .map(trait => trait.id)
+    expected =
+      branch.suggestions.sorted_by(it => (not it.is_decisive, not dependable.has(it.trait.id)))
+    expect after[at].suggestions.map(it => it.question) == expected.map(it => it.question)
+  }
+
+  (now, then) = (report.of(after, marked.species, season), report.of(before, plain.species, season))
+  expect now.outcomes == then.outcomes
 }

@@ -1,5 +1,6 @@
-import test_tabs { css }
-import ../steps { open_page, rows, select }
+import test_tabs { css, role }
+import ../rules/grove
+import ../steps { open_guide, open_page, rows, select, toggle_missing }
 
 with test_tabs
 
@@ -75,4 +76,15 @@ test "an answer with many species draws some leaves, and counts the rest" {
   expect tab.attribute(css(".asked .answer:first-of-type .leaves"), "aria-label") == "14 species"
   tab.click("Spring")
   expect tab.texts(css(".suggestion:first-of-type .leaves small")) == ["+2", "+3"]
+}
+
+test "dependable traits are suggested first, until the other is unmarked" {
+  tab = open_guide(grove.of())
+  tab.click("Clear from here")
+  expect tab.texts(css(".suggestion h4")) == ["Bark?", "Twigs?", "Fruit?"]
+  toggle_missing(tab, "Fruit")
+  tab.click(role(:tab, "Write the key"))
+  expect tab.texts(css(".suggestion h4")) == ["Fruit?", "Bark?", "Twigs?"]
+  tab.click("Undo")
+  expect tab.texts(css(".suggestion h4")) == ["Bark?", "Twigs?", "Fruit?"]
 }

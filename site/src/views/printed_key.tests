@@ -1,12 +1,13 @@
 import json
 import random
-import test_tabs { css, role }
+import test_tabs { BrowserTab, css, role }
+import ../rules/fixtures
 import ../rules/guide { Guide }
 import ../rules/parks { Plan, Tree }
 import ../rules/sample
 import ../rules/survey
 import ../rules/traits { Season, Trait }
-import ../steps { open_guide, open_page, select }
+import ../steps { open_file, open_guide, open_page, select }
 
 with test_tabs
 
@@ -214,4 +215,33 @@ test "nothing that she types leaves its place on paper, however long its words a
       expect not tab.overflows_horizontally(css("{part}:nth-child({at})"))
     }
   }
+}
+
+fn rebuild(tab: BrowserTab) {
+  tab.click(role(:tab, "Write the key"))
+  tab.click("More for this outline")
+  tab.click("Rebuild from suggestions")
+}
+
+test "the sample's rebuilt summer key opens with Bark, and leaves Fruit until it's needed" {
+  tab = open_page()
+  rebuild(tab)
+  expect tab.texts(css("dd"))[..2] == ["16 of 18", "4.2"]
+  tab.click(role(:tab, "Print"))
+  expect tab.texts(css(".choice"))[0].starts_with("1a Bark") and tab.count(css(".couplet")) == 18
+  expect tab.texts(css(".choice"))
+      .filter(line => line.contains("a Fruit"))
+      .map(line => Text(line.cut(' ').0))
+    == ["8a", "10a", "18a"]
+}
+
+test "an older file of the sample prints as it did, and is still rebuilt from Fruit" {
+  tab = open_page()
+  tab.click(role(:tab, "Print"))
+  as_it_did = tab.texts(css(".handout"))
+  open_file(tab, fixtures.older_sample)
+  expect tab.texts(css(".handout")) == as_it_did
+  rebuild(tab)
+  tab.click(role(:tab, "Print"))
+  expect tab.texts(css(".choice"))[0].starts_with("1a Fruit") and tab.count(css(".couplet")) == 17
 }
