@@ -20,7 +20,7 @@ pub live guide: Guide = @saved.value
 pub live is_unreadable = @saved.is_unreadable
 pub live season: Season = @saved_season.value
 pub live branches = survey.branches(@guide, @season)
-pub live numbered = couplets.numbered(@branches, @season)
+pub live numbered = couplets.numbered(@branches, @guide.traits, @season)
 pub live starts_out_of_season = @branches[0].status == :out_of_season
 pub live results = report.of(@branches, @guide.species, @season)
 

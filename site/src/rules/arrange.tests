@@ -1,4 +1,3 @@
-import ./couplets
 import ./fixtures {
   bark, divided, foliage, leaves, lobed, needles, outline_of, plain, rough, route, smooth, wood,
 }
@@ -111,8 +110,8 @@ test "a question that rules nothing out is kept if a later one about its trait r
 test "a question that's out of season and moved to the start empties the printed key" {
   guide = wood([("", foliage, needles), ("b", leaves, lobed)])
   moved = parks.with_outline(guide, :winter, move(guide, :winter, route("b"), []))
-  expect couplets.numbered(survey.branches(guide, :winter), :winter).size == 1
-  expect couplets.numbered(survey.branches(moved, :winter), :winter).is_empty()
+  expect parks.key_of(guide, :winter).size == 1
+  expect parks.key_of(moved, :winter).is_empty()
 }
 
 test "moving a question up leaves no tree more candidates, unless it's out of season" (plan: Plan) {

@@ -1,4 +1,5 @@
 // The numbered key that's printed. A *couplet* is a question, and a *lead* is one of its answers.
+import ./backup { Backup, Way }
 import ./flow { Side }
 import ./outline { Route }
 import ./species { Species }
@@ -22,7 +23,21 @@ pub fn Lead.names(self) -> Text {
   words.listed(@species.map(species => species.name), "or")
 }
 
-pub data Couplet { key number: Int, route: Route, trait: Trait, leads: List<Lead> }
+// Only a question whose trait may be missing can have a `backup`. If it has none, a visitor with
+// nothing to see tries both leads.
+pub data Couplet { key number: Int, route: Route, trait: Trait, leads: List<Lead>, backup: Backup? }
+
+// What's printed for a visitor who can't find the trait, if it's one that may be missing.
+pub fn Couplet.backup_line(self) -> Text? {
+  if not @trait.may_be_missing { return none }
+  instead = @backup else return "Nothing to see? Try both."
+  groups = instead.groups.map(group => "{words.choices(group.labels)}: {@directions(group.way)}")
+  "Nothing to see? {instead.trait.name} {groups.join("; ")}."
+}
+
+pub fn Couplet.directions(self, way: Way) -> Text {
+  if way == :both { "try both" } else { "{@number}{way.name}" }
+}
 
 pub fn Couplet.shared_phrase(self) -> Text? {
   words.shared_phrase(@leads[0].labels, @leads[1].labels)
@@ -30,7 +45,7 @@ pub fn Couplet.shared_phrase(self) -> Text? {
 
 // Numbers the questions that a visitor can reach and answer, from the top of the outline down. A
 // question that's out of season is left out, so the lead before it lists all of its species.
-pub fn numbered(branches: [Branch], season: Season) -> List<Couplet> {
+pub fn numbered(branches: [Branch], traits: [Trait], season: Season) -> List<Couplet> {
   claim every at, couplet in result {
     couplet.number == at + 1 and couplet.trait.seasons.has(season)
   }
@@ -67,7 +82,19 @@ pub fn numbered(branches: [Branch], season: Season) -> List<Couplet> {
     b = lead_to(by_route[copy branch.route + [:b]], :b, numbers)
     prove is_lead(a, branch.route, :a, branches, asking)
     prove is_lead(b, branch.route, :b, branches, asking)
-    couplets.push(Couplet { number: at + 1, route: branch.route, trait, leads: [a, b] })
+    instead = if trait.may_be_missing {
+      backup.choose(traits, season, branch, a.species, b.species)
+    } else {
+      none
+    }
+
+    couplets.push(Couplet {
+      number: at + 1,
+      route: branch.route,
+      trait,
+      leads: [a, b],
+      backup: instead,
+    })
   }
 
   couplets

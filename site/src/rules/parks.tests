@@ -1,10 +1,12 @@
 // Generated guides of any shape, and a slow model of what a visitor finds with one.
 import random { Rng }
 import ./arrange
+import ./couplets { Couplet }
 import ./flow { Question, Side }
 import ./guide { Guide }
 import ./outline { Outline, Route }
 import ./species { Abundance, Species }
+import ./survey
 import ./traits { Season, State, Trait, max_states }
 
 pub type TraitCount = Int where 1 <= it <= 5
@@ -114,6 +116,10 @@ pub fn with_outline(guide: Guide, season: Season, outline: Outline) -> Guide {
   var changed = guide
   changed.outlines[season] = outline
   changed
+}
+
+pub fn key_of(guide: Guide, season: Season) -> List<Couplet> {
+  couplets.numbered(survey.branches(guide, season), guide.traits, season)
 }
 
 // The states that a species' trees may show. The model uses none of the rules' own functions.

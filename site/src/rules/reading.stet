@@ -44,7 +44,7 @@ pub proof fn finds_every_tree(guide: Guide, season: Season, species: Species, tr
   require valid.is_guide(guide) and guide.species.has(species)
   require specimen.is_complete(tree, guide.traits) and specimen.is_of(tree, species, guide.traits)
   claim if survey.branches(guide, season) returns found
-      and couplets.numbered(found, season) returns key {
+      and couplets.numbered(found, guide.traits, season) returns key {
     if written.trait_at(guide, season, []) is some(first) and first.seasons.has(season) {
       last_lead(key, 1, tree) is some(lead)
         and lead.species.has(species)
@@ -54,7 +54,8 @@ pub proof fn finds_every_tree(guide: Guide, season: Season, species: Species, tr
     }
   }
 
-  if survey.branches(guide, season) returns found and couplets.numbered(found, season) returns key {
+  if survey.branches(guide, season) returns found
+      and couplets.numbered(found, guide.traits, season) returns key {
     asking = found.filter(branch => couplets.is_answerable(branch, season))
     prove survey.is_sound(found[0], guide, season) and found[0].trail.size == 0
     if couplets.is_answerable(found[0], season) {

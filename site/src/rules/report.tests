@@ -45,7 +45,7 @@ test "a species is always named just when the printed key never lists it with an
   season: Season,
 ) {
   guide = parks.park(plan)
-  key = couplets.numbered(survey.branches(guide, season), season)
+  key = couplets.numbered(survey.branches(guide, season), guide.traits, season)
   leads = key.flat_map(couplet => couplet.leads.filter(lead => lead.goes_to is none))
   lists = if key.is_empty() { [guide.species][..] } else { leads.map(lead => lead.species)[..] }
   for it in report_on(guide, season).outcomes {

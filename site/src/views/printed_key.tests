@@ -146,7 +146,7 @@ test "a couplet is flagged just when a reader would find one phrase in both of i
   for season in Season.all {
     tab.click(season.title)
     flagged = tab.texts(css(".alike b")).map(number => number.to_int())
-    for couplet in couplets.numbered(survey.branches(guide, season), season) {
+    for couplet in couplets.numbered(survey.branches(guide, season), guide.traits, season) {
       [a, b] = couplet.leads.map(lead => lead.labels.flat_map(label => phrases[label]))
         else panic("a couplet has two leads")
       is_alike =
