@@ -3,6 +3,7 @@ import ./flow { Answer, Side }
 import ./species { Species, is_dependable }
 import ./survey { Branch }
 import ./traits { Season, Trait }
+import ./words
 
 // Where a visitor goes from a question: along one of its leads, or along each in turn.
 pub type Way = a | b | both
@@ -11,6 +12,17 @@ pub type Way = a | b | both
 pub data Group { way: Way, labels: List<Text> }
 
 pub data Backup { trait: Trait, groups: List<Group> }
+
+// Returns a phrase that a reader would find in two of its groups.
+pub fn Backup.shared_phrase(self) -> Text? {
+  for at, group in @groups {
+    for later in @groups[at + 1..] {
+      if words.shared_phrase(group.labels, later.labels) is some(phrase) { return phrase }
+    }
+  }
+
+  none
+}
 
 // Returns the backup for a branch's question, whose leads are followed by the species `a` and `b`.
 // It's none if no dependable trait would send anyone to a single lead.

@@ -50,6 +50,7 @@
 }
 
 .tip { display: block; padding-inline-start: 2.2rem; font-style: italic; }
+.backup { padding-inline-start: 2.2rem; font-size: 0.92em; }
 
 .handout h3 {
   margin-block: 0.6rem;

@@ -27,12 +27,24 @@ pub view PrintScreen() {
     </button>
   </div>
   for couplet in notebook.numbered {
-    phrase = couplet.shared_phrase() else continue
-    <p class="alike alert warning">
-      <span><b>"{couplet.number}"</b> " {couplet.trait.name}? {alike_warning(phrase)}"</span>
-    </p>
+    if couplet.shared_phrase() is some(phrase) {
+      <Alike number={couplet.number} asking="{couplet.trait.name}?" phrase={phrase}/>
+    }
+    if couplet.backup is some(instead) and instead.shared_phrase() is some(phrase) {
+      <Alike
+        number={couplet.number}
+        asking="Nothing to see? {instead.trait.name}?"
+        phrase={phrase}
+      />
+    }
   }
   <PrintedKey/>
+}
+
+view Alike(number: Int, asking: Str, phrase: Str) {
+  <p class="alike alert warning">
+    <span><b>"{number}"</b> " {asking} {alike_warning(phrase)}"</span>
+  </p>
 }
 
 pub view PrintedKey() {
@@ -43,6 +55,11 @@ pub view PrintedKey() {
       if not notebook.numbered.is_empty() {
         <p>
           "Start at 1, and choose the line that fits your tree. Follow the numbers until you reach a name."
+        </p>
+      }
+      if notebook.numbered.any(couplet => couplet.trait.may_be_missing) {
+        <p class="try-both">
+          "“Try both” means follow each of the two leads, a and b. Drop a path where nothing fits, and keep every name that you reach."
         </p>
       }
     </header>
@@ -83,6 +100,7 @@ view CoupletText(couplet: Couplet) {
     if @is_met_first and couplet.trait.hint != "" {
       <small class="tip">{couplet.trait.hint}</small>
     }
+    if couplet.backup_line() is some(line) { <p class="backup">{line}</p> }
   </section>
 }
 

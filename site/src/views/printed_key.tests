@@ -2,12 +2,13 @@ import json
 import random
 import test_tabs { BrowserTab, css, role }
 import ../rules/fixtures
+import ../rules/grove
 import ../rules/guide { Guide }
 import ../rules/parks { Plan, Tree }
 import ../rules/sample
 import ../rules/survey
 import ../rules/traits { Season, Trait }
-import ../steps { open_file, open_guide, open_page, select }
+import ../steps { open_file, open_guide, open_page, select, toggle_missing }
 
 with test_tabs
 
@@ -203,13 +204,14 @@ test "nothing that she types leaves its place on paper, however long its words a
 
   for edit it in guide.traits {
     (it.name, it.hint) = (it.name + long, long)
+    it.may_be_missing = it.name.starts_with("Leaves")
     for edit state in it.states { state.label += long }
   }
 
   tab = open_guide(guide)
   tab.resize(740, 1000)
   tab.set_printing(true)
-  expect not tab.overflows_horizontally(css(".handout header"))
+  expect not tab.overflows_horizontally(css(".handout header")) and tab.count(css(".backup")) == 2
   for (part, count) in [(".couplet", 7), (".index li", 18)] {
     for at in 1..=count {
       expect not tab.overflows_horizontally(css("{part}:nth-child({at})"))
@@ -233,6 +235,8 @@ test "the sample's rebuilt summer key opens with Bark, and leaves Fruit until it
       .filter(line => line.contains("a Fruit"))
       .map(line => Text(line.cut(' ').0))
     == ["8a", "10a", "18a"]
+  expect tab.texts(css(".couplet:has(.backup) .choice:first-child .label")) == ["8a", "10a", "18a"]
+  expect tab.texts(css(".backup"))[2] == "Nothing to see? Leaves unlobed: 18b; lobed: try both."
 }
 
 test "an older file of the sample prints as it did, and is still rebuilt from Fruit" {
@@ -244,4 +248,44 @@ test "an older file of the sample prints as it did, and is still rebuilt from Fr
   rebuild(tab)
   tab.click(role(:tab, "Print"))
   expect tab.texts(css(".choice"))[0].starts_with("1a Fruit") and tab.count(css(".couplet")) == 17
+}
+
+test "a backup line is in its branch's panel, and with its question on paper, which explains it" {
+  line = "Nothing to see? Bark smooth or scaly: 1b; furrowed: try both."
+  tab = open_guide(grove.of())
+  expect tab.texts(css(".panel .backup")) == [line]
+  select(tab, "1b")
+  expect tab.count(css(".panel .backup")) == 0
+  tab.click(role(:tab, "Print"))
+  expect tab.texts(css(".couplet:nth-child(1) > *"))
+    == ["1a Fruit acorn Oak", "1b Fruit winged go to 2", line]
+  expect tab.count(css(".backup")) == 1 and tab.count(css(".alike")) == 0
+  expect tab.has_text(css(".handout header"), "Drop a path where nothing fits")
+  toggle_missing(tab, "Fruit")
+  tab.click(role(:tab, "Print"))
+  expect tab.count(css(".backup")) == 0 and not tab.has_text(css(".handout"), "Try both")
+}
+
+test "a marked question that isn't printed has no backup line" {
+  var guide = grove.of()
+  guide.traits[0].seasons = [:autumn]
+  guide.traits[2].may_be_missing = true
+  tab = open_guide(guide)
+  expect tab.count(css(".asked")) == 1 and tab.count(css(".backup")) == 0
+}
+
+test "any two groups of a backup line that read alike get the same warning as leads" {
+  set_time_limit(120s)
+  (one, other) = each((0, 1), (0, 2), (1, 2))
+
+  // The maple shares scaly bark with the oak, so each state of Bark has a group of its own.
+  var guide = grove.of(elm: [grove.winged, grove.smooth, grove.alternate])
+  guide.species[0].marks.push(grove.scaly)
+  guide.traits[1].states[one].label = "gray or red"
+  guide.traits[1].states[other].label = "Red"
+  warning = "Both answers say “red”, so a visitor may not know which to take."
+  tab = open_guide(guide)
+  expect tab.texts(css(".panel .alert")) == [warning]
+  tab.click(role(:tab, "Print"))
+  expect tab.texts(css(".alike")) == ["1 Nothing to see? Bark? {warning}"]
 }

@@ -2,3 +2,4 @@
 h3 { margin: 0 0 0.35rem; font-size: 1.05rem; }
 .buttons { display: flex; flex-wrap: wrap; gap: 0.35rem; margin-block-start: 0.6rem; }
 button { flex: none; }
+.backup { margin: 0.4rem 0 0; font-size: 0.9rem; overflow-wrap: anywhere; }

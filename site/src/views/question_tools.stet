@@ -2,10 +2,11 @@
 import icons { Icon }
 import ../moving
 import ../notebook
+import ../rules/couplets { Couplet }
 import ../rules/survey { Branch }
 import ../workbench
 import ./question_dialog { QuestionDialog }
-import ./suggestions { Division }
+import ./suggestions { Division, alike_warning }
 
 type Writing = nothing | new_question | rewording
 
@@ -17,6 +18,9 @@ pub view QuestionTools(branch: Branch) {
     <section class="asked">
       <h3>"Then it asks: {trait.name}?"</h3>
       <Division branch={branch} trait={trait} first={question.first}/>
+      if notebook.numbered.first_where(it => it.route == branch.route) is some(couplet) {
+        <BackupLine couplet={couplet}/>
+      }
       <div class="buttons">
         <button class="small" disabled={branch.route.is_empty()} on.click={start_moving(branch)}>
           <Icon name={icons.move}/>"Move"
@@ -57,6 +61,15 @@ pub view QuestionTools(branch: Branch) {
       rewording={if @writing == :rewording { @current } else { none }}
       on.close={@writing = :nothing}
     />
+  }
+}
+
+view BackupLine(couplet: Couplet) {
+  line = couplet.backup_line() else return
+
+  <p class="backup">{line}</p>
+  if couplet.backup is some(instead) and instead.shared_phrase() is some(phrase) {
+    <p class="alert warning">{alike_warning(phrase)}</p>
   }
 }
 
