@@ -8,6 +8,12 @@ import ./words
 // Where a visitor goes from a question: along one of its leads, or along each in turn.
 pub type Way = a | b | both
 
+pub fn Way.of(side: Side) -> Way {
+  if side == :a { :a } else { :b }
+}
+
+pub fn Way.includes(self, side: Side) -> Bool { self == :both or self == Way.of(side) }
+
 // The states that send a visitor the same way.
 pub data Group { way: Way, labels: List<Text> }
 

@@ -2,7 +2,7 @@
 // the records, counts in whole numbers, and uses none of the rules' own functions.
 import ./flow { Side }
 import ./guide { Guide }
-import ./parks { possible }
+import ./parks { Tree, possible }
 import ./species { Species }
 import ./traits { Season, State, Trait }
 
@@ -90,4 +90,38 @@ pub fn line_at(guide: Guide, season: Season, route: [Side], number: Int) -> Text
   }
 
   "Nothing to see? {post.trait.name} {groups.join("; ")}."
+}
+
+// The species that a visitor ends with from a branch, in the order reached, if they can't see the
+// traits whose ids are in `unseen`.
+pub fn names_from(
+  guide: Guide,
+  season: Season,
+  route: [Side],
+  tree: Tree,
+  unseen: [Int],
+) -> List<Species> {
+  trait = trait_at(guide, season, route) else return species_at(guide, season, route)
+  var sides = List<Side>()
+  if not unseen.has(trait.id) {
+    // A lead fits if it lists the state, and it lists those that its species could show.
+    for side in Side.all {
+      under = route + [side]
+      if species_at(guide, season, under)
+          .any(it => left(guide, season, under, it, trait).any(state => tree.shown.has(state))) {
+        sides.push(side)
+      }
+    }
+  } else if signpost(guide, season, route) is some(post) {
+    sides = post.sides.filter(it => tree.shown.has(it.0.id)).flat_map(it => it.1)
+  } else {
+    sides = [:a, :b]
+  }
+
+  var names = List<Species>()
+  for species in sides.flat_map(side => names_from(guide, season, route + [side], tree, unseen)) {
+    if not names.has(species) { names.push(species) }
+  }
+
+  names
 }

@@ -49,6 +49,11 @@ h2 { margin: 0.2rem 0; font-size: clamp(1.5rem, 4vw, 2.2rem); }
 
 .way:hover { border-color: var(--primary); background: var(--desk); }
 
+.way small { color: var(--muted-foreground); font: 0.9rem var(--font-sans); }
+
+.ways-out { display: flex; flex-wrap: wrap; justify-content: center; gap: 0.5rem; }
+.ways-out button { margin-block: 1rem 0.5rem; }
+
 .found {
   --leaf-size: 5.5rem;
   display: flex;
