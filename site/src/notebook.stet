@@ -7,6 +7,7 @@ import ./rules/report
 import ./rules/sample
 import ./rules/survey
 import ./rules/traits { Season }
+import ./rules/unmarked
 
 var history = undo.History<Guide>.new(max_steps: 200)
 
@@ -23,6 +24,8 @@ pub live branches = survey.branches(@guide, @season)
 pub live numbered = couplets.numbered(@branches, @guide.traits, @season)
 pub live starts_out_of_season = @branches[0].status == :out_of_season
 pub live results = report.of(@branches, @guide.species, @season)
+pub live marked = @guide.traits.filter(trait => trait.may_be_missing and trait.is_visible(@season))
+pub live unnamed_without_marked = unmarked.unnamed(@numbered, @guide.species)
 
 // Returns the latest saved text that couldn't be read. The slot sets that aside when it next saves.
 pub fn unread_text() -> Text? {

@@ -125,3 +125,15 @@ pub fn names_from(
 
   names
 }
+
+// Whether every tree that agrees with the species' record ends with its name alone, for a visitor
+// who can see no marked trait. This tries each of those trees.
+pub fn is_named_without_marked(guide: Guide, season: Season, species: Species) -> Bool {
+  unseen = guide.traits.filter(it => it.may_be_missing).map(it => it.id)
+  var looks: List<List<Int>> = [[]]
+  for trait in guide.traits.filter(it => it.seasons.has(season) and not it.may_be_missing) {
+    looks = looks.flat_map(shown => possible(species, trait).map(state => shown + [state]))
+  }
+
+  looks.all(shown => names_from(guide, season, [], Tree { species, shown }, unseen) == [species])
+}

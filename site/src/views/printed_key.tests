@@ -248,6 +248,7 @@ test "an older file of the sample prints as it did, and is still rebuilt from Fr
   rebuild(tab)
   tab.click(role(:tab, "Print"))
   expect tab.texts(css(".choice"))[0].starts_with("1a Fruit") and tab.count(css(".couplet")) == 17
+  expect tab.count(css(".backup")) == 0
 }
 
 test "a backup line is in its branch's panel, and with its question on paper, which explains it" {

@@ -14,6 +14,12 @@ dt {
 dd { margin: 0; color: var(--primary-text); font: 700 2.1rem / 1.1 var(--font-heading); }
 dd small { color: var(--muted-foreground); font-size: 1rem; font-weight: 400; }
 
+dd :global(.link) { margin-inline-start: 0.3rem; font: 0.8rem var(--font-sans); }
+.left-over { color: var(--foreground); font: 0.9rem / 1.35 var(--font-sans); text-align: start; }
+.left-over p { margin: 0 0 0.4rem; }
+.left-over ul { max-height: 50dvh; margin: 0; padding: 0; list-style: none; overflow-y: auto; }
+.left-over li { --leaf-size: 1.2rem; display: flex; align-items: center; gap: 0.4rem; margin: 0.2rem 0; }
+
 figure { flex: 1; min-width: 0; margin: 0; }
 figcaption { margin: 0; color: var(--muted-foreground); font-size: 0.8rem; text-align: center; }
 
@@ -49,6 +55,6 @@ figcaption { margin: 0; color: var(--muted-foreground); font-size: 0.8rem; text-
 
 @media (width < 60rem) {
   .scoreboard { flex-direction: column; align-items: stretch; }
-  dl { justify-content: space-around; text-align: center; }
+  dl { flex-wrap: wrap; gap: 0.5rem 1.5rem; justify-content: space-around; text-align: center; }
   .ladder div { max-height: 7.5rem; }
 }

@@ -1,6 +1,8 @@
 // How the season's key is doing, with each species placed by the steps that it takes.
+import widgets/menus
 import ../notebook
 import ../rules/report { Outcome }
+import ../rules/words
 import ../workbench
 import ./leaf { Leaf }
 
@@ -19,6 +21,7 @@ pub view Scoreboard() {
         </dt>
         <dd>{results.average_steps().to_fixed(1)}</dd>
       </div>
+      if not notebook.marked.is_empty() { <WithoutMarked/> }
     </dl>
     <figure>
       <ol class="ladder" class.crowded={results.outcomes.size > 50}>
@@ -34,6 +37,31 @@ pub view Scoreboard() {
       <figcaption>{caption()}</figcaption>
     </figure>
   </section>
+}
+
+view WithoutMarked() {
+  unnamed = notebook.unnamed_without_marked
+  total = notebook.guide.species.size
+
+  <div>
+    <dt>"named without the marked traits"</dt>
+    <dd>
+      "{total - unnamed.size}" <small>" of {total} "</small>
+      if not unnamed.is_empty() {
+        <menus.Popover class="link small" popup_label="Species that aren't named">
+          view label() { "Which aren't?" }
+          <div class="left-over">
+            <p>
+              "With no {words.listed(notebook.marked.map(trait => trait.name), "or")} to see, these can end with other names too:"
+            </p>
+            <ul>
+              for species in unnamed { <li><Leaf species={species}/>{species.name}</li> }
+            </ul>
+          </div>
+        </menus.Popover>
+      }
+    </dd>
+  </div>
 }
 
 view Marker(outcome: Outcome) {

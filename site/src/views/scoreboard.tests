@@ -1,5 +1,6 @@
-import test_tabs { css }
-import ../steps { open_page, rows }
+import test_tabs { css, role }
+import ../rules/grove
+import ../steps { open_guide, open_page, rows, toggle_missing }
 
 with test_tabs
 
@@ -7,7 +8,7 @@ test "the figures are those of the sample's summer key" {
   tab = open_page()
 
   // By weight, 40 trees take 2 steps, 4 + 27.5 take 3, and 54 + 40.5 take 4. That's 552.5 / 166.
-  expect tab.texts(css("dd")) == ["3 of 18", "3.3"]
+  expect tab.texts(css("dd")) == ["3 of 18", "3.3", "3 of 18 Which aren't?"]
   expect tab.texts(css(".ladder small")) == ["2 steps", "3 steps", "4 steps"]
   expect [1, 2, 3].map(at => tab.count(css(".ladder li:nth-child({at}) .marker"))) == [4, 7, 7]
   expect tab.count(css(".marker:not(.unnamed)")) == 3
@@ -54,4 +55,31 @@ test "a winter key asks nothing about leaves or fruit, whether it's borrowed or 
   in_winter = ["Foliage", "Needles", "Twigs", "Bark", "Scratched twig", "End buds"]
   expect tab.texts(css(".question")).size > 15
   expect tab.texts(css(".lead b"))[1..].all(name => in_winter.has(name))
+}
+
+test "the rebuilt sample names 11 of 18 without the marked traits, and lists the others" {
+  tab = open_page()
+  tab.click("More for this outline")
+  tab.click("Rebuild from suggestions")
+  expect tab.texts(css("dd")) == ["16 of 18", "4.2", "11 of 18 Which aren't?"]
+  tab.click("Which aren't?")
+  expect tab.has_text(css(".left-over"), "With no Fruit or Scratched twig to see")
+  expect tab.texts(css(".left-over li")) == [
+    "Red oak", "Black oak", "American beech", "Black birch", "Black cherry", "Sassafras",
+    "Tulip tree",
+  ]
+}
+
+test "the third score is there only while a trait in season is marked" {
+  tab = open_guide(grove.of())
+  expect tab.texts(css("dd")) == ["3 of 3", "1.3", "1 of 3 Which aren't?"]
+  toggle_missing(tab, "Fruit")
+  tab.click(role(:tab, "Write the key"))
+  expect tab.texts(css("dd")) == ["3 of 3", "1.3"]
+  tab.click("Undo")
+  expect tab.count(css("dd")) == 3
+  tab.click(role(:tab, "Traits"))
+  tab.click("Fruit in summer")
+  tab.click(role(:tab, "Write the key"))
+  expect tab.count(css("dd")) == 2
 }
