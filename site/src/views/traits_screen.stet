@@ -11,7 +11,6 @@ const columns: List<Column> = [
   data_table.column("labels", "States", cell_class: "wrap", has_data: false),
   data_table.column("visible", "Can be seen in", has_data: false),
   data_table.column("known", "Known for", has_data: false),
-  data_table.column("missing", "May be missing", has_data: false),
 ]
 
 pub view TraitsScreen() {
@@ -41,16 +40,14 @@ pub view TraitsScreen() {
           >
             {trait.name} <Icon name={icons.pencil}/>
           </button>
-          "labels" => "{trait.labels(trait.state_ids()).join(" · ")}"
+          "labels" => {
+            "{trait.labels(trait.state_ids()).join(" · ")}"
+            if trait.may_be_missing { " " <span class="badge warning">"May be missing"</span> }
+          }
           "visible" => <SeasonToggles
             trait={trait}
             on.toggle={editing.toggle_season(trait.id, value)}
           />
-          "missing" => if trait.may_be_missing {
-            <span class="badge warning">"Yes"</span>
-          } else {
-            <span class="muted">"No"</span>
-          }
           else => "{notebook.guide.species.count(species => not species.is_unknown(trait))} of {notebook.guide.species.size}"
         }
       }
