@@ -1,5 +1,5 @@
 // What a visitor can look at instead, when a question's trait isn't there to see.
-import ./flow { Answer, Side }
+import ./flow { Side }
 import ./species { Species, is_dependable }
 import ./survey { Branch }
 import ./traits { Season, Trait }
@@ -47,13 +47,8 @@ pub fn choose(
   for trait in traits {
     if not is_dependable(trait, season, here) { continue }
     open = flow.open_states(trait, branch.trail)
-    settled = Answer {
-      trait,
-      among: open,
-      states: open.filter(state => way_for(state, not_a, not_b) != :both),
-    }
-
-    shares = here.map(species => settled.chance(species))
+    settled = open.filter(state => way_for(state, not_a, not_b) != :both)
+    shares = here.map(species => count_shown(species, settled) / count_shown(species, open))
     if not sends_more(shares, best_shares, traffic) { continue }
     shown = open.filter(state => is_shown_by(here, state))
     best = Backup { trait, groups: groups(trait, shown, not_a, not_b) }
@@ -66,6 +61,10 @@ pub fn choose(
 // A dependable trait is recorded for all of the species, so they show only what's marked.
 fn is_shown_by(some_species: [Species], state: Int) -> Bool {
   some_species.any(species => species.marks.has(state))
+}
+
+fn count_shown(species: Species, states: [Int]) -> F64 {
+  F64(states.count(state => species.marks.has(state)))
 }
 
 // `not_a` and `not_b` are the species at the question that don't follow that lead.
