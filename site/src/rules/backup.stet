@@ -2,8 +2,10 @@
 import ./flow { Side }
 import ./species { Species, is_dependable }
 import ./survey { Branch }
+import ./telling { can_depend_on, is_left }
 import ./traits { Season, Trait }
 import ./words
+import ./written
 
 // Where a visitor goes from a question: along one of its leads, or along each in turn.
 pub type Way = a | b | both
@@ -39,23 +41,84 @@ pub fn choose(
   a: [Species],
   b: [Species],
 ) -> Backup? {
+  claim if result is some(it) {
+    traits.has(it.trait) and can_depend_on(it.trait, season, branch.species)
+  }
+
+  claim if result is some(it) { is_well_grouped(it, branch, a, b) }
+
   here = branch.species
   (not_a, not_b) = (here.filter(it => not a.has(it)), here.filter(it => not b.has(it)))
   traffic = here.map(species => flow.traffic(species, branch.trail))
   var best: Backup? = none
   var best_shares = List.filled(here.size, 0.0)
   for trait in traits {
+    invariant if best is some(it) { is_well_grouped(it, branch, a, b) }
+
     if not is_dependable(trait, season, here) { continue }
     open = flow.open_states(trait, branch.trail)
     settled = open.filter(state => way_for(state, not_a, not_b) != :both)
     shares = here.map(species => count_shown(species, settled) / count_shown(species, open))
     if not sends_more(shares, best_shares, traffic) { continue }
     shown = open.filter(state => is_shown_by(here, state))
+    prove every state: Int {
+      open.has(state) == written.is_open(trait, state, branch.trail)
+    }
+
+    prove every species in here {
+      every state in open {
+        is_left(state, species, trait, branch.trail) == species.marks.has(state)
+      }
+    }
+
+    prove every state: Int { shown.has(state) == could_be_met(state, trait, branch) }
+    prove every state in shown {
+      way_for(state, not_a, not_b) == way_of(state, trait, branch, a, b)
+    }
+
     best = Backup { trait, groups: groups(trait, shown, not_a, not_b) }
     best_shares = shares
   }
 
   best
+}
+
+// It lists just the states that the species there could show, each under its way. The groups are
+// in order, and none is empty.
+pub spec fn is_well_grouped(it: Backup, branch: Branch, a: [Species], b: [Species]) -> Bool {
+  (every state in it.trait.states {
+    if could_be_met(state.id, it.trait, branch) {
+      any group in it.groups {
+        group.way == way_of(state.id, it.trait, branch, a, b) and group.labels.has(state.label)
+      }
+    }
+  })
+    and (every group in it.groups {
+      group.labels.size > 0 and every label in group.labels {
+        any state in it.trait.states {
+          state.label == label
+            and could_be_met(state.id, it.trait, branch)
+            and group.way == way_of(state.id, it.trait, branch, a, b)
+        }
+      }
+    })
+    and every at in 1..it.groups.size { Int(it.groups[at - 1].way) < Int(it.groups[at].way) }
+}
+
+pub spec fn could_be_met(state: Int, trait: Trait, branch: Branch) -> Bool {
+  any species in branch.species { is_left(state, species, trait, branch.trail) }
+}
+
+// A state goes to a lead if every species there that could show it follows that lead.
+pub spec fn way_of(state: Int, trait: Trait, branch: Branch, a: [Species], b: [Species]) -> Way {
+  if all_follow(a, state, trait, branch) { return :a }
+  if all_follow(b, state, trait, branch) { :b } else { :both }
+}
+
+pub spec fn all_follow(followers: [Species], state: Int, trait: Trait, branch: Branch) -> Bool {
+  every species in branch.species {
+    if is_left(state, species, trait, branch.trail) { followers.has(species) }
+  }
 }
 
 // A dependable trait is recorded for all of the species, so they show only what's marked.
@@ -74,6 +137,26 @@ fn way_for(state: Int, not_a: [Species], not_b: [Species]) -> Way {
 }
 
 fn groups(trait: Trait, states: [Int], not_a: [Species], not_b: [Species]) -> List<Group> {
+  claim every state in trait.states {
+    if states.has(state.id) {
+      any group in result {
+        group.way == way_for(state.id, not_a, not_b) and group.labels.has(state.label)
+      }
+    }
+  }
+
+  claim every group in result {
+    group.labels.size > 0 and every label in group.labels {
+      any state in trait.states {
+        state.label == label
+          and states.has(state.id)
+          and group.way == way_for(state.id, not_a, not_b)
+      }
+    }
+  }
+
+  claim every at in 1..result.size { Int(result[at - 1].way) < Int(result[at].way) }
+
   Way.all
     .map(way => Group {
       way,

@@ -4,6 +4,7 @@ import ./flow { Side }
 import ./outline { Route }
 import ./species { Species }
 import ./survey { Branch }
+import ./telling
 import ./traits { Season, Trait }
 import ./words
 
@@ -52,6 +53,10 @@ pub fn numbered(branches: [Branch], traits: [Trait], season: Season) -> List<Cou
 
   claim is_key_to(result, branches, season)
 
+  // A backup never relies on a trait that's out of season, marked, or unknown for a species there.
+  spec answerable = branches.filter(branch => is_answerable(branch, season))
+  claim every at, couplet in result { has_sound_backup(couplet, answerable[at], traits, season) }
+
   var couplets = List<Couplet>()
   asking = branches.filter(branch => is_printed(branch, season))
   proof filter_same(
@@ -75,6 +80,10 @@ pub fn numbered(branches: [Branch], traits: [Trait], season: Season) -> List<Cou
     invariant couplets.size == at
     invariant every done, couplet in couplets {
       is_couplet(couplet, asking[done], branches, asking)
+    }
+
+    invariant every done, couplet in couplets {
+      has_sound_backup(couplet, asking[done], traits, season)
     }
 
     trait = branch.asked else panic("a printed branch has a question")
@@ -122,6 +131,23 @@ pub spec fn is_couplet(
     and couplet.leads.size == 2
     and is_lead(couplet.leads[0], branch.route, :a, branches, asking)
     and is_lead(couplet.leads[1], branch.route, :b, branches, asking)
+}
+
+pub spec fn has_sound_backup(
+  couplet: Couplet,
+  branch: Branch,
+  traits: [Trait],
+  season: Season,
+) -> Bool {
+  if couplet.backup is some(it) {
+    couplet.trait.may_be_missing
+      and traits.has(it.trait)
+      and telling.can_depend_on(it.trait, season, branch.species)
+      and couplet.leads.size == 2
+      and backup.is_well_grouped(it, branch, couplet.leads[0].species, couplet.leads[1].species)
+  } else {
+    true
+  }
 }
 
 pub spec fn is_answerable(branch: Branch, season: Season) -> Bool {

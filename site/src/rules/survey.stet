@@ -130,7 +130,7 @@ pub spec fn is_well_judged(branch: Branch, guide: Guide, season: Season) -> Bool
 }
 
 // Answers add up, so a species that could give the last one about a trait could give them all.
-proof fn has_states_left(
+pub proof fn has_states_left(
   guide: Guide,
   season: Season,
   route: [Side],

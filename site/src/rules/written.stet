@@ -89,3 +89,25 @@ pub proof fn trail_matches_route(
   trail_matches_route(guide, season, above, earlier, tree)
   prove guide.traits.has(given.trait)
 }
+
+// Two trails to one branch accept the same states.
+pub proof fn trails_agree(
+  guide: Guide,
+  season: Season,
+  route: [Side],
+  one: [Answer],
+  other: [Answer],
+) {
+  require is_trail_to(guide, season, route, one) and is_trail_to(guide, season, route, other)
+  claim every at, given in one {
+    given.trait == other[at].trait
+      and every state: Int { given.states.has(state) == other[at].states.has(state) }
+  }
+
+  if route.is_empty() { return }
+  last = route.size - 1
+  trails_agree(guide, season, route[..last], one[..last], other[..last])
+  prove every state: Int {
+    is_open(one[last].trait, state, one[..last]) == is_open(other[last].trait, state, other[..last])
+  }
+}

@@ -58,7 +58,7 @@ pub view PrintedKey() {
         </p>
       }
       if notebook.numbered.any(couplet => couplet.trait.may_be_missing) {
-        <p class="try-both">
+        <p>
           "“Try both” means follow each of the two leads, a and b. Drop a path where nothing fits, and keep every name that you reach."
         </p>
       }

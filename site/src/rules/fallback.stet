@@ -1,0 +1,335 @@
+// A visitor who has the printed key but can't see some marked traits, for claims about the names
+// that they end with.
+import ./backup { Way }
+import ./couplets { Couplet, Lead }
+import ./flow { Side }
+import ./guide { Guide }
+import ./reading
+import ./species { Species }
+import ./specimen { Specimen }
+import ./survey { Branch }
+import ./telling
+import ./traits { Season, Trait }
+import ./valid
+import ./written
+
+// `absent` has the ids of the traits that this tree lacks. Only a marked one can be missing.
+pub spec fn is_missing(trait: Trait, absent: [Int]) -> Bool {
+  trait.may_be_missing and absent.has(trait.id)
+}
+
+spec fn shows_one_of(tree: Specimen, trait: Trait, labels: [Text]) -> Bool {
+  any state in trait.states { tree.get(trait.id) == state.id and labels.has(state.label) }
+}
+
+// The couplet sends the visitor this way, and no other. If the trait is missing, they read its
+// backup line, and have to be able to see what that asks about.
+pub spec fn sends(couplet: Couplet, way: Way, tree: Specimen, absent: [Int]) -> Bool {
+  if not is_missing(couplet.trait, absent) {
+    return way != :both and every lead in couplet.leads {
+      reading.fits(tree, couplet, lead) == is_along(lead.side, way)
+    }
+  }
+
+  instead = couplet.backup else return way == :both
+  not is_missing(instead.trait, absent)
+    and (any group in instead.groups { shows_one_of(tree, instead.trait, group.labels) })
+    and every group in instead.groups {
+      if shows_one_of(tree, instead.trait, group.labels) { group.way == way }
+    }
+}
+
+pub spec fn is_along(side: Side, way: Way) -> Bool {
+  way == :both or (way == :a and side == :a) or (way == :b and side == :b)
+}
+
+// From this number, the visitor follows leads forward to one that ends with the species.
+pub spec fn gets_name(
+  key: [Couplet],
+  number: Int,
+  species: Species,
+  tree: Specimen,
+  absent: [Int],
+) -> Bool {
+  decreases max(key.size + 1 - number, 0)
+
+  if number < 1 or number > key.size or key[number - 1].leads.size != 2 { return false }
+  couplet = key[number - 1]
+  (a, b) = (couplet.leads[0], couplet.leads[1])
+  tries_both = sends(couplet, :both, tree, absent)
+  along_a = if a.goes_to is some(next) {
+    next > number and gets_name(key, next, species, tree, absent)
+  } else {
+    a.species.has(species)
+  }
+
+  along_b = if b.goes_to is some(next) {
+    next > number and gets_name(key, next, species, tree, absent)
+  } else {
+    b.species.has(species)
+  }
+
+  a.side == :a
+    and b.side == :b
+    and (((tries_both or sends(couplet, :a, tree, absent)) and along_a)
+      or ((tries_both or sends(couplet, :b, tree, absent)) and along_b))
+}
+
+// If a tree agrees with its species' record, that species is among the names that the visitor ends
+// with, whichever marked traits they can't see.
+pub proof fn keeps_every_tree(
+  guide: Guide,
+  season: Season,
+  species: Species,
+  tree: Specimen,
+  absent: [Int],
+) {
+  require valid.is_guide(guide) and guide.species.has(species)
+  require specimen.is_complete(tree, guide.traits) and specimen.is_of(tree, species, guide.traits)
+  claim if survey.branches(guide, season) returns found
+      and couplets.numbered(found, guide.traits, season) returns key {
+    key.size == 0 or gets_name(key, 1, species, tree, absent)
+  }
+
+  reading.finds_every_tree(guide, season, species, tree)
+  if survey.branches(guide, season) returns found
+      and couplets.numbered(found, guide.traits, season) returns key
+      and key.size > 0 {
+    asking = found.filter(branch => couplets.is_answerable(branch, season))
+    prove survey.is_sound(found[0], guide, season) and found[0].trail.size == 0
+    prove couplets.is_answerable(found[0], season)
+    prove identical(asking[0], found[0])
+    prove every branch in found {
+      telling.are_possible(branch.species, guide.traits, branch.trail)
+    } by {
+      survey.has_states_left(guide, season, branch.route, branch.trail, branch.species)
+    }
+
+    keeps_from(guide, season, found, asking, key, 1, species, tree, absent)
+  }
+}
+
+// The branch has the tree's species, and each answer about a trait that can be seen is true of it.
+// A backup may have sent it along a lead that its missing trait wouldn't have.
+spec fn is_on_track(branch: Branch, species: Species, tree: Specimen, absent: [Int]) -> Bool {
+  branch.species.has(species) and every given in branch.trail {
+    is_missing(given.trait, absent)
+      or (tree.get(given.trait.id) is some(shown) and given.states.has(shown))
+  }
+}
+
+spec fn is_fair(guide: Guide, species: Species, tree: Specimen) -> Bool {
+  guide.traits.all_distinct(trait => trait.id)
+    and (every trait in guide.traits { trait.states.all_distinct(state => state.label) })
+    and guide.species.has(species)
+    and specimen.is_complete(tree, guide.traits)
+    and specimen.is_of(tree, species, guide.traits)
+}
+
+// The same, from any couplet where the tree is on track.
+proof fn keeps_from(
+  guide: Guide,
+  season: Season,
+  found: [Branch],
+  asking: [Branch],
+  key: [Couplet],
+  number: Int,
+  species: Species,
+  tree: Specimen,
+  absent: [Int],
+) {
+  require is_fair(guide, species, tree)
+  require survey.is_whole(found, [])
+    and every branch in found { survey.is_sound(branch, guide, season) }
+  require every branch in found {
+    telling.are_possible(branch.species, guide.traits, branch.trail)
+  }
+
+  require identical(asking, found.filter(branch => couplets.is_answerable(branch, season)))
+  require key.size == asking.size and every at, couplet in key {
+    couplets.is_couplet(couplet, asking[at], found, asking)
+      and couplets.has_sound_backup(couplet, asking[at], guide.traits, season)
+  }
+
+  require 1 <= number <= key.size and is_on_track(asking[number - 1], species, tree, absent)
+  claim gets_name(key, number, species, tree, absent)
+  decreases key.size - number
+
+  (couplet, branch) = (key[number - 1], asking[number - 1])
+  prove survey.is_sound(branch, guide, season)
+  prove couplets.is_couplet(couplet, branch, found, asking)
+  under_a = found.first_where(
+    it => couplets.is_made_from(couplet.leads[0], it, branch.route + [:a])
+  ) else return
+  under_b = found.first_where(
+    it => couplets.is_made_from(couplet.leads[1], it, branch.route + [:b])
+  ) else return
+  stays_on_track(guide, season, couplet, branch, under_a, under_b, species, tree, absent)
+  is_a = goes_on(couplet, :a, under_a, species, tree, absent)
+  (lead, under) = if is_a { (couplet.leads[0], under_a) } else { (couplet.leads[1], under_b) }
+  if lead.goes_to is some(next) {
+    prove asking[next - 1].route == under.route and under.route == branch.route + [lead.side]
+    goes_forward(season, found, asking, number - 1, next - 1, lead.side, under)
+    prove is_on_track(asking[next - 1], species, tree, absent)
+    keeps_from(guide, season, found, asking, key, next, species, tree, absent)
+  }
+}
+
+// No two branches have the same route, and each comes after its parent.
+proof fn goes_forward(
+  season: Season,
+  found: [Branch],
+  asking: [Branch],
+  from: Int,
+  to: Int,
+  side: Side,
+  under: Branch,
+) {
+  require survey.is_whole(found, []) and any it in found { identical(it, under) }
+  require identical(asking, found.filter(branch => couplets.is_answerable(branch, season)))
+  require 0 <= from < asking.size and 0 <= to < asking.size
+  require asking[to].route == under.route and under.route == asking[from].route + [side]
+  claim to > from and identical(asking[to], under)
+
+  prove any it in found { identical(it, asking[to]) }
+  prove not written.comes_before(under.route, under.route)
+  prove every later in 0..asking.size {
+    every earlier in 0..later {
+      written.comes_before(asking[earlier].route, asking[later].route)
+    }
+  }
+}
+
+// The visitor is sent along a lead, and is still on track at the branch under it.
+spec fn goes_on(
+  couplet: Couplet,
+  way: Way,
+  under: Branch,
+  species: Species,
+  tree: Specimen,
+  absent: [Int],
+) -> Bool {
+  (sends(couplet, way, tree, absent) or sends(couplet, :both, tree, absent))
+    and is_on_track(under, species, tree, absent)
+}
+
+proof fn stays_on_track(
+  guide: Guide,
+  season: Season,
+  couplet: Couplet,
+  branch: Branch,
+  under_a: Branch,
+  under_b: Branch,
+  species: Species,
+  tree: Specimen,
+  absent: [Int],
+) {
+  require is_fair(guide, species, tree) and is_on_track(branch, species, tree, absent)
+  require survey.is_sound(branch, guide, season) and couplet.trait == branch.asked
+  require survey.is_sound(under_a, guide, season) and survey.is_sound(under_b, guide, season)
+  require couplet.leads.size == 2 and couplet.leads[0].side == :a and couplet.leads[1].side == :b
+  require couplets.is_made_from(couplet.leads[0], under_a, branch.route + [:a])
+  require couplets.is_made_from(couplet.leads[1], under_b, branch.route + [:b])
+  require couplets.has_sound_backup(couplet, branch, guide.traits, season)
+  require telling.are_possible(branch.species, guide.traits, branch.trail)
+  claim goes_on(couplet, :a, under_a, species, tree, absent)
+    or goes_on(couplet, :b, under_b, species, tree, absent)
+
+  trait = couplet.trait
+  prove guide.traits.has(trait)
+  steps_down(guide, season, couplet, branch, couplet.leads[0], under_a, species, tree, absent)
+  steps_down(guide, season, couplet, branch, couplet.leads[1], under_b, species, tree, absent)
+  if not is_missing(trait, absent) {
+    shows_what_is_left(guide, branch, trait, species, tree, absent)
+    return
+  }
+
+  // The species has a state left, so it follows one of the leads.
+  prove telling.are_possible_for(trait, branch.species, branch.trail)
+  prove under_a.species.has(species) or under_b.species.has(species)
+  instead = couplet.backup else return
+  shows_what_is_left(guide, branch, instead.trait, species, tree, absent)
+  shown = tree.get(instead.trait.id) else return
+  way = backup.way_of(
+    shown,
+    instead.trait,
+    branch,
+    couplet.leads[0].species,
+    couplet.leads[1].species,
+  )
+  prove backup.could_be_met(shown, instead.trait, branch)
+  prove sends(couplet, way, tree, absent)
+}
+
+// What the tree shows of a trait that can be seen hasn't been ruled out.
+proof fn shows_what_is_left(
+  guide: Guide,
+  branch: Branch,
+  trait: Trait,
+  species: Species,
+  tree: Specimen,
+  absent: [Int],
+) {
+  require is_fair(guide, species, tree) and is_on_track(branch, species, tree, absent)
+  require specimen.is_about(branch.trail, guide.traits)
+    and guide.traits.has(trait)
+    and not is_missing(trait, absent)
+  claim tree.get(trait.id) is some(shown) and telling.is_left(shown, species, trait, branch.trail)
+}
+
+// What becomes of the tree along one lead.
+proof fn steps_down(
+  guide: Guide,
+  season: Season,
+  couplet: Couplet,
+  branch: Branch,
+  lead: Lead,
+  under: Branch,
+  species: Species,
+  tree: Specimen,
+  absent: [Int],
+) {
+  require is_fair(guide, species, tree) and is_on_track(branch, species, tree, absent)
+  require survey.is_sound(branch, guide, season) and survey.is_sound(under, guide, season)
+  require couplet.trait == branch.asked
+    and couplets.is_made_from(lead, under, branch.route + [lead.side])
+  claim every state in couplet.trait.states {
+    if telling.is_left(state.id, species, couplet.trait, branch.trail)
+        and written.side_for(guide, season, branch.route, state.id) == lead.side {
+      under.species.has(species) and lead.labels.has(state.label)
+    }
+  }
+
+  claim if is_missing(couplet.trait, absent) and under.species.has(species) {
+    is_on_track(under, species, tree, absent)
+  }
+
+  claim if not is_missing(couplet.trait, absent) {
+    tree.get(couplet.trait.id) is some(shown)
+      and reading.fits(tree, couplet, lead)
+        == (written.side_for(guide, season, branch.route, shown) == lead.side)
+      and if reading.fits(tree, couplet, lead) { is_on_track(under, species, tree, absent) }
+  }
+
+  last = branch.route.size
+  (earlier, given) = (under.trail[..last], under.trail[last])
+  prove written.is_answer(guide, season, branch.route, lead.side, earlier, given)
+  prove given.trait == couplet.trait and guide.traits.has(couplet.trait)
+  prove written.is_trail_to(guide, season, branch.route, earlier)
+  written.trails_agree(guide, season, branch.route, earlier, branch.trail)
+  prove every state: Int {
+    written.is_open(given.trait, state, earlier)
+      == written.is_open(couplet.trait, state, branch.trail)
+  }
+
+  prove every it in branch.trail { flow.could_give(species, it) }
+  prove every it in earlier { flow.could_give(species, it) }
+  prove under.species.has(species) == flow.could_give(species, given)
+  prove every it in earlier {
+    is_missing(it.trait, absent) or (tree.get(it.trait.id) is some(shown) and it.states.has(shown))
+  }
+
+  if not is_missing(couplet.trait, absent) {
+    shows_what_is_left(guide, branch, couplet.trait, species, tree, absent)
+  }
+}
