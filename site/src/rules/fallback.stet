@@ -168,9 +168,7 @@ proof fn keeps_from(
   is_a = goes_on(couplet, :a, under_a, species, tree, absent)
   (lead, under) = if is_a { (couplet.leads[0], under_a) } else { (couplet.leads[1], under_b) }
   if lead.goes_to is some(next) {
-    prove asking[next - 1].route == under.route and under.route == branch.route + [lead.side]
     goes_forward(season, found, asking, number - 1, next - 1, lead.side, under)
-    prove is_on_track(asking[next - 1], species, tree, absent)
     keeps_from(guide, season, found, asking, key, next, species, tree, absent)
   }
 }
@@ -191,8 +189,6 @@ proof fn goes_forward(
   require asking[to].route == under.route and under.route == asking[from].route + [side]
   claim to > from and identical(asking[to], under)
 
-  prove any it in found { identical(it, asking[to]) }
-  prove not written.comes_before(under.route, under.route)
   prove every later in 0..asking.size {
     every earlier in 0..later {
       written.comes_before(asking[earlier].route, asking[later].route)
@@ -236,13 +232,9 @@ proof fn stays_on_track(
     or goes_on(couplet, :b, under_b, species, tree, absent)
 
   trait = couplet.trait
-  prove guide.traits.has(trait)
   steps_down(guide, season, couplet, branch, couplet.leads[0], under_a, species, tree, absent)
   steps_down(guide, season, couplet, branch, couplet.leads[1], under_b, species, tree, absent)
-  if not is_missing(trait, absent) {
-    shows_what_is_left(guide, branch, trait, species, tree, absent)
-    return
-  }
+  if not is_missing(trait, absent) { return }
 
   // The species has a state left, so it follows one of the leads.
   prove telling.are_possible_for(trait, branch.species, branch.trail)
@@ -314,20 +306,10 @@ proof fn steps_down(
   last = branch.route.size
   (earlier, given) = (under.trail[..last], under.trail[last])
   prove written.is_answer(guide, season, branch.route, lead.side, earlier, given)
-  prove given.trait == couplet.trait and guide.traits.has(couplet.trait)
-  prove written.is_trail_to(guide, season, branch.route, earlier)
   written.trails_agree(guide, season, branch.route, earlier, branch.trail)
-  prove every state: Int {
-    written.is_open(given.trait, state, earlier)
-      == written.is_open(couplet.trait, state, branch.trail)
-  }
 
   prove every it in branch.trail { flow.could_give(species, it) }
   prove every it in earlier { flow.could_give(species, it) }
-  prove under.species.has(species) == flow.could_give(species, given)
-  prove every it in earlier {
-    is_missing(it.trait, absent) or (tree.get(it.trait.id) is some(shown) and it.states.has(shown))
-  }
 
   if not is_missing(couplet.trait, absent) {
     shows_what_is_left(guide, branch, couplet.trait, species, tree, absent)

@@ -107,7 +107,4 @@ pub proof fn trails_agree(
   if route.is_empty() { return }
   last = route.size - 1
   trails_agree(guide, season, route[..last], one[..last], other[..last])
-  prove every state: Int {
-    is_open(one[last].trait, state, one[..last]) == is_open(other[last].trait, state, other[..last])
-  }
 }
