@@ -3,6 +3,7 @@ import ./grove { acorn, alternate, bark, fruit, furrowed, opposite, scaly, smoot
 import ./guide { Guide }
 import ./missing
 import ./parks { Plan }
+import ./traits { State }
 
 // The backup line of each question in the summer key, or "" where there's none.
 fn lines(guide: Guide) -> List<Text> {
@@ -44,6 +45,29 @@ test "a state that an earlier answer ruled out isn't listed, and nobody is sent 
     "Nothing to see? Try both.",
     "Nothing to see? Bark scaly: 4b; furrowed: try both.",
   ]
+}
+
+test "a variable species weighs only as much as its trees that get to the question" {
+  buds = Trait {
+    ..twigs,
+    id: 40,
+    name: "Buds",
+    states: [State { id: 41, label: "red" }, State { id: 42, label: "gray" }],
+  }
+
+  var guide = grove.of(maple: [winged, smooth, opposite, alternate, 41], elm: [
+    winged,
+    furrowed,
+    alternate,
+    42,
+  ])
+  guide.traits.push(buds)
+  guide.species[0].marks.push(41)
+  guide.species[2].abundance = :common
+  guide.outlines[:summer] = outline_of([("", twigs, opposite), ("b", fruit, acorn)])
+
+  // Bark settles the maples and Buds the elms. They're as common, but half the maples took 1a.
+  expect lines(guide)[1] == "Nothing to see? Buds gray: 2b; red: try both."
 }
 
 test "a tie that rounding would break still goes to the earlier trait" {
