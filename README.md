@@ -10,9 +10,16 @@ half written. The sample is for illustration, so check it against a field guide 
 
 It's written in Stet, whose pages are experimental. It has been tried only in Chromium.
 
+## Questions for the owner
+
+- **Should a backup line print its trait's tip?** It doesn't, so a visitor may be asked about Twigs
+  on paper without having met their tip. Try it shows it. The question's own tip is printed above
+  the backup line, so that "Look on the ground too" isn't read as being about the backup.
+
 ## Using it
 
-1. Under **Traits**, list what visitors can look for, the states of each, and its seasons.
+1. Under **Traits**, list what visitors can look for, the states of each, its seasons, and whether
+   it may be missing.
 2. Under **Species**, record each tree and how common it is. Pick several states for a trait that
    varies, and none for one that's unknown or doesn't apply.
 3. Choose a season, and **Write the key**. Each row is a branch, with a leaf for each species that
@@ -54,7 +61,7 @@ when there's just one. Each press is a step, and Back undoes one.
 
 **The third score** is shown when a trait in season is marked. It counts a species if every tree
 that agrees with its record ends with that name alone, for a visitor who can see no marked trait,
-and it lists those that don't count.
+and "Which aren't?" lists those that don't count.
 
 Two rules must always hold:
 
@@ -85,6 +92,8 @@ recorded state exists, and each question is about one of its traits, at the star
 - **No useful trait is missed.** In a valid guide, a branch with no question has a suggestion for
   each trait in season that could rule out one of its species and keep another. If some trait always
   tells two apart, both answers of the first suggestion rule some out (suggest.stet, survey.stet).
+- **Dependable traits lead the suggestions,** among those whose answers both rule out a species,
+  which come first, and among the rest (suggest.stet).
 - **The outline never loses or misnames a tree.** If a real tree agrees with what's recorded of its
   species, its answers lead to the end of some branch, and every branch that they lead to has its
   species (survey.stet).
@@ -95,6 +104,15 @@ recorded state exists, and each question is about one of its traits, at the star
   lead at each number lists what the visitor sees, and every "go to" is forward. They end at a lead
   that has their species, where the outline asks nothing more in season. The key is empty only if
   there's no first question, or it's out of season (reading.stet).
+- **A backup never relies on a trait that's out of season, marked, or unknown for a species there.**
+  It lists just the states that those species could show, each under the lead that the rule above
+  gives it, with its groups in order and none empty (backup.stet, couplets.stet). Which dependable
+  trait it uses, and that it has one whenever one would help, are only tested.
+- **A missing trait never loses a tree.** With a valid guide and a tree that agrees with its record,
+  a visitor who follows the printed key and its backups reaches a lead that ends with their species,
+  whichever marked traits they can't see (fallback.stet). In Try it, no truthful step loses that
+  path, and the result has the species of every path that's kept, each once (walk.stet). That a
+  step moves on, and which buttons are offered, are only tested.
 - **Moving a question across loses no question** (arrange.stet).
 - **Saving or removing a species loses no other species,** and nor does it replace or remove one that
   has changed since its form was opened. The same goes for traits. One that's refused changes
@@ -106,7 +124,10 @@ recorded state exists, and each question is about one of its traits, at the star
 Where the proofs stop:
 
 - They're about calls that return. That none panics or runs forever is only tested.
-- They end at the values that the views are given. Drawing a lead's number, words and names is tested.
+- They end at the values that the views are given. Drawing a lead's number, words and names is
+  tested, as is the wording of a backup line.
+- A trait is missing for the whole walk or not at all. A visitor who takes a backup and then finds a
+  fruit may meet a question where nothing fits, and has to go back.
 - The visitor in the proof compares whole labels. A real one could find the same phrase in both
   leads, as with "red or brown" beside "red". The page warns of that, which is only tested.
 - They say that an edit keeps the guide valid. That it's accepted, and does what was asked, is tested.
@@ -119,7 +140,7 @@ Before each save, the page checks that the guide is valid, and drops the change 
 ### Only tested
 
 These are tested on generated guides, with 1 to 5 traits of 2 to 8 states, any seasons, up to 9
-species, and an outline of up to 14 questions for each season (parks.tests):
+species, any marks, and an outline of up to 14 questions for each season (parks.tests):
 
 - Moving up a question that's in season never leaves a tree with more candidates in that season's
   printed key. If it's out of season, the key stops at the branch that it's moved to, and is empty
@@ -128,6 +149,10 @@ species, and an outline of up to 14 questions for each season (parks.tests):
 - Removing a trait keeps what the other questions in season told apart, or is refused. That's also
   tested with up to 64 species, on both sides of the limit on questions.
 - A species is counted as always named just when the printed key never lists it with another.
+- Each backup line, the names that a walk ends with and their order, and the third score are those
+  of a slow model, which tries every tree of a species for the score (missing.tests).
+- Marking changes no branch's species or status, neither of the first two scores, and nothing about
+  the suggestions but that dependable ones move ahead.
 - Finishing leaves no unfinished branch that a visitor can reach.
 - After any series of edits to an opened file, the guide can be saved and read back.
 
@@ -136,7 +161,8 @@ These are tested by examples:
 - Which questions are kept when one is asked first or taken out, or an outline is borrowed.
 - That a tab which missed another's save doesn't erase it. Two saves at the same moment can still
   lose one, since a browser has no lock on its storage.
-- The order of the suggestions, the counts of steps, and the advice on lookalikes.
+- That a file from before traits could be marked opens with none marked (older_sample.json).
+- The rest of the suggestions' order, the counts of steps, and the advice on lookalikes.
 - All that the page draws, saves and does when it's clicked, typed in or dragged.
 
 ## What the brief left open
@@ -167,16 +193,17 @@ These are tested by examples:
 - **Try it** starts over whenever the season or its key changes.
 - **Limits.** A trait has 2 to 8 states, and a season up to 500 questions. A change that would
   need more is refused as a whole, even finishing the key or removing a trait. With 150 species and
-  30 traits, a change took about a second in a test build, and finishing the key about three.
+  30 traits, a change to a finished key took 0.2 to 0.4 s in the built page, with or without marks,
+  and finishing it 1 to 3 s.
 
 ## The code
 
-site/src/rules has the rules, with no vars or views. There, specimen, written, telling, reading and
-valid are only for claims, and aren't built. The page's state is in site/src, starting with
-notebook.stet, and its views are in site/src/views.
+site/src/rules has the rules, with no vars or views. There, specimen, written, telling, reading,
+fallback and valid are only for claims, and aren't built. The page's state is in site/src, starting
+with notebook.stet, and its views are in site/src/views.
 
-It uses Stet's look, tree view, data table, dragging, undo, tabs, menus, dialogs, toasts, tooltips,
-shortcuts, icons and file button. It leaves these parts:
+It uses Stet's look, tree view, data table, dragging, undo, tabs, menus, popover, dialogs, toasts,
+tooltips, shortcuts, icons and file button. It leaves these parts:
 
 - The tree view's `movable`, and extra/sortable's lists, offer places between rows. Here a question
   has exactly two answers, and can only go onto a branch.
