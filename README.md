@@ -12,9 +12,10 @@ It's written in Stet, whose pages are experimental. It has been tried only in Ch
 
 ## Questions for the owner
 
-- **Should a backup line print its trait's tip?** It doesn't, so a visitor may be asked about Twigs
-  on paper without having met their tip. Try it shows it. The question's own tip is printed above
-  the backup line, so that "Look on the ground too" isn't read as being about the backup.
+- **Should a tick under "Also for" change a backup line?** It does when the line's trait can't be seen
+  in the ticked season, since a backup must never rely on a trait that's out of season. The line
+  then uses the next best trait, or says "Try both.", so the handout may name fewer trees than the
+  third score counts. The other way to keep that rule would be to refuse the tick.
 
 ## Using it
 
@@ -26,7 +27,7 @@ It's written in Stet, whose pages are experimental. It has been tried only in Ch
    reaches it. Take a suggestion, write your own question, or finish the key with suggestions.
 4. Drag a question, or press Move and choose a row. On a branch above it, it's asked first. On any
    other, it takes along the questions under it, and swaps with what was there.
-5. **Try it** as a visitor would, and **Print** it.
+5. **Try it** as a visitor would, and **Print** it, for one season or several.
 
 Your work is kept in the browser, and the last 200 changes can be undone until the page is
 reloaded or another tab changes the guide. **Guide** saves it to a file, opens one, or starts an
@@ -51,6 +52,8 @@ paper, and is in its branch's panel too:
   on the same terms. Otherwise it's "try both". The groups come in that order, without empty ones.
 - Its trait is the one that sends the most visitors to a single lead, weighing them as average steps
   does. A tie goes to the earlier trait. If none sends anyone, it's "Nothing to see? Try both."
+- It doesn't print its own trait's tip, though Try it shows that. The question's tip is printed above
+  it, so that "Look on the ground too" isn't read as being about the backup.
 - A key with such lines explains at the top that "try both" means following each lead, dropping a
   path where nothing fits, and keeping every name reached.
 
@@ -68,6 +71,30 @@ Two rules must always hold:
 - If a tree agrees with its species' record, that species is among the names that the visitor ends
   with, whichever marked traits they can't see.
 - A backup line never relies on a trait that's out of season, marked, or unknown for a species there.
+
+## One handout for several seasons
+
+On Print, **Also for** has a tick for each of the other three seasons, unless the key is empty. The
+ticks aren't printed, and change no outline, suggestion or score.
+
+- **The heading** names the chosen season and the ticked ones, from spring to winter, as in "A key for
+  spring, summer and autumn". With all four it's "A key for all year". The questions, numbers and
+  leads are the chosen season's, and the other seasons' outlines play no part.
+- **A season can't be ticked** if a printed question's trait can't be seen in it. The lowest such
+  number is given beside its tick: "Question 4, Leaves, can't be answered in winter."
+- **A backup line** chooses among the traits that can be seen in every season of the heading, so it
+  never stops a tick. The branch's panel and Try it have the same backup as the paper. The third
+  score is still that of the chosen season alone.
+- **A tick is cleared** by any change after which it couldn't be ticked, even one made by Undo, Redo
+  or another browser tab. Undo doesn't bring it back.
+- **Ticks aren't saved or undone.** They last from one of the page's tabs to another, and printing
+  from any of those uses them. They're all cleared by opening or starting a guide here, by reloading,
+  and when the season changes, even if it's Undo or another browser tab that changes it.
+
+Two rules must always hold:
+
+- The heading never names a season in which one of the numbered questions can't be answered.
+- With nothing ticked, the handout is the chosen season's own, with nothing added or changed.
 
 ## The rules that it keeps
 
