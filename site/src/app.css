@@ -7,7 +7,10 @@
   padding: 1rem clamp(0.75rem, 2.5vw, 2rem);
 }
 
-.screens { margin: 0; }
+/* A tab's focus ring is drawn inside it, so the space between tabs is their own padding. */
+.screens { gap: 0; margin: 0; }
+.screens :global([role="tab"]) { padding-inline: 0.6rem; }
+
 .screen { margin: 0; padding: 0; }
 
 @media screen {

@@ -43,7 +43,7 @@ view Page() {
       selected={screens.current}
       on.select={screens.show(value)}
     >
-      view label(tab) { {tab.title} }
+      view label(tab) { <span>{tab.title}</span> }
     </tabs.Tabs>
     <main class.screen-only={screens.current != :print}>
       <tabs.Panel id="screens" class="screen">

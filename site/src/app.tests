@@ -31,6 +31,17 @@ test "no screen is too wide for a phone" {
   }
 }
 
+test "each tab has room for its focus ring beside its letters, and they all fit on a phone" {
+  tab = open_tab("/")
+  tab.resize(360, 740)
+  titles = tab.bounding_boxes(css("[role=tab] span"))
+  expect titles.size == 5 and not tab.overflows_horizontally(css(".screens"))
+  for at, whole in tab.bounding_boxes(role(:tab)) {
+    expect titles[at].x - whole.x >= 6.0
+    expect whole.x + whole.width - (titles[at].x + titles[at].width) >= 6.0
+  }
+}
+
 test "clicking and typing at random breaks nothing" {
   set_time_limit(120s)
   open_tab("/").run_random_steps(80)
