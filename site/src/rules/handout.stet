@@ -1,6 +1,7 @@
 // One season's printed key, as a handout that serves other seasons too.
 import ./couplets { Couplet }
-import ./traits { Season }
+import ./survey { Branch }
+import ./traits { Season, Trait }
 import ./words
 
 // Returns the first of the key's questions that can't be answered in the season.
@@ -20,4 +21,15 @@ pub fn seasons(key: [Couplet], chosen: Season, ticks: [Season]) -> List<Season> 
 pub fn heading(served: [Season]) -> Text {
   if Season.all.all(season => served.has(season)) { return "A key for all year" }
   "A key for {words.listed(served.map(season => Text(season.name)), "and")}"
+}
+
+// Returns the chosen season's key, with backups that a visitor can use in all the `served` seasons.
+pub fn numbered(
+  branches: [Branch],
+  traits: [Trait],
+  chosen: Season,
+  served: [Season],
+) -> List<Couplet> {
+  lasting = traits.filter(trait => served.all(season => trait.is_visible(season)))
+  couplets.numbered(branches, lasting, chosen)
 }
