@@ -1,8 +1,10 @@
-// The guide as it's saved in this browser, the chosen season, and what follows from those.
+// The guide as it's saved in this browser, the chosen and ticked seasons, and what follows from
+// those.
 import storage
 import extra/undo
 import ./rules/couplets
 import ./rules/guide { Guide }
+import ./rules/handout
 import ./rules/report
 import ./rules/sample
 import ./rules/survey
@@ -10,6 +12,9 @@ import ./rules/traits { Season }
 import ./rules/unmarked
 
 var history = undo.History<Guide>.new(max_steps: 200)
+
+// The other seasons that the handout is for. They aren't saved or undone.
+var ticks: List<Season> = []
 
 // Undo would erase another tab's work, so it's forgotten when that tab saves.
 live saved =
@@ -21,11 +26,21 @@ pub live guide: Guide = @saved.value
 pub live is_unreadable = @saved.is_unreadable
 pub live season: Season = @saved_season.value
 pub live branches = survey.branches(@guide, @season)
-pub live numbered = couplets.numbered(@branches, @guide.traits, @season)
 pub live starts_out_of_season = @branches[0].status == :out_of_season
 pub live results = report.of(@branches, @guide.species, @season)
 pub live marked = @guide.traits.filter(trait => trait.may_be_missing and trait.is_visible(@season))
-pub live unnamed_without_marked = unmarked.unnamed(@numbered, @guide.species)
+pub live unnamed_without_marked = unmarked.unnamed(@own_key, @guide.species)
+
+// The scores are for the chosen season's own key. The one that's printed and tried is `numbered`,
+// whose backups may differ, since they have to do for the ticked seasons too.
+live own_key = couplets.numbered(@branches, @guide.traits, @season)
+pub live served = handout.seasons(@own_key, @season, @ticks)
+
+pub live numbered = if @ticks.is_empty() {
+  @own_key
+} else {
+  handout.numbered(@branches, @guide.traits, @season, @served)
+}
 
 // Returns the latest saved text that couldn't be read. The slot sets that aside when it next saves.
 pub fn unread_text() -> Text? {
@@ -33,6 +48,11 @@ pub fn unread_text() -> Text? {
 }
 
 pub fn choose_season(chosen: Season) { @saved_season.set(chosen) }
+
+pub fn set_tick(other: Season, is_ticked: Bool) {
+  @ticks.retain(ticked => ticked != other)
+  if is_ticked { @ticks.push(other) }
+}
 
 // Changes the guide and saves it, as one step for Undo. If `make_change` fails, nothing changes.
 pub fn change<E>(make_change: fn(edit Guide) fails E) fails E {

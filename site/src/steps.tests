@@ -34,6 +34,12 @@ pub fn toggle_missing(tab: BrowserTab, trait: Str) {
   tab.click("Save")
 }
 
+pub fn rebuild(tab: BrowserTab) {
+  tab.click(role(:tab, "Write the key"))
+  tab.click("More for this outline")
+  tab.click("Rebuild from suggestions")
+}
+
 // Selects a branch by its number and letter, such as "3b".
 pub fn select(tab: BrowserTab, lead: Str) { tab.click(css(".lead-number", text: lead)) }
 

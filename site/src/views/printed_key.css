@@ -1,4 +1,4 @@
-.print-bar, .alike, .handout { max-width: 56rem; margin-inline: auto; }
+.print-bar, .also-for, .alike, .handout { max-width: 56rem; margin-inline: auto; }
 
 .print-bar {
   display: flex;
@@ -10,7 +10,12 @@
 }
 
 .print-bar p { margin: 0; color: var(--muted-foreground); }
-.alike { margin-block: 0 0.75rem; }
+.also-for, .alike { margin-block: 0 0.75rem; }
+
+.also-for { display: flex; flex-flow: row wrap; gap: 0.35rem 1.25rem; }
+.tick { display: flex; align-items: center; gap: 0.5rem; }
+.tick label { flex: none; }
+.tick small { color: var(--muted-foreground); overflow-wrap: anywhere; }
 
 /* The handout is ink on paper, even when the page is dark. */
 .handout {
@@ -83,6 +88,6 @@
 }
 
 @media print {
-  .print-bar, .alike { display: none; }
+  .print-bar, .also-for, .alike { display: none; }
   .handout { max-width: none; font-size: 10.5pt; }
 }

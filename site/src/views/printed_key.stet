@@ -3,7 +3,9 @@ import icons { Icon }
 import unicode
 import ../notebook
 import ../rules/couplets { Couplet, Lead }
+import ../rules/handout
 import ../rules/outline
+import ../rules/traits { Season }
 import ./leaf { Leaf }
 import ./suggestions { alike_warning }
 
@@ -26,6 +28,7 @@ pub view PrintScreen() {
       <Icon name={icons.printer}/>"Print the {notebook.season.name} key"
     </button>
   </div>
+  if not notebook.numbered.is_empty() { <AlsoFor/> }
   for couplet in notebook.numbered {
     if couplet.shared_phrase() is some(phrase) {
       <Alike number={couplet.number} asking="{couplet.trait.name}?" phrase={phrase}/>
@@ -41,6 +44,38 @@ pub view PrintScreen() {
   <PrintedKey/>
 }
 
+view AlsoFor() {
+  <fieldset class="also-for">
+    <legend>"Also for"</legend>
+    for season in Season.all {
+      if season != notebook.season { <Tick season={season}/> }
+    }
+  </fieldset>
+}
+
+view Tick(season: Season) {
+  obstacle = handout.obstacle(notebook.numbered, season)
+
+  <div class="tick">
+    <label>
+      <input
+        type="checkbox"
+        aria-label="Also for {season.name}"
+        aria-describedby="why-not-{season.name}"
+        checked={notebook.served.has(season)}
+        disabled={obstacle is not none}
+        on.change={notebook.set_tick(season, checked)}
+      />
+      {season.title}
+    </label>
+    <small id="why-not-{season.name}">
+      if obstacle is some(couplet) {
+        "Question {couplet.number}, {couplet.trait.name}, can't be answered in {season.name}."
+      }
+    </small>
+  </div>
+}
+
 view Alike(number: Int, asking: Str, phrase: Str) {
   <p class="alike alert warning">
     <span><b>"{number}"</b> " {asking} {alike_warning(phrase)}"</span>
@@ -50,7 +85,7 @@ view Alike(number: Int, asking: Str, phrase: Str) {
 pub view PrintedKey() {
   <article class="handout">
     <header>
-      <p class="season">"A key for {notebook.season.name}"</p>
+      <p class="season">{handout.heading(notebook.served)}</p>
       <h2>{notebook.guide.title}</h2>
       if not notebook.numbered.is_empty() {
         <p>

@@ -8,7 +8,7 @@ import ../rules/parks { Plan, Tree }
 import ../rules/sample
 import ../rules/survey
 import ../rules/traits { Season, Trait }
-import ../steps { open_file, open_guide, open_page, select, toggle_missing }
+import ../steps { open_file, open_guide, open_page, rebuild, select, toggle_missing }
 
 with test_tabs
 
@@ -217,12 +217,6 @@ test "nothing that she types leaves its place on paper, however long its words a
       expect not tab.overflows_horizontally(css("{part}:nth-child({at})"))
     }
   }
-}
-
-fn rebuild(tab: BrowserTab) {
-  tab.click(role(:tab, "Write the key"))
-  tab.click("More for this outline")
-  tab.click("Rebuild from suggestions")
 }
 
 test "the sample's rebuilt summer key opens with Bark, and leaves Fruit until it's needed" {

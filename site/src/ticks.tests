@@ -1,0 +1,111 @@
+// The ticks under "Also for", which let one handout serve several seasons.
+import test_tabs { BrowserTab, css, role }
+import ./rules/grove
+import ./rules/sample
+import ./steps { open_guide, open_page, rebuild, rows, select }
+
+with test_tabs
+
+// Ticks these seasons, or unticks them, and stays on Print.
+fn toggle(tab: BrowserTab, seasons: [Str]) {
+  tab.click(role(:tab, "Print"))
+  for season in seasons { tab.click("Also for {season.lower_ascii()}") }
+}
+
+fn heading(tab: BrowserTab) -> Text { tab.texts(css(".handout .season")).join("|") }
+fn ticked(tab: BrowserTab) -> List<Text> { tab.texts(css(".tick label:has(:checked)")) }
+fn tickable(tab: BrowserTab) -> List<Text> { tab.texts(css(".tick label:has(:enabled)")) }
+fn reasons(tab: BrowserTab) -> List<Text> { tab.texts(css(".tick small")).filter(it => it != "") }
+
+test "the heading names the ticked seasons in the year's order, over the same leads" {
+  tab = open_page()
+  tab.click(role(:tab, "Print"))
+  (paper, leads) = (tab.texts(css(".handout")), tab.texts(css(".choice")))
+  expect heading(tab) == "A key for summer" and tickable(tab) == ["Spring", "Autumn"]
+  expect reasons(tab) == ["Question 4, Leaves, can't be answered in winter."]
+  toggle(tab, ["Autumn", "Spring"])
+  expect heading(tab) == "A key for spring, summer and autumn"
+  expect tab.texts(css(".choice")) == leads and leads.size == 14
+  expect tab.is_disabled("Undo") and tab.stored_keys(:local).is_empty()
+  toggle(tab, ["Autumn"])
+  expect heading(tab) == "A key for spring and summer" and ticked(tab) == ["Spring"]
+  toggle(tab, ["Spring"])
+  expect tab.texts(css(".handout")) == paper
+}
+
+test "the rebuilt summer key serves autumn, whose own outline stays empty" {
+  tab = open_page()
+  rebuild(tab)
+  toggle(tab, ["Autumn"])
+  expect reasons(tab) == [
+    "Question 8, Fruit, can't be answered in spring.",
+    "Question 5, Leaves, can't be answered in winter.",
+  ]
+  expect heading(tab) == "A key for summer and autumn" and tab.count(css(".couplet")) == 18
+  tab.click(role(:tab, "Write the key"))
+  tab.click("Autumn")
+  expect tab.texts(css(".lead")) == ["Any tree in the park"]
+}
+
+test "a key of Foliage and Needles serves all year" {
+  tab = open_page()
+  select(tab, "1b")
+  tab.click("Clear from here")
+  toggle(tab, ["Spring", "Autumn", "Winter"])
+  expect heading(tab) == "A key for all year" and reasons(tab).is_empty()
+}
+
+test "a question that isn't printed neither stops a tick nor is printed for one" {
+  tab = open_page()
+  select(tab, "4b")
+  tab.click("Write your own question")
+  tab.type("Trait", "Flowers (out of season)")
+  tab.click("Ask it")
+  toggle(tab, ["Spring"])
+  expect tickable(tab) == ["Spring", "Autumn"] and heading(tab) == "A key for spring and summer"
+  expect tab.count(css(".couplet")) == 7
+  expect tab.texts(css(".choice"))[7]
+    == "4b Leaves unlobed or made of leaflets White ash or Flowering dogwood"
+}
+
+test "printing from any screen uses the ticks, and leaves them off the paper" {
+  tab = open_page()
+  toggle(tab, ["Autumn"])
+  expect tab.is_visible("Also for")
+  tab.click(role(:tab, each("Species", "Print")))
+  tab.set_printing(true)
+  expect tab.is_visible("A key for summer and autumn")
+  expect not tab.is_visible("Also for") and not tab.screen().contains("can't be answered")
+}
+
+test "a backup that a ticked season can't see gives way on paper, in the panel and in Try it" {
+  var guide = grove.of(elm: [grove.winged, grove.scaly, grove.alternate])
+  guide.traits[1].seasons = [:summer, :autumn]
+  by_bark = "Nothing to see? Bark furrowed: 1a; smooth or scaly: 1b."
+  by_twigs = "Nothing to see? Twigs opposite: 1b; alternate: try both."
+  tab = open_guide(guide)
+  (outline, scores) = (rows(tab), tab.texts(css("dd")))
+  toggle(tab, ["Autumn"])
+  expect tab.texts(css(".backup")) == [by_bark]
+  toggle(tab, ["Winter"])
+  expect tab.texts(css(".backup")) == [by_twigs]
+  tab.click(role(:tab, "Try it"))
+  tab.click("Nothing to see")
+  expect tab.is_visible("Twigs?")
+  tab.click(role(:tab, "Write the key"))
+  expect tab.texts(css(".panel .backup")) == [by_twigs]
+
+  // By Twigs, the third score would be 1 of 3.
+  expect rows(tab) == outline and tab.texts(css("dd")) == scores and scores[2].starts_with("3 of 3")
+  toggle(tab, ["Winter"])
+  expect tab.texts(css(".backup")) == [by_bark]
+}
+
+test "a reason fits on a phone, however long its trait's name is" {
+  var guide = sample.park
+  guide.traits[3].name = "Mammutbaum".repeat(9)
+  tab = open_guide(guide)
+  tab.resize(360, 740)
+  tab.click(role(:tab, "Print"))
+  expect reasons(tab)[0].contains("Mammutbaum") and not tab.overflows_horizontally(css("html"))
+}
