@@ -13,14 +13,17 @@ import ./rules/unmarked
 
 var history = undo.History<Guide>.new(max_steps: 200)
 
-// The other seasons that the handout is for. They aren't saved or undone.
+// The other seasons that the key of `ticked_in` is also for. They aren't saved or undone.
 var ticks: List<Season> = []
+var ticked_in: Season? = none
 
 // Undo would erase another tab's work, so it's forgotten when that tab saves.
-live saved =
-  storage.slot("guide", sample.park, from_text: guide.read, on.outside_change: @history.clear())
+live saved = storage.slot("guide", sample.park, from_text: guide.read, on.outside_change: {
+  @history.clear()
+  drop_stale_ticks()
+})
 
-live saved_season = storage.slot("season", Season.summer)
+live saved_season = storage.slot("season", Season.summer, on.outside_change: drop_stale_ticks())
 
 pub live guide: Guide = @saved.value
 pub live is_unreadable = @saved.is_unreadable
@@ -47,11 +50,26 @@ pub fn unread_text() -> Text? {
   Storage.get(:local, if @is_unreadable { "guide" } else { "guide.unread" })
 }
 
-pub fn choose_season(chosen: Season) { @saved_season.set(chosen) }
+pub fn choose_season(chosen: Season) {
+  @saved_season.set(chosen)
+  drop_stale_ticks()
+}
 
 pub fn set_tick(other: Season, is_ticked: Bool) {
   @ticks.retain(ticked => ticked != other)
   if is_ticked { @ticks.push(other) }
+  @ticked_in = @season
+}
+
+// This follows each change of the guide or the season, so that going back doesn't restore a tick.
+fn drop_stale_ticks() {
+  @ticks = @ticks.filter(ticked => @ticked_in == @season and handout.can_tick(@own_key, ticked))
+}
+
+// Puts another guide in this one's place, as one step for Undo.
+pub fn open(next: Guide) {
+  @ticks = []
+  change(it => it = next)
 }
 
 // Changes the guide and saves it, as one step for Undo. If `make_change` fails, nothing changes.
@@ -75,6 +93,7 @@ fn save(changed: Guide) {
   require changed.holds_together()
 
   @saved.set(changed)
+  drop_stale_ticks()
 }
 
 pub live can_undo = @history.can_undo()

@@ -1,8 +1,9 @@
 // The ticks under "Also for", which let one handout serve several seasons.
+import json
 import test_tabs { BrowserTab, css, role }
 import ./rules/grove
 import ./rules/sample
-import ./steps { open_guide, open_page, rebuild, rows, select }
+import ./steps { open_file, open_guide, open_page, rebuild, rows, select }
 
 with test_tabs
 
@@ -108,4 +109,93 @@ test "a reason fits on a phone, however long its trait's name is" {
   tab.resize(360, 740)
   tab.click(role(:tab, "Print"))
   expect reasons(tab)[0].contains("Mammutbaum") and not tab.overflows_horizontally(css("html"))
+}
+
+// Presses one of the season toggles under Traits, and goes back to Print.
+fn toggle_trait(tab: BrowserTab, label: Str) {
+  tab.click(role(:tab, "Traits"))
+  tab.click(label)
+  tab.click(role(:tab, "Print"))
+}
+
+test "a change clears just the tick that it rules out, and Undo doesn't bring it back" {
+  tab = open_page()
+  toggle(tab, ["Spring", "Autumn"])
+  toggle_trait(tab, "Leaf edges in spring")
+  expect heading(tab) == "A key for summer and autumn" and ticked(tab) == ["Autumn"]
+  expect reasons(tab)[0] == "Question 5, Leaf edges, can't be answered in spring."
+  tab.click("Undo")
+  expect tickable(tab) == ["Spring", "Autumn"] and ticked(tab) == ["Autumn"]
+
+  // Redo is a change too.
+  toggle(tab, ["Spring"])
+  for step in ["Redo", "Undo"] { tab.click(step) }
+
+  expect heading(tab) == "A key for summer and autumn"
+}
+
+test "emptying the key clears its ticks" {
+  tab = open_page()
+  toggle(tab, ["Autumn"])
+  toggle_trait(tab, "Foliage in summer")
+  expect heading(tab) == "A key for summer" and tab.count(role(:checkbox)) == 0
+  tab.click("Undo")
+  expect tab.count(role(:checkbox)) == 3 and ticked(tab).is_empty()
+}
+
+test "choosing another season clears the ticks, and so does reloading" {
+  tab = open_page()
+  toggle(tab, ["Autumn"])
+  tab.click("Summer")
+  expect ticked(tab) == ["Autumn"]
+  tab.click("Winter")
+  expect heading(tab) == "A key for winter" and not tab.is_visible("Also for")
+  tab.click("Summer")
+  expect heading(tab) == "A key for summer" and ticked(tab).is_empty()
+  toggle(tab, ["Autumn"])
+  tab.reload()
+  tab.click(role(:tab, "Print"))
+  expect heading(tab) == "A key for summer" and ticked(tab).is_empty()
+}
+
+test "ticks don't pass to another season's key that they'd suit, however it comes to be chosen" {
+  set_time_limit(120s)
+  tab = open_page()
+  for step in ["Spring", "More for this outline", "Replace with summer's questions", "Summer"] {
+    tab.click(step)
+  }
+
+  toggle(tab, ["Autumn"])
+  (is_here, button) = each((true, "Spring"), (true, "Undo"), (false, "Spring"))
+  acting = if is_here { tab } else { open_page() }
+  acting.click(button)
+  expect heading(tab) == "A key for spring"
+  acting.click("Summer")
+  expect heading(tab) == "A key for summer"
+}
+
+test "opening or starting a guide clears the ticks, even if it's just the same" {
+  set_time_limit(120s)
+  tab = open_page()
+  toggle(tab, ["Autumn"])
+  for step in ["Guide", "Start an empty guide", "Cancel", "Done"] { tab.click(step) }
+
+  expect ticked(tab) == ["Autumn"]
+  match each("file", "sample", "empty") {
+    "file" => open_file(tab, json.encode(sample.park))
+    "sample" => for step in ["Guide", "Load the sample park", "Replace"] { tab.click(step) }
+    else => for step in ["Guide", "Start an empty guide", "Replace", "Undo"] { tab.click(step) }
+  }
+
+  expect tickable(tab) == ["Spring", "Autumn"] and ticked(tab).is_empty()
+}
+
+test "each browser tab has its own ticks, and loses one that another tab's change rules out" {
+  (tab, other) = (open_page(), open_page())
+  toggle(tab, ["Spring", "Autumn"])
+  other.click("Summer")
+  toggle_trait(other, "Leaf edges in spring")
+  expect heading(tab) == "A key for summer and autumn" and heading(other) == "A key for summer"
+  other.click("Undo")
+  expect tickable(tab) == ["Spring", "Autumn"] and ticked(tab) == ["Autumn"]
 }

@@ -95,6 +95,6 @@ fn replace_guide(next: Guide) -> Bool {
     is_destructive: true,
   )
 
-  if is_agreed { notebook.change(it => it = next) }
+  if is_agreed { notebook.open(next) }
   is_agreed
 }
