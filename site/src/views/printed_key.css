@@ -15,7 +15,7 @@
 .also-for { display: flex; flex-flow: row wrap; gap: 0.35rem 1.25rem; }
 .tick { display: flex; align-items: center; gap: 0.5rem; }
 .tick label { flex: none; }
-.tick small { color: var(--muted-foreground); overflow-wrap: anywhere; }
+.tick small { margin: 0; color: var(--muted-foreground); overflow-wrap: anywhere; }
 
 /* The handout is ink on paper, even when the page is dark. */
 .handout {
