@@ -5,7 +5,7 @@ import ./guide { Guide }
 import ./species { Species }
 import ./specimen { Specimen }
 import ./survey { Branch }
-import ./traits { Season }
+import ./traits { Season, Trait }
 import ./valid
 import ./written
 
@@ -39,12 +39,19 @@ pub spec fn is_an_end(lead: Lead, tree: Specimen, found: [Branch]) -> Bool {
   }
 }
 
-// The printed key never loses or misnames a tree, and doesn't stop before the outline does.
-pub proof fn finds_every_tree(guide: Guide, season: Season, species: Species, tree: Specimen) {
+// The printed key never loses or misnames a tree, and doesn't stop before the outline does,
+// whichever traits are `offered` for its backups.
+pub proof fn finds_every_tree(
+  guide: Guide,
+  season: Season,
+  offered: [Trait],
+  species: Species,
+  tree: Specimen,
+) {
   require valid.is_guide(guide) and guide.species.has(species)
   require specimen.is_complete(tree, guide.traits) and specimen.is_of(tree, species, guide.traits)
   claim if survey.branches(guide, season) returns found
-      and couplets.numbered(found, guide.traits, season) returns key {
+      and couplets.numbered(found, offered, season) returns key {
     if written.trait_at(guide, season, []) is some(first) and first.seasons.has(season) {
       last_lead(key, 1, tree) is some(lead)
         and lead.species.has(species)
@@ -55,7 +62,7 @@ pub proof fn finds_every_tree(guide: Guide, season: Season, species: Species, tr
   }
 
   if survey.branches(guide, season) returns found
-      and couplets.numbered(found, guide.traits, season) returns key {
+      and couplets.numbered(found, offered, season) returns key {
     asking = found.filter(branch => couplets.is_answerable(branch, season))
     prove survey.is_sound(found[0], guide, season) and found[0].trail.size == 0
     if couplets.is_answerable(found[0], season) {
