@@ -140,6 +140,12 @@ recorded state exists, and each question is about one of its traits, at the star
   whichever marked traits they can't see (fallback.stet). In Try it, no truthful step loses that
   path, and the result has the species of every path that's kept, each once (walk.stet). That a
   step moves on, and which buttons are offered, are only tested.
+- **A season can be ticked just when the key has questions, and each can be answered in it.** If one
+  can't, the first such is the one that's found. The handout's seasons are the chosen one and the
+  ticked ones that pass, each once and in the year's order (handout.stet).
+- **In none of its seasons does a handout ask about a trait that can't be seen,** in a numbered
+  question or in a backup. It has the chosen season's questions and leads, and a missing trait still
+  never loses a tree (handout.stet).
 - **Moving a question across loses no question** (arrange.stet).
 - **Saving or removing a species loses no other species,** and nor does it replace or remove one that
   has changed since its form was opened. The same goes for traits. One that's refused changes
@@ -152,7 +158,7 @@ Where the proofs stop:
 
 - They're about calls that return. That none panics or runs forever is only tested.
 - They end at the values that the views are given. Drawing a lead's number, words and names is
-  tested, as is the wording of a backup line.
+  tested, as is the wording of a backup line, of the heading, and of why a season can't be ticked.
 - A trait is missing for the whole walk or not at all. A visitor who takes a backup and then finds a
   fruit may meet a question where nothing fits, and has to go back.
 - The visitor in the proof compares whole labels. A real one could find the same phrase in both
@@ -180,6 +186,8 @@ species, any marks, and an outline of up to 14 questions for each season (parks.
   of a slow model, which tries every tree of a species for the score (missing.tests).
 - Marking changes no branch's species or status, neither of the first two scores, and nothing about
   the suggestions but that dependable ones move ahead.
+- Ticks change nothing in a key but its backups, which are the slow model's for the traits that all
+  its seasons show. With no tick, it's the season's own key.
 - Finishing leaves no unfinished branch that a visitor can reach.
 - After any series of edits to an opened file, the guide can be saved and read back.
 
@@ -189,6 +197,7 @@ These are tested by examples:
 - That a tab which missed another's save doesn't erase it. Two saves at the same moment can still
   lose one, since a browser has no lock on its storage.
 - That a file from before traits could be marked opens with none marked (older_sample.json).
+- When ticks are kept and cleared, and that they change no outline or score (ticks.tests).
 - The rest of the suggestions' order, the counts of steps, and the advice on lookalikes.
 - All that the page draws, saves and does when it's clicked, typed in or dragged.
 
