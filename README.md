@@ -231,7 +231,9 @@ These are tested by examples:
   need more is refused as a whole, even finishing the key or removing a trait. With 150 species and
   30 traits, a change to a finished key took 0.2 to 0.4 s in the built page, with or without marks,
   and finishing it 1 to 3 s. A chain of 500 questions that rule out none of those species is far
-  slower: a minute for a change, or over three if their trait is marked.
+  slower: a minute for a change, or over three if their trait is marked. While a season is ticked,
+  the backups are worked out twice. That adds little to a finished key, but can nearly double the
+  time for such a chain.
 
 ## The code
 
