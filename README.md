@@ -100,70 +100,88 @@ Two rules must always hold:
 
 ### Proved
 
-These are proved in site/src/rules. A *valid* guide is one that the page will read (valid.stet). No
-title, name or label in it is blank. No two species, no two traits and no two states of a trait have
-the same name, ignoring case. Its ids are all different, it's within the limits below, each
-recorded state exists, and each question is about one of its traits, at the start or under another.
+These are proved in site/src/rules, for any *valid* guide, which is the only kind that the page will
+read or save (valid.stet). In a valid guide, no title, name or label is blank. No two species, no
+two traits and no two states of a trait have the same name, ignoring case. Its ids are all
+different, it's within the limits below, each recorded state exists, and each question is about one
+of its traits, at the start or under another.
+
+Below, a *tree* is one of a species in the guide. It shows one state of every trait, and that state
+is among those recorded for its species, if any are. **So nothing is promised once a visitor is
+asked about a trait that doesn't apply,** such as a maple's needles. The page treats that as unknown
+and gives no warning, so put a question that sets those trees aside above it.
+
+The outline:
 
 - **A species with a variable or unknown trait follows every answer that it could match,** and no
   other (flow.stet).
-- **The branches are those of the questions that were written,** each once and in the outline's
-  order. Answer a has the states that were put first, and b has the rest, apart from any that an
-  earlier answer ruled out (survey.stet, written.stet).
-- **A branch is called finished only when one species remains.** In a valid guide, a branch with
-  several species and no question is called lookalikes just when no trait in season always tells
-  two of them apart, and is otherwise unfinished (survey.stet, telling.stet).
-- **No suggestion relies on a trait that's invisible in the chosen season,** and nor does a question
-  that's added by finishing or rebuilding the key. At least one of a suggestion's answers rules
-  out some species, and neither is a dead end (suggest.stet, arrange.stet).
-- **No useful trait is missed.** In a valid guide, a branch with no question has a suggestion for
-  each trait in season that could rule out one of its species and keep another. If some trait always
-  tells two apart, both answers of the first suggestion rule some out (suggest.stet, survey.stet).
-- **Dependable traits lead the suggestions,** among those whose answers both rule out a species,
-  which come first, and among the rest (suggest.stet).
-- **The outline never loses or misnames a tree.** If a real tree agrees with what's recorded of its
-  species, its answers lead to the end of some branch, and every branch that they lead to has its
-  species (survey.stet).
-- **The printed key has just the questions that a visitor can reach and answer in the season,** in
-  the outline's order and numbered from 1. Each lead has its branch's labels and species, and goes
-  to that branch's question if it's printed (couplets.stet, words.stet).
-- **The printed key never loses or misnames a tree.** With a valid guide and such a tree, exactly one
-  lead at each number lists what the visitor sees, and every "go to" is forward. They end at a lead
-  that has their species, where the outline asks nothing more in season. The key is empty only if
-  there's no first question, or it's out of season (reading.stet).
+- **The outline shows the questions that were written,** each once and in order. Answer a has the
+  states that were chosen for it, and b has the rest, apart from any that an earlier answer ruled
+  out (survey.stet, written.stet).
+- **A branch is called finished only when one species remains.** One with several species and no
+  question is called unfinished if a trait in season always tells two of them apart, and lookalikes
+  if none does (survey.stet, telling.stet).
+- **The outline never loses or misnames a tree.** Its answers lead to the end of a branch, and its
+  species is on every branch along the way (survey.stet).
+
+Suggestions:
+
+- **No suggestion relies on a trait that's out of season,** and nor does a question that's added by
+  finishing or rebuilding the key. At least one of a suggestion's answers rules out a species, and
+  neither is a dead end (suggest.stet, arrange.stet).
+- **No useful trait is overlooked.** At a branch with no question, a suggestion is worked out for each
+  trait in season that could rule out one species and keep another (suggest.stet, survey.stet). The
+  panel shows only the first three. For the others, choose the trait in Write your own question.
+- **Suggestions whose answers both rule out a species come first,** and there is one whenever a trait
+  in season always tells two species apart. Within that group, and within the rest, dependable
+  traits come first (suggest.stet). That common trees take few steps isn't proved.
+
+The printed key:
+
+- **It has just the questions that a visitor can reach and answer in the season,** in the outline's
+  order and numbered from 1. Each lead has its branch's species and the states that they could show,
+  and goes to that branch's question if it's printed. The key is empty only if there's no first
+  question, or it's out of season (couplets.stet, words.stet, reading.stet).
+- **It never loses or misnames a tree.** At each number that the visitor comes to, exactly one lead
+  lists what they see, and every "go to" is forward. They end at a lead that has their species, where
+  the outline asks nothing more in season (reading.stet).
 - **A backup never relies on a trait that's out of season, marked, or unknown for a species there.**
-  It lists just the states that those species could show, each under the lead that the rule above
-  gives it, with its groups in order and none empty (backup.stet, couplets.stet). Which dependable
-  trait it uses, and that it has one whenever one would help, are only tested.
-- **A missing trait never loses a tree.** With a valid guide and a tree that agrees with its record,
-  a visitor who follows the printed key and its backups reaches a lead that ends with their species,
-  whichever marked traits they can't see (fallback.stet). In Try it, no truthful step loses that
-  path, and the result has the species of every path that's kept, each once (walk.stet). That a
-  step moves on, and which buttons are offered, are only tested.
-- **A season can be ticked just when the key has questions, and each can be answered in it.** If one
-  can't, the first such is the one that's found. The handout's seasons are the chosen one and the
-  ticked ones that pass, each once and in the year's order (handout.stet).
-- **In none of its seasons does a handout ask about a trait that can't be seen,** in a numbered
-  question or in a backup. It has the chosen season's questions and leads, and a missing trait still
-  never loses a tree (handout.stet).
-- **Moving a question across loses no question** (arrange.stet).
-- **Saving or removing a species loses no other species,** and nor does it replace or remove one that
-  has changed since its form was opened. The same goes for traits. One that's refused changes
-  nothing (edits.stet).
-- **A guide is read just when it's valid, and is read back as it was saved** (guide.stet). Changing
-  its title, species or traits keeps it valid (edits.stet), and asking, rewording, moving, taking
-  out, borrowing, finishing and rebuilding each give a valid outline (arrange.stet).
+  Its states and their leads are as "The backup line" says above (backup.stet, couplets.stet). Which
+  trait it uses, and that there's a backup whenever one would help, are only tested.
+- **A missing trait never loses a tree.** Whichever marked traits a visitor can't see, the key and
+  its backups take them to their species, perhaps along with other names (fallback.stet). In Try it,
+  no true answer loses their species, and the result lists each name once (walk.stet). That each
+  press moves on, what Back does, and which buttons are offered are only tested.
+- **A season can be ticked just when the key has questions, and all are in that season.** If some
+  aren't, the reason gives the first. The handout is for the chosen season and each ticked one that
+  passes this test, in the year's order (handout.stet).
+- **A handout asks only about traits that are in season in all of its seasons,** in its numbered
+  questions and in its backups. It has the chosen season's questions and leads, and a missing trait
+  still never loses a tree (handout.stet).
+
+Changes:
+
+- **Moving a question loses none, unless it's moved to a branch above it** (arrange.stet). Moving one
+  up, asking another first or taking one out can drop questions, and which ones is only tested.
+- **Saving or removing a species loses no other species, and saving or removing a trait loses no
+  other trait.** Neither replaces or removes one that has changed since its form was opened, and a
+  change that's refused changes nothing (edits.stet). That a change to a trait keeps the species'
+  records is only tested. Removing a state erases it from them, with no warning.
+- **A guide is read just when it's valid, and its saved text reads back as the same guide**
+  (guide.stet). It stays valid when its title, species or traits are changed (edits.stet), when a
+  question is asked, reworded, moved or taken out, and when an outline is borrowed, finished or
+  rebuilt (arrange.stet). That such an edit is accepted, and does what was asked, is only tested.
 
 Where the proofs stop:
 
-- They're about calls that return. That none panics or runs forever is only tested.
-- They end at the values that the views are given. Drawing a lead's number, words and names is
-  tested, as is the wording of a backup line, of the heading, and of why a season can't be ticked.
-- A trait is missing for the whole walk or not at all. A visitor who takes a backup and then finds a
-  fruit may meet a question where nothing fits, and has to go back.
-- The visitor in the proof compares whole labels. A real one could find the same phrase in both
-  leads, as with "red or brown" beside "red". The page warns of that, which is only tested.
-- They say that an edit keeps the guide valid. That it's accepted, and does what was asked, is tested.
+- They cover the rules, and not the page around them. It's only tested that the page gives them the
+  right guide, season and ticks, and that it draws and saves their answers. That includes the wording
+  of a backup line, of the heading, and of why a season can't be ticked.
+- That no rule panics or runs forever is only tested.
+- They take a trait to be missing for the whole walk or not at all. A visitor who takes a backup and
+  then finds a fruit may meet a question where nothing fits, and has to go back.
+- They take a visitor to compare whole labels. A real one could find the same phrase in both leads,
+  as with "red or brown" beside "red". The page warns of that, which is only tested.
 
 ### Checked at run time
 
