@@ -62,3 +62,60 @@ These are gaps in what's promised. Each was seen, and could hurt a user.
   were kept, so one person is unlikely to meet it.
 - **The browser's own Print isn't always the key alone.** With Guide open it gives that dialog, and
   the warning that a saved guide couldn't be read is printed above the heading.
+
+## 2027-01-09, second review, of f6d9fca
+
+The code is the same as in the review above, so its two bugs and its gaps still stand.
+
+### What was tried
+
+All of it was on the built page, in Chromium. Touch was emulated, and no other browser was tried.
+
+- Dragging by mouse and by finger, in windows 360 to 1920 px wide, with the outline scrolling under
+  the drag. Folded branches, and scrolling and jumping through a key of 155 questions.
+- 60 runs of 150 random clicks, drags and keys, with Undo and Escape in mid-drag. None gave an error.
+  After each, undoing everything, redoing it and reloading gave the right guide and the same handout.
+- Rebuilding 100 generated guides, against a separate model of README.md's order of suggestions. Each
+  of the 1,214 questions was a best one, and no branch was left unfinished.
+- The tables' pages, sorting and search. Blocked storage, the 200 steps of Undo, a file with a byte
+  order mark, and the same file three times. PDFs in dark mode, with a toast up, and with storage full.
+- A chain of 500 questions over the sample, and 50 species with no records added to a finished key of
+  100. No change took over 2 s.
+
+### Bug
+
+**Picking up a question can shift the rows, so letting go in the same place rearranges the key.**
+
+- *Input:* open the sample on a touch screen of 1024 × 768, a tablet on its side. Touch the middle of
+  "2 Needles?", slide 5 px to the right, as in a clumsy tap, and let go.
+- *Right answer:* nothing changes, since the finger never left the place where the question was.
+  That's what happens at 1180 × 820, and a tap that doesn't slide changes nothing at either size.
+- *What it did:* the rows jumped down 27 px as the question lifted, so it was dropped on the row
+  above. Needles became question 1, and the key went from 7 questions to 13. That handout starts by
+  asking about the needles of the 14 broadleaved trees. "Ask it first here" shows while the finger is
+  down, but there's no message afterwards. The change is saved, so only Undo before a reload restores it.
+- *Also seen* with questions 4 and 7 at that size, with question 2 at 1080 × 810, and with question 7
+  at 744 × 1133. It happens with a mouse too: in a window of 1024 × 768, rename Needles to "Needle
+  bundles", and slip 6 px while clicking it.
+
+### For the owner to decide
+
+Each was seen, and could hurt a user.
+
+- **One gap in a rare tree's record can send the commonest tree to the bottom of the key.** Take an
+  abundant hickory, alone in having shaggy bark, and eight rare trees that each have a yes-or-no trait
+  of their own. Rebuilt, the hickory takes 1 step, and the average is 2.0. Make one rare tree's Bark
+  unknown, and those are 8 and 7.2, with Bark not among the three suggestions shown. Asking Bark first
+  by hand gives 2 and 2.7, and still names all nine. That's README.md's order of suggestions, but the
+  brief wants common trees to take few steps, and nothing points her to the gap.
+- **Retyping a trait's states in another order swaps the species' records.** The form has no way to
+  reorder them. In Twigs, type "alternate" over the first and "opposite" over the second, and Save.
+  The maples are now printed under "Twigs alternate", with no message and no change in any score. It's
+  fair as two renames, but is worth settling along with the first review's bug 1.
+- **A swipe that starts on a question moves it, and doesn't scroll.** On a phone of 390 × 844, swiping
+  120 px up from "3 Twigs?" took the sample from 3 species always named to 1, with no message. Should
+  a finger have to rest on a question to lift it?
+- **A form that's left open can save into another guide.** Open Red oak's form, start an empty guide
+  in another tab, and Save. The new guide gains a Red oak with no records, and nothing says so.
+- **A deep branch is out of sight on a phone.** At 390 px, the end of a chain of 23 questions showed
+  as a blank outline, with its rows off to the right.
