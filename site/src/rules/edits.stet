@@ -84,6 +84,7 @@ pub fn put_trait(edit guide: Guide, take trait: Trait, opened: Trait? = none) {
   claim if valid.is_guide(old guide) { valid.is_guide(guide) }
   claim if fails { identical(guide, old guide) }
   claim if valid.is_guide(old guide) { loses_only(opened, old guide.traits, guide.traits) }
+  claim if valid.is_guide(old guide) { labels_keep_their_meaning(old guide, guide) }
 
   if guide.traits.any(it => it.id == trait.id and it != opened) { fail Problem.changed_elsewhere }
   trait.name =
@@ -106,6 +107,38 @@ pub fn put_trait(edit guide: Guide, take trait: Trait, opened: Trait? = none) {
   prove if valid.is_guide(old guide) { valid.has_clear_names(guide.species, guide.traits) }
   prove if valid.is_guide(old guide) { valid.has_own_ids(guide.species, guide.traits) }
   forget_missing_states(edit guide)
+}
+
+// A label that a trait has both before and after has the same species, and belongs to the same
+// answer of every question in every season.
+spec fn labels_keep_their_meaning(before: Guide, after: Guide) -> Bool {
+  every was in before.traits {
+    every now in after.traits {
+      was.id != now.id or every one in was.states {
+        every other in now.states {
+          if unicode.name_key(one.label) == unicode.name_key(other.label) {
+            has_same_species(one.id, before, other.id, after)
+              and has_same_sides(one.id, before, other.id, after)
+          }
+        }
+      }
+    }
+  }
+}
+
+spec fn has_same_species(one: Int, before: Guide, other: Int, after: Guide) -> Bool {
+  before.species.size == after.species.size and every at, species in before.species {
+    after.species[at].id == species.id
+      and after.species[at].marks.has(other) == species.marks.has(one)
+  }
+}
+
+spec fn has_same_sides(one: Int, before: Guide, other: Int, after: Guide) -> Bool {
+  every season, outline in before.outlines {
+    after.outlines.get(season) is some(later) and every route, question in outline.questions {
+      later.questions.get(route) is some(kept) and kept.first.has(other) == question.first.has(one)
+    }
+  }
 }
 
 // Removes a trait, and takes the questions about it out of every outline. It's refused if an

@@ -111,6 +111,76 @@ test "a state that's in a draft twice keeps its id only once" {
   expect guide.traits[2].state_ids() == [31, 32, 105]
 }
 
+// A generated trait's labels are "form 0" and so on, so a `number` is often one that it has.
+type Typing = label(number: Digit, is_loud: Bool) | nothing
+type Digit = Int where 0 <= it <= 9
+
+// What she can do to the states on a trait's form. Each u8 picks a row.
+type FormStep = type_over(u8, Typing) | remove_row(u8) | add_row(Typing) | exchange(u8, u8)
+
+fn fill_in(trait: Trait, steps: [FormStep]) -> Trait {
+  var rows = trait.states
+  for step in steps {
+    match step {
+      :type_over(row, typing) => rows[Int(row) % rows.size].label = typed(typing)
+      :remove_row(row) => if rows.size > 2 { _ = rows.remove(Int(row) % rows.size) }
+      :add_row(typing) => if rows.size < max_states { rows.extend(states([typed(typing)])) }
+      :exchange(one, other) => {
+        (i, j) = (Int(one) % rows.size, Int(other) % rows.size)
+        (rows[i].label, rows[j].label) = (copy rows[j].label, copy rows[i].label)
+      }
+    }
+  }
+
+  Trait { ..trait, states: rows }
+}
+
+fn typed(typing: Typing) -> Text {
+  :label(number, is_loud) = typing else return " "
+  if is_loud { " FORM {number} " } else { "form {number}" }
+}
+
+// The model: which of the opened trait's states a row of its form stands for, if any.
+fn meant_by(row: State, form: Trait, opened: Trait) -> State? {
+  labels = form.states.map(it => it.label.trim().lower_ascii())
+  for state in opened.states {
+    if state.label == row.label.trim().lower_ascii() { return state }
+  }
+
+  opened.states.first_where(state => state.id == row.id and not labels.has(state.label))
+}
+
+// Whether each species has the state, and then whether it's in each question's answer a.
+fn uses_of(state: Int, guide: Guide) -> List<Bool> {
+  questions = Season.all.flat_map(season => guide.outline(season).questions.values())
+  guide.species.map(it => it.marks.has(state)) + questions.map(it => it.first.has(state))
+}
+
+test "however a form's states are retyped, each has the species and the sides that it should" (
+  plan: Plan,
+  steps: List<FormStep>,
+) {
+  before = parks.park(plan)
+  opened = before.traits[0]
+  form = fill_in(opened, steps)
+  rows = form.states.filter(row => not row.label.is_blank())
+  labels = Set.of(rows.map(row => row.label.trim().lower_ascii()))
+  var after = copy before
+  if rows.size < 2 or labels.size < rows.size {
+    problem: Problem = if rows.size < 2 { :too_few_states } else { :repeated_state }
+    expect put_trait(edit after, form, opened: copy opened) fails problem
+    return
+  }
+
+  _ = put_trait(edit after, form, opened: copy opened)
+  saved = after.traits[0].states
+  expect saved.map(state => state.label) == rows.map(row => Text(row.label.trim()))
+  for at, row in rows {
+    was = meant_by(row, form, opened)?.id else unsaved
+    expect uses_of(saved[at].id, after) == uses_of(was, before)
+  }
+}
+
 // Each u8 picks a species, a trait or a branch.
 type Edit =
   | add_species
