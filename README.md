@@ -33,6 +33,25 @@ Your work is kept in the browser, and the last 200 changes can be undone until t
 reloaded or another tab changes the guide. **Guide** saves it to a file, opens one, or starts an
 empty one. If what's kept in the browser can't be read, Guide offers that as a file too.
 
+## Changing a trait's states
+
+On Save, a state is known by its label, and only failing that by its row:
+
+- A label that the trait had when its form opened, ignoring case and the space around it, is that
+  same state on whichever row it now is.
+- A new label renames the state that was on its row, unless that state's label is on another row.
+  Then it's a new state, as on an added row.
+- Any other old state is removed, and erased from the species that had it.
+- The states take the form's order and spelling.
+
+So **exchanging two names takes more than one save.** Give one of them a spare name, and save. Give
+its old name to the other, and save. Then replace the spare.
+
+One rule must always hold:
+
+- Saving a trait never changes which species have a state whose label it keeps, or which answer that
+  state belongs to.
+
 ## When there's nothing to see
 
 A trait can be in season and still not be there, as a young tree has no fruit. Tick **May be
@@ -165,8 +184,10 @@ Changes:
   up, asking another first or taking one out can drop questions, and which ones is only tested.
 - **Saving or removing a species loses no other species, and saving or removing a trait loses no
   other trait.** Neither replaces or removes one that has changed since its form was opened, and a
-  change that's refused changes nothing (edits.stet). That a change to a trait keeps the species'
-  records is only tested. Removing a state erases it from them, with no warning.
+  change that's refused changes nothing (edits.stet).
+- **After a trait is saved, each label that it kept has the same species,** and is on the same side of
+  every question in every season (edits.stet). That the labels saved are the form's, and what
+  becomes of a renamed, new or removed state, are only tested.
 - **A guide is read just when it's valid, and its saved text reads back as the same guide**
   (guide.stet). It stays valid when its title, species or traits are changed (edits.stet), when a
   question is asked, reworded, moved or taken out, and when an outline is borrowed, finished or
@@ -207,6 +228,8 @@ species, any marks, and an outline of up to 14 questions for each season (parks.
 - Ticks change nothing in a key but its backups, which are the slow model's for the traits that all
   its seasons show. With no tick, it's the season's own key.
 - Finishing leaves no unfinished branch that a visitor can reach.
+- However a trait's rows are retyped, removed and added, the saved states have the form's order and
+  spelling, and the species and sides that "Changing a trait's states" gives them.
 - After any series of edits to an opened file, the guide can be saved and read back.
 
 These are tested by examples:

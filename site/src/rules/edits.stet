@@ -4,7 +4,7 @@ import ./arrange
 import ./guide { Guide, max_id }
 import ./names
 import ./species { Species }
-import ./traits { Season, Trait, max_states }
+import ./traits { Season, State, Trait, max_states }
 import ./valid
 
 // The id of a species, a trait or a state that hasn't been saved. It's given a real one then.
@@ -84,7 +84,7 @@ pub fn put_trait(edit guide: Guide, take trait: Trait, opened: Trait? = none) {
   claim if valid.is_guide(old guide) { valid.is_guide(guide) }
   claim if fails { identical(guide, old guide) }
   claim if valid.is_guide(old guide) { loses_only(opened, old guide.traits, guide.traits) }
-  claim if valid.is_guide(old guide) { labels_keep_their_meaning(old guide, guide) }
+  claim if succeeds and valid.is_guide(old guide) { labels_keep_their_meaning(old guide, guide) }
 
   if guide.traits.any(it => it.id == trait.id and it != opened) { fail Problem.changed_elsewhere }
   trait.name =
@@ -97,7 +97,8 @@ pub fn put_trait(edit guide: Guide, take trait: Trait, opened: Trait? = none) {
   if trait.states.size > max_states { fail Problem.too_many_states }
   if not names.are_distinct(trait.states.map(state => state.label)) { fail Problem.repeated_state }
 
-  give_ids(edit trait, guide)
+  identify(edit trait, guide)
+  spec saved = trait
   if guide.traits.find_where(other => other.id == trait.id) is some(at) {
     guide.traits[at] = trait
   } else {
@@ -106,7 +107,66 @@ pub fn put_trait(edit guide: Guide, take trait: Trait, opened: Trait? = none) {
 
   prove if valid.is_guide(old guide) { valid.has_clear_names(guide.species, guide.traits) }
   prove if valid.is_guide(old guide) { valid.has_own_ids(guide.species, guide.traits) }
+  prove every now in guide.traits { now == saved or (old guide.traits).has(now) }
+  spec replaced = guide
   forget_missing_states(edit guide)
+  proof if valid.is_guide(old guide) { keeps_meaning_by_ids(old guide, saved, replaced, guide) }
+}
+
+// Works out which of a form's states the trait already has, and gives ids to the others.
+fn identify(edit trait: Trait, guide: Guide) {
+  proved require valid.has_clear_states(trait)
+  claim trait.name == old trait.name and valid.has_clear_states(trait)
+  claim trait.id == old trait.id or every other in guide.traits { other.id != old trait.id }
+  claim trait.id == old trait.id or every other in guide.traits { other.id != trait.id }
+  claim if valid.is_guide(guide) { has_room_for(trait, guide) }
+  claim every was in guide.traits {
+    if valid.is_guide(guide) and was.id == trait.id { keeps_ids(was, trait) }
+  }
+
+  earlier = guide.find_trait(trait.id) else return give_ids(edit trait, guide)
+  trait.states = matched_by_label(trait.states, earlier)
+  spec matched = trait
+  give_ids(edit trait, guide)
+  prove if valid.is_guide(guide) {
+    every at, row in matched.states {
+      if any state in earlier.states { names.are_same(state.label, row.label) } {
+        is_first_to_have(at, matched.states, earlier)
+      }
+    }
+  }
+
+  prove if valid.is_guide(guide) { keeps_ids(earlier, trait) }
+  prove every was in guide.traits {
+    if valid.is_guide(guide) and was.id == trait.id { was == earlier }
+  }
+}
+
+// Each row of a form has the id of the state that it opened with. But a label that the trait had is
+// that same state, on whichever row it now is, so a row whose state has moved away is a new one.
+fn matched_by_label(rows: [State], earlier: Trait) -> List<State> {
+  claim result.size == rows.size and every at, row in rows { result[at].label == row.label }
+  claim if valid.has_clear_states(earlier) and valid.is_numbered(earlier) {
+    every state in earlier.states {
+      if any row in rows { names.are_same(state.label, row.label) } {
+        every row in result {
+          (row.id == state.id) == names.are_same(state.label, row.label)
+        }
+      }
+    }
+  }
+
+  rows.map(row => {
+    if earlier.states.first_where(state => names.are_same(state.label, row.label)) is some(same) {
+      return State { ..row, id: same.id }
+    }
+
+    has_moved = earlier.states.any(state => {
+      state.id == row.id and rows.any(other => names.are_same(state.label, other.label))
+    })
+
+    State { ..row, id: if has_moved { unsaved } else { row.id } }
+  })
 }
 
 // A label that a trait has both before and after has the same species, and belongs to the same
@@ -122,6 +182,50 @@ spec fn labels_keep_their_meaning(before: Guide, after: Guide) -> Bool {
           }
         }
       }
+    }
+  }
+}
+
+// The species and the questions refer to states by id, so it's enough that a label keeps its id.
+proof fn keeps_meaning_by_ids(before: Guide, saved: Trait, replaced: Guide, after: Guide) {
+  require valid.is_guide(before)
+  require every was in before.traits { was.id != saved.id or keeps_ids(was, saved) }
+  require identical(replaced, Guide { ..before, traits: after.traits })
+  require every now in after.traits { now == saved or before.traits.has(now) }
+  require keeps_known_states(replaced, after)
+  claim labels_keep_their_meaning(before, after)
+
+  prove every was in before.traits {
+    every now in before.traits { was.id != now.id or was == now }
+  }
+
+  prove every was in before.traits { keeps_ids(was, was) }
+  prove every was in before.traits {
+    every now in after.traits { was.id != now.id or keeps_ids(was, now) }
+  }
+
+  prove every now in after.traits {
+    every state in now.states {
+      has_same_species(state.id, before, state.id, after)
+        and has_same_sides(state.id, before, state.id, after)
+    }
+  } by {
+    prove valid.is_state(state.id, after.traits)
+  }
+}
+
+spec fn keeps_known_states(before: Guide, after: Guide) -> Bool {
+  every id: Int {
+    if valid.is_state(id, after.traits) {
+      has_same_species(id, before, id, after) and has_same_sides(id, before, id, after)
+    }
+  }
+}
+
+spec fn keeps_ids(was: Trait, now: Trait) -> Bool {
+  every one in was.states {
+    every other in now.states {
+      if unicode.name_key(one.label) == unicode.name_key(other.label) { one.id == other.id }
     }
   }
 }
@@ -235,6 +339,11 @@ fn give_ids(edit trait: Trait, guide: Guide) {
   claim trait.id == old trait.id or every other in guide.traits { other.id != old trait.id }
   claim trait.id == old trait.id or every other in guide.traits { other.id != trait.id }
   claim if valid.has_own_ids(guide.species, guide.traits) { has_room_for(trait, guide) }
+  claim if guide.find_trait(old trait.id) is some(was) {
+    every at, state in old trait.states {
+      if is_first_to_have(at, old trait.states, was) { trait.states[at].id == state.id }
+    }
+  }
 
   var taken = guide.ids()
   var kept = guide.find_trait(trait.id)?.state_ids() else []
@@ -253,6 +362,22 @@ fn give_ids(edit trait: Trait, guide: Guide) {
         and every state in trait.states[..at] { is_spare(state.id, trait.id, guide) }
     }
 
+    invariant trait.states.size == old trait.states.size
+    invariant every later in at..trait.states.size {
+      trait.states[later].id == (old trait.states)[later].id
+    }
+
+    invariant if guide.find_trait(old trait.id) is some(was) {
+      (every state in was.states {
+        kept.has(state.id) or any done in 0..at { (old trait.states)[done].id == state.id }
+      })
+        and every done in 0..at {
+          if is_first_to_have(done, old trait.states, was) {
+            trait.states[done].id == (old trait.states)[done].id
+          }
+        }
+    }
+
     id = trait.states[at].id
     if kept.has(id) {
       kept.retain(other => other != id)
@@ -261,6 +386,13 @@ fn give_ids(edit trait: Trait, guide: Guide) {
       taken.push(trait.states[at].id)
     }
   }
+}
+
+// The row has the id of one of the saved trait's states, and no row above it does.
+spec fn is_first_to_have(at: Int, rows: [State], saved: Trait) -> Bool {
+  0 <= at < rows.size
+    and (any state in saved.states { state.id == rows[at].id })
+    and every above in 0..at { rows[above].id != rows[at].id }
 }
 
 // The trait's ids are all different, and nothing has any of them but the trait that it replaces.
@@ -287,12 +419,15 @@ fn forget_missing_states(edit guide: Guide) {
     if every mark in it.marks { valid.is_state(mark, guide.traits) } { guide.species.has(it) }
   }
 
+  claim keeps_known_states(old guide, guide)
+
   states = guide.state_ids()
   for edit species in guide.species { species.marks.retain(state => states.has(state)) }
 
   prove valid.has_known_marks(guide.species, guide.traits)
   for season in Season.all {
     invariant if valid.is_guide_but_for_marks(old guide) { valid.is_guide(guide) }
+    invariant every id in states { has_same_sides(id, old guide, id, guide) }
 
     if edit guide.outlines.get(season) is some(outline) { outline.keep_states(states) }
   }

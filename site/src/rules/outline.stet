@@ -126,6 +126,11 @@ pub fn Outline.keep_states(edit self, states: Set<Int>) {
     @questions.get(route)?.trait_id == (old @questions).get(route)?.trait_id
   }
 
+  claim every route, question in old @questions {
+    @questions.get(route) is some(kept)
+      and every state in states { kept.first.has(state) == question.first.has(state) }
+  }
+
   for _, edit question in @questions { question.first.retain(state => states.has(state)) }
 }
 
