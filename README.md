@@ -41,7 +41,8 @@ On Save, a state is known by its label, and only failing that by its row:
   same state on whichever row it now is.
 - A new label renames the state that was on its row, unless that state's label is on another row.
   Then it's a new state, as on an added row.
-- Any other old state is removed, and erased from the species that had it.
+- Any other old state is removed. Each one that some species had gets a message: "Removed “scaly”
+  from 7 species. Undo brings it back."
 - The states take the form's order and spelling.
 
 So **exchanging two names takes more than one save.** Give one of them a spare name, and save. Give
@@ -229,7 +230,8 @@ species, any marks, and an outline of up to 14 questions for each season (parks.
   its seasons show. With no tick, it's the season's own key.
 - Finishing leaves no unfinished branch that a visitor can reach.
 - However a trait's rows are retyped, removed and added, the saved states have the form's order and
-  spelling, and the species and sides that "Changing a trait's states" gives them.
+  spelling, and the species and sides that "Changing a trait's states" gives them. Each state that
+  species lose is reported, with their number, and no other is.
 - After any series of edits to an opened file, the guide can be saved and read back.
 
 These are tested by examples:

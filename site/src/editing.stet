@@ -1,7 +1,7 @@
 // Saving changes to the species and the traits.
 import widgets/toasts
 import ./notebook
-import ./rules/edits { Problem }
+import ./rules/edits { Erased, Problem }
 import ./rules/outline { max_questions }
 import ./rules/species { Species }
 import ./rules/traits { Season, Trait, max_states }
@@ -34,8 +34,21 @@ pub fn remove_species(species: Species) -> Text? {
 
 // Returns what's wrong with the trait, or none if it was saved.
 pub fn save_trait(trait: Trait, opened: Trait) -> Text? {
-  notebook.change(guide => edits.put_trait(edit guide, trait, opened: copy opened)) catch problem {
+  var erased = List<Erased>()
+  notebook.change(guide => {
+    before = copy guide
+    edits.put_trait(edit guide, trait, opened: copy opened)
+    erased = edits.erased(before, guide)
+  }) catch problem {
     return explain(problem)
+  }
+
+  for it in erased {
+    toasts.show(
+      "Removed “{it.label}” from {it.species_count} species. Undo brings it back.",
+      kind: :warning,
+      duration: 15s,
+    )
   }
 
   none

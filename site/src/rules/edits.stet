@@ -245,6 +245,21 @@ spec fn has_same_sides(one: Int, before: Guide, other: Int, after: Guide) -> Boo
   }
 }
 
+// A state that has been removed, and how many species had it.
+pub data Erased { label: Text, species_count: Int }
+
+// Returns the states that some species had before a change, and that the guide no longer has.
+pub fn erased(before: Guide, after: Guide) -> List<Erased> {
+  left = after.state_ids()
+  before.traits
+    .flat_map(trait => trait.states.filter(state => not left.has(state.id)))
+    .map(state => Erased {
+      label: state.label,
+      species_count: before.species.count(species => species.marks.has(state.id)),
+    })
+    .filter(it => it.species_count > 0)
+}
+
 // Removes a trait, and takes the questions about it out of every outline. It's refused if an
 // outline has no room for the questions that were under them.
 pub fn remove_trait(edit guide: Guide, opened: Trait) {

@@ -172,13 +172,23 @@ test "however a form's states are retyped, each has the species and the sides th
     return
   }
 
-  _ = put_trait(edit after, form, opened: copy opened)
+  put_trait(edit after, form, opened: copy opened)
   saved = after.traits[0].states
   expect saved.map(state => state.label) == rows.map(row => Text(row.label.trim()))
   for at, row in rows {
     was = meant_by(row, form, opened)?.id else unsaved
     expect uses_of(saved[at].id, after) == uses_of(was, before)
   }
+
+  var lost = List<Erased>()
+  for state in opened.states {
+    species_count = before.species.count(species => species.marks.has(state.id))
+    if species_count > 0 and rows.all(row => meant_by(row, form, opened) != state) {
+      lost.push(Erased { label: state.label, species_count })
+    }
+  }
+
+  expect erased(before, after) == lost
 }
 
 // Each u8 picks a species, a trait or a branch.

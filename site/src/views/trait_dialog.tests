@@ -1,4 +1,6 @@
+import json
 import test_tabs { BrowserTab, css, role }
+import ../rules/sample
 import ../steps { open_page, rebuild }
 
 with test_tabs
@@ -40,8 +42,9 @@ fn records(tab: BrowserTab, trait: Str) -> List<Text> {
   tab.texts(css("[aria-label^='{trait} of ']"))
 }
 
+// What each toast says, without its button.
 fn messages(tab: BrowserTab) -> List<Text> {
-  tab.screen().lines().filter(line => line.contains("Removed")).map(line => Text(line))
+  tab.texts(css("[data-kind]")).map(toast => toast.replace(" ×", ""))
 }
 
 test "a state that's removed and typed back is the same state" {
@@ -72,4 +75,68 @@ test "states that are retyped in another order keep their species and their lead
     == ["3a Twigs opposite go to 4", "3b Twigs alternate go to 6"]
   tab.click(role(:tab, "Species"))
   expect tab.is_visible("Twigs of Red maple: opposite")
+}
+
+test "a state that's removed or blanked is reported, a renamed one isn't, and one Undo restores both" {
+  is_blanked = each(false, true)
+  tab = open_page()
+  (handout, before) = (printed(tab, ".handout"), records(tab, "Bark"))
+  open_form(tab, "Bark")
+  tab.type("State 2", "peeling")
+  if is_blanked { tab.type("State 5", "") } else { tab.click("Remove state 5") }
+  tab.click("Save")
+  expect messages(tab) == ["Removed “scaly” from 7 species. Undo brings it back."]
+  tab.click(role(:tab, "Species"))
+  for record in ["Paper birch: peeling", "Red maple: smooth", "White oak: unknown"] {
+    expect tab.is_visible("Bark of {record}")
+  }
+
+  tab.click("Undo")
+  expect records(tab, "Bark") == before and printed(tab, ".handout") == handout
+  expect tab.is_disabled("Undo")
+}
+
+test "a new label is a new state if the one that was on its row has moved" {
+  tab = open_page()
+  retype_twigs(tab, "alternate", "whorled")
+  expect tab.is_visible("alternate · whorled")
+  expect messages(tab) == ["Removed “opposite” from 4 species. Undo brings it back."]
+  expect not records(tab, "Twigs").has("whorled") and tab.is_visible("Twigs of Red oak: alternate")
+}
+
+test "each state that species lose has its own message, which stays off the paper" {
+  tab = open_page()
+  open_form(tab, "End buds")
+  for _ in 0..4 { tab.click("Remove state 1") }
+
+  tab.click("Save")
+  expect messages(tab).sorted() == [
+    "Removed “blunt” from 5 species. Undo brings it back.",
+    "Removed “gray and woolly” from 1 species. Undo brings it back.",
+    "Removed “long and thin” from 1 species. Undo brings it back.",
+    "Removed “pointed” from 5 species. Undo brings it back.",
+  ]
+  tab.set_printing(true)
+  expect messages(tab).is_empty()
+}
+
+test "a message counts the species as another tab left them, even if this one missed that" {
+  var guide = sample.park
+  guide.species.retain(species => species.name != "White oak")
+  tab = open_page()
+  open_form(tab, "Bark")
+  tab.click("Remove state 5")
+  tab.store(:local, "guide", json.encode(guide), is_heard: false)
+  tab.click("Save")
+  expect messages(tab) == ["Removed “scaly” from 6 species. Undo brings it back."]
+}
+
+test "two names are exchanged by way of a spare one" {
+  tab = open_page()
+  retype_twigs(tab, "spare", "alternate")
+  retype_twigs(tab, "spare", "opposite")
+  retype_twigs(tab, "alternate", "opposite")
+  expect messages(tab).is_empty()
+  tab.click(role(:tab, "Species"))
+  expect tab.is_visible("Twigs of Red maple: alternate")
 }
