@@ -1,6 +1,6 @@
 // Steps and readings that the page tests share.
 import json
-import test_tabs { BrowserTab, css, open_tab, role }
+import test_tabs { BrowserTab, css, open_blank_tab, open_tab, role }
 import ./rules/guide { Guide }
 
 // Opens the page in a window that's tall enough for the outline to draw all of its rows.
@@ -15,6 +15,16 @@ pub fn open_guide(saved: Guide) -> BrowserTab {
   tab = open_page()
   tab.store(:local, "guide", json.encode(saved))
   tab.reload()
+  tab
+}
+
+// The same, on a touch screen of this size.
+pub fn open_on_touch_screen(saved: Guide, width: Int, height: Int) -> BrowserTab {
+  tab = open_blank_tab()
+  tab.add_touch_screen()
+  tab.resize(width, height)
+  tab.store(:local, "guide", json.encode(saved))
+  tab.visit("/")
   tab
 }
 
