@@ -1,5 +1,7 @@
 // Presses and drags that aren't meant to move a question.
+import random { Rng }
 import test_tabs { BoundingBox, BrowserTab, css, wait }
+import ./rules/parks { Plan }
 import ./rules/sample
 import ./steps { open_guide, open_on_touch_screen }
 
@@ -56,4 +58,124 @@ test "a mouse that slips 6 px on a question with a long name changes nothing" {
   expect is_lifted(tab)
   tab.pointer_up()
   expect asked.size == 7 and tab.texts(css(".question")) == asked and tab.is_disabled("Undo")
+}
+
+// Opens the sample or a generated guide, with names of any length, in a window of about this width.
+fn open_any(edit rng: Rng, width: Int) -> BrowserTab {
+  plan = Plan { seed: u64(width), traits: 5, species: 9, questions: 12, has_high_ids: false }
+  var guide = if rng.chance(0.5) { sample.park } else { parks.park(plan) }
+  for edit trait in guide.traits { trait.name += " and so on".repeat(rng.below(4)) }
+
+  open_on_touch_screen(guide, width + rng.below(60), 560 + rng.below(500))
+}
+
+// A place in the window.
+data Spot { x: F64, y: F64 }
+
+// Scrolls the outline by any amount, and returns a spot on the highest question that's in sight,
+// one on the lowest, and one on any.
+fn spots_on_questions(tab: BrowserTab, edit rng: Rng) -> List<Spot> {
+  tab.scroll_by(css(".outline"), 0.0, F64(rng.below(400) - 100))
+  tab.hover(css(".how-to"))
+  frame = tab.bounding_box(css(".outline"))
+  in_sight = tab.bounding_boxes(css(".question"))
+    .map(box => Spot {
+      x: box.x + 14.0 + rng.float() * 20.0,
+      y: box.y + 2.0 + rng.float() * (box.height - 4.0),
+    })
+    .filter(spot => max(frame.y, 0.0) + 2.0 < spot.y < frame.y + frame.height - 2.0)
+    .filter(spot => spot.x < frame.x + frame.width - 20.0)
+  if in_sight.is_empty() { return [] }
+  [in_sight[0], in_sight[in_sight.size - 1], in_sight[rng.below(in_sight.size)]]
+}
+
+type Pointer = mouse | finger
+
+// Presses at a spot, for long enough that a finger lifts what's there.
+fn press(tab: BrowserTab, pointer: Pointer, spot: Spot) {
+  origin = tab.bounding_box(css(".outline"))
+  (x, y) = (spot.x - origin.x, spot.y - origin.y)
+  if pointer == :finger {
+    tab.finger_down(css(".outline"), x, y)
+  } else {
+    tab.point_at(css(".outline"), x, y)
+    tab.pointer_down()
+  }
+
+  wait(600ms)
+}
+
+// Moves to a spot and stays there, so that the outline has time to scroll.
+fn slide(tab: BrowserTab, pointer: Pointer, spot: Spot) {
+  origin = tab.bounding_box(css(".outline"))
+  (x, y) = (spot.x - origin.x, spot.y - origin.y)
+  if pointer == :finger {
+    tab.finger_move(css(".outline"), x, y)
+  } else {
+    tab.point_at(css(".outline"), x, y)
+  }
+
+  wait(200ms)
+}
+
+fn let_go(tab: BrowserTab, pointer: Pointer) {
+  if pointer == :finger { tab.finger_up() } else { tab.pointer_up() }
+}
+
+const widths: List<Int> = [330, 390, 520, 700, 850, 980, 1100, 1400]
+
+test "lifting a question shifts no row, and a slip in any direction changes nothing" {
+  set_time_limit(120s)
+  width = each(widths)
+  var rng = random.new(u64(width))
+  tab = open_any(edit rng, width)
+  var lift_count = 0
+  for pointer in Pointer.all {
+    for spot in spots_on_questions(tab, edit rng) {
+      before = row_boxes(tab)
+      press(tab, pointer, spot)
+      (x, y) = [(7.0, 0.0), (-7.0, 0.0), (0.0, 7.0), (0.0, -7.0)][rng.below(4)]
+      slide(tab, pointer, Spot { x: spot.x + x, y: spot.y + y })
+      expect is_lifted(tab) and row_boxes(tab) == before
+      let_go(tab, pointer)
+      expect tab.is_disabled("Undo") and not is_lifted(tab)
+      lift_count += 1
+    }
+  }
+
+  expect lift_count > 0
+}
+
+test "a drag that comes back to where it began changes nothing, even if the outline has scrolled" {
+  set_time_limit(120s)
+  width = each(widths)
+  var rng = random.new(u64(width) + 1)
+  tab = open_any(edit rng, width)
+  for pointer in Pointer.all {
+    spot = spots_on_questions(tab, edit rng).last() else panic("a question is in sight")
+    frame = tab.bounding_box(css(".outline"))
+    press(tab, pointer, spot)
+    slide(tab, pointer, Spot { ..spot, y: frame.y + frame.height / 2.0 })
+    slide(tab, pointer, Spot { ..spot, y: frame.y + frame.height - 3.0 })
+    slide(tab, pointer, Spot { x: spot.x + 2.0, y: spot.y - 2.0 })
+    expect is_lifted(tab)
+    let_go(tab, pointer)
+    expect tab.is_disabled("Undo")
+  }
+}
+
+test "lifting a question shifts no row while Move is holding another" {
+  set_time_limit(120s)
+  var guide = sample.park
+  guide.traits[1].name = "Needles" + " and so on".repeat(9)
+  tab = open_on_touch_screen(guide, each(390, 1024), 900)
+  steps.select(tab, "1a")
+  tab.click("Move")
+  tab.point_at(question("3 Twigs?"), 20.0, 10.0)
+  before = row_boxes(tab)
+  tab.pointer_down()
+  tab.point_at(question("3 Twigs?"), 40.0, 10.0)
+  expect is_lifted(tab) and row_boxes(tab) == before
+  tab.pointer_up()
+  expect tab.is_disabled("Undo")
 }
