@@ -33,6 +33,17 @@ Your work is kept in the browser, and the last 200 changes can be undone until t
 reloaded or another tab changes the guide. **Guide** saves it to a file, opens one, or starts an
 empty one. If what's kept in the browser can't be read, Guide offers that as a file too.
 
+## Dragging a question
+
+- Lifting a question shifts no row, and putting it down on its own row changes nothing.
+- Letting go within 12 px of where it was pressed counts as its own row, even if the outline has
+  scrolled since.
+- Holding it near an edge scrolls the outline, but not until it has left its own row.
+
+One rule must always hold:
+
+- A drag that ends where it began never changes the key.
+
 ## Changing a trait's states
 
 On Save, a state is known by its label, and only failing that by its row:

@@ -139,6 +139,7 @@ test "lifting a question shifts no row, and a slip in any direction changes noth
       expect is_lifted(tab) and row_boxes(tab) == before
       let_go(tab, pointer)
       expect tab.is_disabled("Undo") and not is_lifted(tab)
+      expect row_boxes(tab) == before and tab.is_visible("The start")
       lift_count += 1
     }
   }

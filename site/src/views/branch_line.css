@@ -21,6 +21,7 @@
 }
 
 .next {
+  position: relative;
   display: flex;
   flex: none;
   align-items: center;
@@ -53,6 +54,10 @@
 }
 
 .offer:hover { border-style: solid; background: var(--paper); color: var(--primary-text); }
+
+/* While a question is held, a count takes the offer's place without changing the row's size. */
+.covered { visibility: hidden; }
+.left { position: absolute; white-space: nowrap; }
 
 .question :global(svg) { opacity: 0.55; }
 .question.held { border-style: dashed; background: none; }

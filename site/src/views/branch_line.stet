@@ -48,7 +48,6 @@ view Next(branch: Branch, on.grab: EventHandle) {
           <Icon name={icons.equal_approximately}/> "{branch.species.size} lookalikes"
         }
         :dead_end => { <Icon name={icons.ban}/> "Dead end" }
-        _ if moving.held is not none => "{branch.species.size} species left"
         else => <Offer branch={branch}/>
       }
     }
@@ -61,6 +60,7 @@ view Offer(branch: Branch) {
 
   <button
     class="plain offer"
+    class.covered={moving.held is not none}
     tabindex="-1"
     aria-label="Ask about {best.trait.name} at {workbench.lead_name(branch.route)}"
     on.click={
@@ -70,4 +70,5 @@ view Offer(branch: Branch) {
   >
     <Icon name={icons.plus}/>"Try {best.trait.name}?"
   </button>
+  if moving.held is not none { <span class="left">"{branch.species.size} species left"</span> }
 }

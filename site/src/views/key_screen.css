@@ -8,6 +8,9 @@
   overflow: hidden;
 }
 
+/* The prompt for a move may reach above the board. */
+.board:has(:global(.moving)) { overflow: visible; }
+
 .how-to {
   margin: 0;
   padding: 0.35rem 1.25rem;

@@ -26,4 +26,18 @@
 
 .actions { display: flex; gap: 0.25rem; margin-inline-start: auto; }
 
-.moving { background: color-mix(in oklab, var(--primary) 13%, var(--paper)); }
+/* The prompt lies over the bar, and grows upward if it's taller, so that it shifts no row. */
+.bars { position: relative; }
+.covered { visibility: hidden; }
+
+.moving {
+  position: absolute;
+  inset: auto 0 0;
+  flex-wrap: nowrap;
+  min-height: 100%;
+  border-radius: 0.85rem 0.85rem 0 0;
+  background: color-mix(in oklab, var(--primary) 13%, var(--paper));
+  overflow-wrap: anywhere;
+}
+
+.moving .actions { flex: none; }

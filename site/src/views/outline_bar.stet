@@ -8,7 +8,10 @@ import ../rules/traits { Season }
 import ../workbench
 
 pub view OutlineBar() {
-  if moving.held is none { <Progress/> } else { <MovePrompt/> }
+  <div class="bars">
+    <Progress/>
+    if moving.held is not none { <MovePrompt/> }
+  </div>
 }
 
 view MovePrompt() {
@@ -25,7 +28,7 @@ view MovePrompt() {
 }
 
 view Progress() {
-  <header class="bar">
+  <header class="bar" class.covered={moving.held is not none}>
     <ToDo status={:unfinished} one="unfinished branch" many="unfinished branches"/>
     <ToDo status={:lookalikes} one="set of lookalikes" many="sets of lookalikes"/>
     <ToDo status={:dead_end} one="dead end" many="dead ends"/>

@@ -11,9 +11,19 @@ import ../rules/survey { Branch }
 import ../workbench
 import ./branch_line { BranchLine }
 
+// A pointer that's within this many pixels of where it was pressed has only slipped.
+const slip = 12.0
+
 pub view OutlineView() {
   var frame: HTMLElement? = none
+  var pressed_at = Point { x: 0.0, y: 0.0 }
   var target: Route? = none
+
+  // The outline doesn't scroll before this, or it would carry off a row that's lifted near its edge.
+  var has_left_row = false
+
+  // A touch that has lifted a question isn't a tap too, which would select its row and scroll to it.
+  var has_lifted = false
   live items = trees.from_records(notebook.branches, item_for, parent_of)
   live tree = tree_view.tree(
     @items,
@@ -28,20 +38,31 @@ pub view OutlineView() {
     on.cancel: moving.cancel(),
   )
 
+  fn grab(route: Route, press: EventHandle) {
+    if @drag.begin(route, press, on_handle: true) { @pressed_at = @drag.pointer }
+  }
+
   fn lift(route: Route) {
     moving.lift(route)
     @target = none
+    (@has_lifted, @has_left_row) = (true, false)
     if @frame is some(element) { @drag.capture_in(element) }
   }
 
-  fn aim() { @target = route_under(@drag.pointer) }
+  // Where the drag began counts as the question's own row, whatever has scrolled under it since.
+  fn aim() {
+    is_at_start = distance(@drag.pointer, @pressed_at) <= slip
+    @target = if is_at_start { moving.held } else { route_under(@drag.pointer) }
+    if @target != moving.held { @has_left_row = true }
+  }
 
   fn drop() {
-    if route_under(@drag.pointer) is some(route) { moving.put_down(route) } else { moving.cancel() }
+    aim()
+    if @target is some(route) { moving.put_down(route) } else { moving.cancel() }
   }
 
   task scroll_while_dragging {
-    run while @drag.is_lifted
+    run while @drag.is_lifted and @has_left_row
 
     var last_frame = await Window.next_frame()
     loop {
@@ -55,7 +76,12 @@ pub view OutlineView() {
     }
   }
 
-  <div class="frame" on.mount={@frame = element}>
+  <div
+    class="frame"
+    on.mount={@frame = element}
+    on.touchstart={@has_lifted = false}
+    on.touchend={if @has_lifted { event.prevent_default() }}
+  >
     <tree_view.Rows tree={@tree} label="Outline" class="outline">
       view row(it) {
         branch = workbench.by_id.get(it.id) else return
@@ -67,7 +93,7 @@ pub view OutlineView() {
           class.target={@drag.is_lifted and @target == branch.route and not is_refused(branch)}
           data-branch={it.id}
         >
-          <BranchLine branch={branch} on.grab={@drag.begin(branch.route, value, on_handle: true)}/>
+          <BranchLine branch={branch} on.grab={grab(branch.route, value)}/>
         </tree_view.TreeRow>
       }
     </tree_view.Rows>
@@ -99,6 +125,8 @@ fn choose(id: Str) {
   route = copy (workbench.by_id.get(id)?.route else return)
   if moving.held is none { workbench.select(route) } else { moving.put_down(route) }
 }
+
+fn distance(one: Point, other: Point) -> F64 { (one.x - other.x).hypot(one.y - other.y) }
 
 fn route_under(point: Point) -> Route? {
   row = try document.element_from_point(point.x, point.y)?.closest("[data-branch]")
