@@ -1,6 +1,6 @@
 // Presses and drags that aren't meant to move a question.
 import random { Rng }
-import test_tabs { BoundingBox, BrowserTab, css, wait }
+import test_tabs { BoundingBox, BrowserTab, css, role, wait }
 import ./rules/parks { Plan }
 import ./rules/sample
 import ./steps { open_guide, open_on_touch_screen }
@@ -179,4 +179,24 @@ test "lifting a question shifts no row while Move is holding another" {
   expect is_lifted(tab) and row_boxes(tab) == before
   tab.pointer_up()
   expect tab.is_disabled("Undo")
+}
+
+test "on a phone, a swipe from a question scrolls, and a finger that rests on one moves it" {
+  tab = open_on_touch_screen(sample.park, 390, 844)
+  (x, y) = middle(tab, question("3 Twigs?"))
+  tab.finger_down(question("3 Twigs?"), x, y)
+  top = row_boxes(tab)[0].y
+  tab.finger_move(question("3 Twigs?"), x, y - 120.0)
+  tab.finger_up()
+  expect tab.is_disabled("Undo") and row_boxes(tab)[0].y < top - 60.0
+
+  tab.scroll_by(css(".outline"), 0.0, -200.0)
+  tab.finger_down(question("2 Needles?"), x, y)
+  wait(600ms)
+  tab.finger_move(css(".lead", text: "Any tree in the park"), 80.0, 10.0)
+  tab.finger_up()
+  expect tab.texts(css(".question"))[0] == "1 Needles?"
+  expect tab.has_text(css(".how-to"), "With a finger, rest on it briefly first.")
+  tab.click(role(:tab, "Print"))
+  expect tab.count(css(".couplet")) == 13
 }
