@@ -91,8 +91,8 @@ fn spots_on_questions(tab: BrowserTab, edit rng: Rng) -> List<Spot> {
 
 type Pointer = mouse | finger
 
-// Presses at a spot, for long enough that a finger lifts what's there.
-fn press(tab: BrowserTab, pointer: Pointer, spot: Spot) {
+// The usual rest is long enough for a finger to lift what's there.
+fn press(tab: BrowserTab, pointer: Pointer, spot: Spot, rest: Duration = 600ms) {
   origin = tab.bounding_box(css(".outline"))
   (x, y) = (spot.x - origin.x, spot.y - origin.y)
   if pointer == :finger {
@@ -102,7 +102,7 @@ fn press(tab: BrowserTab, pointer: Pointer, spot: Spot) {
     tab.pointer_down()
   }
 
-  wait(600ms)
+  wait(rest)
 }
 
 // Moves to a spot and stays there, so that the outline has time to scroll.
@@ -199,4 +199,23 @@ test "on a phone, a swipe from a question scrolls, and a finger that rests on on
   expect tab.has_text(css(".how-to"), "With a finger, rest on it briefly first.")
   tab.click(role(:tab, "Print"))
   expect tab.count(css(".couplet")) == 13
+}
+
+test "a swipe from any question, in any direction, lifts nothing and changes nothing" {
+  set_time_limit(120s)
+  width = each(widths)
+  var rng = random.new(u64(width) + 2)
+  tab = open_any(edit rng, width)
+  for (x, y) in [(0.0, -1.0), (0.0, 1.0), (1.0, 0.0), (0.7, -0.7)] {
+    spot = spots_on_questions(tab, edit rng).last() else panic("a question is in sight")
+    length = 20.0 + rng.float() * 150.0
+    press(tab, :finger, spot, rest: 50ms)
+    slide(tab, :finger, Spot { x: spot.x + x * length, y: spot.y + y * length })
+
+    // It's too late to lift the question by resting now.
+    wait(400ms)
+    expect not is_lifted(tab)
+    tab.finger_up()
+    expect tab.is_disabled("Undo")
+  }
 }
