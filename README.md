@@ -35,6 +35,7 @@ empty one. If what's kept in the browser can't be read, Guide offers that as a f
 
 ## Dragging a question
 
+- A mouse lifts a question by moving. A finger has to rest on it briefly first, and otherwise scrolls.
 - Lifting a question shifts no row, and putting it down on its own row changes nothing.
 - Letting go within 12 px of where it was pressed counts as its own row, even if the outline has
   scrolled since.
@@ -42,7 +43,7 @@ empty one. If what's kept in the browser can't be read, Guide offers that as a f
 
 One rule must always hold:
 
-- A drag that ends where it began never changes the key.
+- A swipe, or a drag that ends where it began, never changes the key.
 
 ## Changing a trait's states
 

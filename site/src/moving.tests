@@ -1,5 +1,7 @@
-import test_tabs { BrowserTab, css, role, wait }
-import ./steps { open_page, rows, select }
+import test_tabs { BrowserTab, becomes_true, css, role, wait }
+import ./rules/edits
+import ./rules/parks
+import ./steps { open_on_touch_screen, open_page, rows, select }
 
 with test_tabs
 
@@ -111,6 +113,7 @@ test "a finger moves a question, unless its touch is interrupted" {
   tab = open_page()
   for is_interrupted in [true, false] {
     tab.finger_down(question("7 Leaf edges?"), 10.0, 10.0)
+    wait(600ms)
     tab.finger_move(question("7 Leaf edges?"), 30.0, 12.0)
     tab.finger_move(lead("6b"), 5.0, 5.0)
     expect tab.is_visible("Move it here")
@@ -127,4 +130,23 @@ test "the outline scrolls while a question is held near its edge" {
   tab.point_at(css(".outline"), 200.0, tab.bounding_box(css(".outline")).height - 4.0)
   wait(200ms)
   expect tab.bounding_box(lead("1b")).y < top
+}
+
+test "a finger keeps hold of a question whose row has scrolled far out of sight" {
+  set_time_limit(120s)
+
+  // Without Foliage, the key is so long that only the rows near the screen are drawn.
+  var guide = parks.two_families(6, 32)
+  edits.remove_trait(edit guide, copy guide.traits[0])
+  tab = open_on_touch_screen(guide, 1280, 800)
+  own_row = css("[data-branch=start-a]")
+  tab.finger_down(css("[data-branch=start-a] .question"), 10.0, 10.0)
+  wait(600ms)
+  height = tab.bounding_box(css(".outline")).height
+  tab.finger_move(css(".outline"), 300.0, height - 4.0)
+  expect becomes_true(20s, () => tab.count(own_row) == 0)
+  tab.finger_move(css(".outline"), 300.0, height / 2.0)
+  expect tab.count(css(".ghost-question")) == 1
+  tab.finger_move(css(".outline"), 300.0, height / 3.0)
+  expect tab.count(css(".ghost-question small")) == 1
 }

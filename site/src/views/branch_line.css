@@ -34,7 +34,6 @@
 .question {
   padding: 0.15rem 0.6rem 0.15rem 0.25rem;
   cursor: grab;
-  touch-action: none;
   user-select: none;
   border: 1px solid color-mix(in oklab, var(--primary) 35%, transparent);
   border-radius: 1rem;

@@ -40,7 +40,7 @@ view Bench() {
       <OutlineView/>
       if workbench.outline.questions.is_empty() { <BareSeason/> }
       <p class="how-to">
-        "Pick a row to see its species. Drag a question to move it. The dashed ones are suggestions."
+        "Pick a row to see its species. Drag a question to move it. With a finger, rest on it briefly first. The dashed ones are suggestions."
       </p>
     </section>
     <BranchPanel branch={workbench.selected}/>

@@ -39,7 +39,7 @@ pub view OutlineView() {
   )
 
   fn grab(route: Route, press: EventHandle) {
-    if @drag.begin(route, press, on_handle: true) { @pressed_at = @drag.pointer }
+    if @drag.begin(route, press) { @pressed_at = @drag.pointer }
   }
 
   fn lift(route: Route) {
@@ -80,6 +80,7 @@ pub view OutlineView() {
     class="frame"
     on.mount={@frame = element}
     on.touchstart={@has_lifted = false}
+    on.touchmove={if @drag.is_lifted { event.prevent_default() }}
     on.touchend={if @has_lifted { event.prevent_default() }}
   >
     <tree_view.Rows tree={@tree} label="Outline" class="outline">
