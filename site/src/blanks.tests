@@ -1,0 +1,68 @@
+// The warnings about questions whose trait isn't recorded for a species there.
+import test_tabs { BrowserTab, css, role }
+import ./rules/sample
+import ./steps { open_guide, open_page, rebuild, select, toggle_missing }
+
+with test_tabs
+
+fn on_print(tab: BrowserTab) -> List<Text> {
+  tab.click(role(:tab, "Print"))
+  tab.texts(css(".unrecorded"))
+}
+
+// The warning in a branch's panel, and then the species that it names.
+fn in_panel(tab: BrowserTab, branch_id: Str) -> List<Text> {
+  tab.click(role(:tab, "Write the key"))
+  tab.click(css("[data-branch={branch_id}] .lead"))
+  tab.texts(css(".panel .unrecorded p"))
+}
+
+fn is_off_the_paper(tab: BrowserTab) -> Bool {
+  tab.set_printing(true)
+  paper = tab.screen()
+  tab.set_printing(false)
+  paper.contains("1a") and not paper.contains("isn't recorded")
+}
+
+fn warning(number: Int, trait: Str, count: Int) -> Text {
+  "Question {number}, {trait}, isn't recorded for {count} species there. If it doesn't apply, a visitor can't answer."
+}
+
+test "the sample has no warning as it opens, finished or rebuilt" {
+  tab = open_page()
+  expect on_print(tab).is_empty() and in_panel(tab, "start").is_empty()
+  tab.click("Finish with suggestions")
+  expect on_print(tab).is_empty()
+  rebuild(tab)
+  expect on_print(tab).is_empty()
+}
+
+test "asking about needles first is warned of, but not on paper, until Needles is marked" {
+  said = "Question 1, Needles, isn't recorded for 14 species there. If it doesn't apply, a visitor can't answer."
+  tab = open_page()
+  select(tab, "1a")
+  tab.click("Move")
+  tab.click(css(".lead", text: "Any tree in the park"))
+  expect in_panel(tab, "start") == [
+    said,
+    "Sugar maple, Red maple, Red oak, Black oak, White oak, American beech, Paper birch, Black birch, Shagbark hickory, White ash, Black cherry, Sassafras, Flowering dogwood and Tulip tree",
+  ]
+  expect is_off_the_paper(tab)
+  expect in_panel(tab, "start-a").is_empty() and on_print(tab) == [said]
+  expect tab.is_enabled("Print the summer key") and is_off_the_paper(tab)
+  toggle_missing(tab, "Needles")
+  expect on_print(tab).is_empty() and in_panel(tab, "start").is_empty()
+}
+
+test "Print warns of the lowest number and lists the others, and each panel has its own" {
+  var guide = sample.park
+  cleared = guide.traits[2].state_ids() + guide.traits[3].state_ids()
+  guide.species[2].marks.retain(state => not cleared.has(state))
+  tab = open_guide(guide)
+  expect on_print(tab) == ["{warning(3, "Twigs", 1)} Check 4 and 6 too."]
+  expect in_panel(tab, "start-b") == [warning(3, "Twigs", 1), "Red oak"]
+  expect in_panel(tab, "start-b-a") == [warning(4, "Leaves", 1), "Red oak"]
+  expect in_panel(tab, "start-b-b") == [warning(6, "Leaves", 1), "Red oak"]
+  toggle_missing(tab, "Twigs")
+  expect on_print(tab) == ["{warning(4, "Leaves", 1)} Check 6 too."]
+}
