@@ -70,5 +70,7 @@ view Offer(branch: Branch) {
   >
     <Icon name={icons.plus}/>"Try {best.trait.name}?"
   </button>
-  if moving.held is not none { <span class="left">"{branch.species.size} species left"</span> }
+  if moving.held is not none {
+    <span class="left">"{branch.species.size} species left"</span>
+  }
 }

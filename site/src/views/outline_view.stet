@@ -19,10 +19,12 @@ pub view OutlineView() {
   var pressed_at = Point { x: 0.0, y: 0.0 }
   var target: Route? = none
 
-  // The outline doesn't scroll before this, or it would carry off a row that's lifted near its edge.
+  // The outline doesn't scroll before this, or it would carry off a row that's lifted near its
+  // edge.
   var has_left_row = false
 
-  // A touch that has lifted a question isn't a tap too, which would select its row and scroll to it.
+  // A touch that has lifted a question isn't a tap too, which would select its row and scroll to
+  // it.
   var has_lifted = false
   live items = trees.from_records(notebook.branches, item_for, parent_of)
   live tree = tree_view.tree(
