@@ -104,6 +104,26 @@ Two rules must always hold:
   with, whichever marked traits they can't see.
 - A backup line never relies on a trait that's out of season, marked, or unknown for a species there.
 
+## When a record is blank
+
+A printed question gets a warning just when its trait is unmarked, and has no record for some species
+that reaches it:
+
+> Question 1, Needles, isn't recorded for 14 species there. If it doesn't apply, a visitor can't answer.
+
+Its branch's panel shows that, and names those species. Print shows it for the lowest number, and
+then any other numbers, as in "Check 4 and 6 too." It's never on the paper, and doesn't stop printing.
+
+**The page can't know whether a blank means "unknown" or "doesn't apply",** so it warns of both, and
+the warning is all that it does. Branches, suggestions, scores and the handout still take a blank as
+unknown, so a tree can count as always named though a visitor can't answer for it. To clear a warning,
+record the trait, mark it, or put a question above that sets those trees aside.
+
+One rule must always hold:
+
+- Every printed question about an unmarked trait that's blank for a species there is warned of, and
+  no other is.
+
 ## One handout for several seasons
 
 On Print, **Also for** has a tick for each of the other three seasons, unless the key is empty. The
@@ -140,8 +160,8 @@ of its traits, at the start or under another.
 
 Below, a *tree* is one of a species in the guide. It shows one state of every trait, and that state
 is among those recorded for its species, if any are. **So nothing is promised once a visitor is
-asked about a trait that doesn't apply,** such as a maple's needles. The page treats that as unknown
-and gives no warning, so put a question that sets those trees aside above it.
+asked about a trait that doesn't apply,** such as a maple's needles. The page treats that as unknown,
+and warns of it as "When a record is blank" says.
 
 The outline:
 
@@ -184,6 +204,9 @@ The printed key:
   its backups take them to their species, perhaps along with other names (fallback.stet). In Try it,
   no true answer loses their species, and the result lists each name once (walk.stet). That each
   press moves on, what Back does, and which buttons are offered are only tested.
+- **A printed question has a warning just when its trait is unmarked, and blank for a species there.**
+  The warning has that question's number and just those species, and the lowest number comes first
+  (blanks.stet).
 - **A season can be ticked just when the key has questions, and all are in that season.** If some
   aren't, the reason gives the first. The handout is for the chosen season and each ticked one that
   passes this test, in the year's order (handout.stet).
@@ -210,7 +233,7 @@ Where the proofs stop:
 
 - They cover the rules, and not the page around them. It's only tested that the page gives them the
   right guide, season and ticks, and that it draws and saves their answers. That includes the wording
-  of a backup line, of the heading, and of why a season can't be ticked.
+  of a backup line, of the heading, of a warning, and of why a season can't be ticked.
 - That no rule panics or runs forever is only tested.
 - They take a trait to be missing for the whole walk or not at all. A visitor who takes a backup and
   then finds a fruit may meet a question where nothing fits, and has to go back.
@@ -253,6 +276,10 @@ These are tested by examples:
   lose one, since a browser has no lock on its storage.
 - That a file from before traits could be marked opens with none marked (older_sample.json).
 - When ticks are kept and cleared, and that they change no outline or score (ticks.tests).
+- That each panel and Print show the right warnings about blanks, in every season of four generated
+  guides, against a slow model (blanks.tests).
+- That lifting a question shifts no row, and that a swipe or a drag that ends where it began changes
+  nothing, in generated windows from 330 to 1460 px wide (slips.tests). Touch is only emulated.
 - The rest of the suggestions' order, the counts of steps, and the advice on lookalikes.
 - All that the page draws, saves and does when it's clicked, typed in or dragged.
 

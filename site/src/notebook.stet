@@ -2,6 +2,7 @@
 // those.
 import storage
 import extra/undo
+import ./rules/blanks
 import ./rules/couplets
 import ./rules/guide { Guide }
 import ./rules/handout
@@ -31,6 +32,7 @@ pub live season: Season = @saved_season.value
 pub live branches = survey.branches(@guide, @season)
 pub live starts_out_of_season = @branches[0].status == :out_of_season
 pub live results = report.of(@branches, @guide.species, @season)
+pub live blank_warnings = blanks.warnings(@branches, @season)
 pub live marked = @guide.traits.filter(trait => trait.may_be_missing and trait.is_visible(@season))
 pub live unnamed_without_marked = unmarked.unnamed(@own_key, @guide.species)
 

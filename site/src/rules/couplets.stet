@@ -58,12 +58,7 @@ pub fn numbered(branches: [Branch], traits: [Trait], season: Season) -> List<Cou
   claim every at, couplet in result { has_sound_backup(couplet, answerable[at], traits, season) }
 
   var couplets = List<Couplet>()
-  asking = branches.filter(branch => is_printed(branch, season))
-  proof filter_same(
-    branches,
-    branch => is_printed(branch, season),
-    branch => is_answerable(branch, season),
-  )
+  asking = printed_branches(branches, season)
   numbers = Map.of_pairs(List.filled_by(asking.size, at => (asking[at].route, at + 1)))
   by_route = Map.of(branches, branch => (branch.route, branch))
   prove every route, number in numbers {
@@ -179,6 +174,18 @@ pub spec fn is_made_from(lead: Lead, under: Branch, route: [Side]) -> Bool {
   under.route == route
     and lead.species == under.species
     and if under.trail.last() is some(given) { words.are_labels(lead.labels, given, under.species) }
+}
+
+// Returns the branches whose questions are printed, in the order of their numbers.
+pub fn printed_branches(branches: [Branch], season: Season) -> List<Branch> {
+  claim identical(result, branches.filter(branch => is_answerable(branch, season)))
+
+  proof filter_same(
+    branches,
+    branch => is_printed(branch, season),
+    branch => is_answerable(branch, season),
+  )
+  branches.filter(branch => is_printed(branch, season))
 }
 
 fn is_printed(branch: Branch, season: Season) -> Bool {

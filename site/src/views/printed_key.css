@@ -1,4 +1,4 @@
-.print-bar, .also-for, .alike, .handout { max-width: 56rem; margin-inline: auto; }
+.print-bar, .also-for, .unrecorded, .alike, .handout { max-width: 56rem; margin-inline: auto; }
 
 .print-bar {
   display: flex;
@@ -10,7 +10,9 @@
 }
 
 .print-bar p { margin: 0; color: var(--muted-foreground); }
-.also-for, .alike { margin-block: 0 0.75rem; }
+.also-for, .unrecorded, .alike { margin-block: 0 0.75rem; }
+
+.unrecorded { overflow-wrap: anywhere; }
 
 .also-for { display: flex; flex-flow: row wrap; gap: 0.35rem 1.25rem; }
 .tick { display: flex; align-items: center; gap: 0.5rem; }
@@ -88,6 +90,6 @@
 }
 
 @media print {
-  .print-bar, .also-for, .alike { display: none; }
+  .print-bar, .also-for, .unrecorded, .alike { display: none; }
   .handout { max-width: none; font-size: 10.5pt; }
 }

@@ -2,6 +2,7 @@
 import icons { Icon }
 import unicode
 import ../notebook
+import ../rules/blanks
 import ../rules/couplets { Couplet, Lead }
 import ../rules/handout
 import ../rules/outline
@@ -29,6 +30,9 @@ pub view PrintScreen() {
     </button>
   </div>
   if not notebook.numbered.is_empty() { <AlsoFor/> }
+  if blanks.summary(notebook.blank_warnings) is some(text) {
+    <p class="unrecorded alert warning">{text}</p>
+  }
   for couplet in notebook.numbered {
     if couplet.shared_phrase() is some(phrase) {
       <Alike number={couplet.number} asking="{couplet.trait.name}?" phrase={phrase}/>

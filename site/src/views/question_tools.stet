@@ -2,8 +2,10 @@
 import icons { Icon }
 import ../moving
 import ../notebook
+import ../rules/blanks { Warning }
 import ../rules/couplets { Couplet }
 import ../rules/survey { Branch }
+import ../rules/words
 import ../workbench
 import ./question_dialog { QuestionDialog }
 import ./suggestions { Division, alike_warning }
@@ -20,6 +22,9 @@ pub view QuestionTools(branch: Branch) {
       <Division branch={branch} trait={trait} first={question.first}/>
       if notebook.numbered.first_where(it => it.route == branch.route) is some(couplet) {
         <BackupLine couplet={couplet}/>
+      }
+      if notebook.blank_warnings.first_where(it => it.route == branch.route) is some(warning) {
+        <Unrecorded warning={warning}/>
       }
       <div class="buttons">
         <button class="small" disabled={branch.route.is_empty()} on.click={start_moving(branch)}>
@@ -71,6 +76,15 @@ view BackupLine(couplet: Couplet) {
   if couplet.backup is some(instead) and instead.shared_phrase() is some(phrase) {
     <p class="alert warning">{alike_warning(phrase)}</p>
   }
+}
+
+view Unrecorded(warning: Warning) {
+  <div class="unrecorded alert warning">
+    <div>
+      <p>{warning.text()}</p>
+      <p class="names">{words.listed(warning.unrecorded.map(species => species.name), "and")}</p>
+    </div>
+  </div>
 }
 
 // The focus goes to the outline, where the arrows and Enter choose the question's new branch.
