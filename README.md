@@ -10,13 +10,6 @@ half written. The sample is for illustration, so check it against a field guide 
 
 It's written in Stet, whose pages are experimental. It has been tried only in Chromium.
 
-## Questions for the owner
-
-- **Should a tick under "Also for" change a backup line?** It does when the line's trait can't be seen
-  in the ticked season, since a backup must never rely on a trait that's out of season. The line
-  then uses the next best trait, or says "Try both.", so the handout may name fewer trees than the
-  third score counts. The other way to keep that rule would be to refuse the tick.
-
 ## Using it
 
 1. Under **Traits**, list what visitors can look for, the states of each, its seasons, and whether
@@ -135,8 +128,9 @@ ticks aren't printed, and change no outline, suggestion or score.
 - **A season can't be ticked** if a printed question's trait can't be seen in it. The lowest such
   number is given beside its tick: "Question 4, Leaves, can't be answered in winter."
 - **A backup line** chooses among the traits that can be seen in every season of the heading, so it
-  never stops a tick. The branch's panel and Try it have the same backup as the paper. The third
-  score is still that of the chosen season alone.
+  never stops a tick. A tick may change the line, to the next best trait or to "Try both." The
+  branch's panel and Try it have the same backup as the paper. The third score is still that of the
+  chosen season alone, so the handout may name fewer trees than it counts.
 - **A tick is cleared** by any change after which it couldn't be ticked, even one made by Undo, Redo
   or another browser tab. Undo doesn't bring it back.
 - **Ticks aren't saved or undone.** They last from one of the page's tabs to another, and printing
