@@ -31,7 +31,6 @@ pub fn warnings(branches: [Branch], season: Season) -> List<Warning> {
   printed = couplets.printed_branches(branches, season)
   for at, branch in printed {
     invariant warns_of(found, asking[..at])
-    invariant every later in 1..found.size { found[later - 1].number < found[later].number }
 
     trait = branch.asked else panic("a printed branch has a question")
     unrecorded = branch.species.filter(species => species.is_unknown(trait))

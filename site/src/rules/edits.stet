@@ -107,7 +107,6 @@ pub fn put_trait(edit guide: Guide, take trait: Trait, opened: Trait? = none) {
 
   prove if valid.is_guide(old guide) { valid.has_clear_names(guide.species, guide.traits) }
   prove if valid.is_guide(old guide) { valid.has_own_ids(guide.species, guide.traits) }
-  prove every now in guide.traits { now == saved or (old guide.traits).has(now) }
   spec replaced = guide
   forget_missing_states(edit guide)
   proof if valid.is_guide(old guide) { keeps_meaning_by_ids(old guide, saved, replaced, guide) }
@@ -197,11 +196,6 @@ proof fn keeps_meaning_by_ids(before: Guide, saved: Trait, replaced: Guide, afte
 
   prove every was in before.traits {
     every now in before.traits { was.id != now.id or was == now }
-  }
-
-  prove every was in before.traits { keeps_ids(was, was) }
-  prove every was in before.traits {
-    every now in after.traits { was.id != now.id or keeps_ids(was, now) }
   }
 
   prove every now in after.traits {
@@ -375,11 +369,6 @@ fn give_ids(edit trait: Trait, guide: Guide) {
     invariant if valid.has_own_ids(guide.species, guide.traits) {
       (every id in kept { is_spare(id, trait.id, guide) })
         and every state in trait.states[..at] { is_spare(state.id, trait.id, guide) }
-    }
-
-    invariant trait.states.size == old trait.states.size
-    invariant every later in at..trait.states.size {
-      trait.states[later].id == (old trait.states)[later].id
     }
 
     invariant if guide.find_trait(old trait.id) is some(was) {
