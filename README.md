@@ -29,6 +29,7 @@ empty one. If what's kept in the browser can't be read, Guide offers that as a f
 ## Dragging a question
 
 - A mouse lifts a question by moving. A finger has to rest on it briefly first, and otherwise scrolls.
+  A rest is a quarter of a second within about 10 px, so a finger that creeps more slowly lifts it too.
 - Lifting a question shifts no row, and putting it down on its own row changes nothing.
 - Letting go within 12 px of where it was pressed counts as its own row, even if the outline has
   scrolled since.
@@ -40,7 +41,7 @@ One rule must always hold:
 
 ## Changing a trait's states
 
-On Save, a state is known by its label, and only failing that by its row:
+On Save, a state is known by its label, or failing that by its row:
 
 - A label that the trait had when its form opened, ignoring case and the space around it, is that
   same state on whichever row it now is.
