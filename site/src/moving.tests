@@ -94,6 +94,19 @@ test "a question is moved with the keys" {
   expect rows(tab)[12] == "6b Leaves unlobed or made of leaflets > 7 Leaf edges?"
 }
 
+test "Move asks for a branch and counts the species left, until another screen calls it off" {
+  tab = open_page()
+  select(tab, "1a")
+  tab.click("Move")
+  expect tab.texts(css(".moving [role=status]"))
+    == ["Choose a branch for Needles? Above it, it's asked first. Elsewhere, it swaps."]
+  expect tab.texts(css(".left"))
+    == ["3 species left", "2 species left", "3 species left", "6 species left"]
+  for screen in ["Species", "Write the key"] { tab.click(role(:tab, screen)) }
+
+  expect not tab.is_visible("Cancel the move") and tab.is_disabled("Undo")
+}
+
 test "a move is called off by Escape, by another season, and by Undo" {
   tab = open_page()
   tab.click("Ask about Needles at 2b")

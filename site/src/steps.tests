@@ -58,3 +58,8 @@ pub fn rows(tab: BrowserTab) -> List<Text> {
   (leads, nexts) = (tab.texts(css(".lead")), tab.texts(css(".next")))
   List.filled_by(leads.size, at => "{leads[at]} > {nexts[at]}")
 }
+
+// What each toast says, without its button.
+pub fn messages(tab: BrowserTab) -> List<Text> {
+  tab.texts(css("[data-kind]")).map(toast => toast.replace(" ×", ""))
+}

@@ -1,7 +1,7 @@
 import test_tabs { BrowserTab, css, role }
 import ./rules/guide { Guide }
 import ./rules/parks { Plan }
-import ./steps { open_guide, open_page, rows }
+import ./steps { messages, open_guide, open_page, rows }
 
 with test_tabs
 
@@ -71,4 +71,20 @@ test "no question leaves any season's key unless she asked for that, or is told"
   }
 
   expect lost_count > 0
+}
+
+test "finishing is refused as a whole if it would pass the limit on questions" {
+  set_time_limit(120s)
+  tab = open_guide(parks.mingled_families(16, 32))
+  tab.click("Finish with suggestions")
+  expect messages(tab) == ["That would make more than 500 questions, so nothing was changed."]
+  expect tab.is_disabled("Undo")
+}
+
+test "finishing a key that's just within the limit gives no message" {
+  set_time_limit(120s)
+  tab = open_guide(parks.mingled_families(15, 32))
+  tab.click("Finish with suggestions")
+  saved = guide.read(tab.stored(:local, "guide") else "") else panic("the guide was saved")
+  expect saved.outline(:summer).questions.size == 479 and messages(tab).is_empty()
 }

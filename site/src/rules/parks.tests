@@ -112,6 +112,16 @@ fn either_or(id: Int, name: Str) -> Trait {
   Trait { id, name, states, seasons: Season.all }
 }
 
+// The same trees with no Foliage to part the families, and no question yet.
+pub fn mingled_families(conifers: FamilySize, broadleaves: FamilySize) -> Guide {
+  var guide = two_families(conifers, broadleaves)
+  foliage = guide.traits.remove(0).state_ids()
+  for edit species in guide.species { species.marks.retain(state => not foliage.has(state)) }
+
+  guide.outlines.clear()
+  guide
+}
+
 pub fn with_outline(guide: Guide, season: Season, outline: Outline) -> Guide {
   var changed = guide
   changed.outlines[season] = outline

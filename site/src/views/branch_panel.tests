@@ -1,5 +1,8 @@
 import test_tabs { css, role }
 import ../rules/grove
+import ../rules/guide { Guide }
+import ../rules/species { Species }
+import ../rules/traits { Season, State, Trait }
 import ../steps { open_guide, open_page, rows, select, toggle_missing }
 
 with test_tabs
@@ -46,6 +49,47 @@ test "lookalikes come with the seasons that would part them" {
   expect tab.texts(css(".advice li"))
     == ["End buds would help in autumn or winter.", "A new trait might tell them apart now."]
   expect tab.count(css(".suggestion")) == 0
+}
+
+test "a question that only sometimes helps is offered for lookalikes, but not used to finish" {
+  states: List<State> = [State { id: 11, label: "lobed" }, State { id: 12, label: "plain" }]
+  tab = open_guide(Guide {
+    title: "Two trees",
+    traits: [Trait { id: 10, name: "Leaves", states, seasons: Season.all }],
+    species: [
+      Species { id: 1, name: "Oak", marks: [11] },
+      Species { id: 2, name: "Sassafras", marks: [11, 12] },
+    ],
+  })
+
+  expect tab.texts(css(".verdict"))
+    == ["Lookalikes. Nothing that's visible in summer always tells these apart."]
+  expect tab.texts(css(".suggestion :is(h4, .badge)")) == ["Leaves?", "Only sometimes helps"]
+  expect tab.is_disabled("Finish with suggestions")
+  tab.click("Ask about Leaves")
+  tab.click(role(:tab, "Print"))
+  expect tab.texts(css(".choice"))
+    == ["1a Leaves plain Sassafras", "1b Leaves lobed Oak or Sassafras"]
+  expect tab.is_visible("1 answer still ends with more than one species.")
+}
+
+test "the panel says where the printed key stops, and that visitors can't get any further" {
+  tab = open_page()
+  tab.click(role(:tab, "Traits"))
+  tab.click("Leaves in summer")
+  tab.click(role(:tab, "Write the key"))
+  select(tab, "3a")
+  expect tab.texts(css(".panel :is(.verdict, .note)"))
+    == ["This question can't be answered in summer, so the printed key stops here."]
+  tab.click(css("[data-branch=start-b-a-a] .lead"))
+  expect tab.texts(css(".panel :is(.verdict, .note)")) == [
+    "2 species reach this question.",
+    "Visitors can't get here, since a question above is out of season.",
+  ]
+  tab.click(role(:tab, "Print"))
+  expect tab.count(css(".couplet")) == 3
+  expect tab.texts(css(".choice"))[4]
+    == "3a Twigs opposite Sugar maple, Red maple, White ash or Flowering dogwood"
 }
 
 test "undoing a change to another season turns to that season" {

@@ -1,6 +1,6 @@
 import test_tabs { css, role }
 import ../rules/grove
-import ../steps { open_guide, open_page, rows, toggle_missing }
+import ../steps { messages, open_guide, open_page, rows, toggle_missing }
 
 with test_tabs
 
@@ -45,6 +45,7 @@ test "a winter key asks nothing about leaves or fruit, whether it's borrowed or 
   tab = open_page()
   tab.click("Winter")
   tab.click("Start from summer's")
+  expect messages(tab) == ["Copied those of summer's questions that help in winter."]
   expect tab.texts(css(".question")) == ["1 Foliage?", "2 Needles?", "3 Twigs?"]
   tab.click("Finish with suggestions")
   tab.click("More for this outline")

@@ -1,5 +1,5 @@
 import test_tabs { BrowserTab, css, role, wait }
-import ../steps { open_page, rows, select }
+import ../steps { messages, open_page, rows, select }
 
 with test_tabs
 
@@ -46,6 +46,28 @@ test "a new species follows every answer that's unknown for it" {
     == ["For Norway spruce, try recording Needles, Bark, Fruit and Scratched twig."]
 }
 
+test "a species' details are trimmed and saved, and its states keep their field's name in a file" {
+  tab = open_page()
+  expect tab.texts(css("dd"))[1] == "3.3"
+  tab.click(role(:tab, "Species"))
+  tab.click("Edit Red oak")
+  tab.type("Scientific name", " Quercus borealis ")
+  tab.type("How common", "Rare")
+  tab.type("Note for visitors", "By the pond.")
+  tab.click("Save")
+  tab.reload()
+  expect tab.texts(css("dd"))[1] == "3.2"
+  tab.click(role(:tab, "Print"))
+  expect tab.texts(css(".index li")).has("Red oak Quercus borealis Rare. By the pond.")
+  tab.click("Guide")
+  tab.click("Save to a file")
+  expect tab.downloads()[0]
+    .text()
+    .contains(
+      `"name":"Red oak","latin":"Quercus borealis","abundance":"rare","sketch":"pointed_oak","note":"By the pond.","marks":[102,302,401,503,604,701,803,901,1001,1004,1104]`
+    )
+}
+
 test "a species isn't saved without a name of its own, or after Cancel" {
   tab = open_page()
   tab.click(role(:tab, "Species"))
@@ -67,8 +89,11 @@ test "removing a species leaves a dead end, until it's undone" {
   tab.click(role(:tab, "Species"))
   tab.click("Edit White pine")
   tab.click("Remove species")
+  expect messages(tab) == ["Removed White pine. Undo brings it back."]
   tab.click("Write the key")
   expect rows(tab)[2] == "2a Needles in fives > Dead end"
+  select(tab, "2a")
+  expect tab.texts(css(".verdict")) == ["Dead end. No species could give these answers."]
   tab.click("Undo")
   expect rows(tab)[2] == "2a Needles in fives > White pine"
 }

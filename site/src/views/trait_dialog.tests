@@ -1,7 +1,7 @@
 import json
 import test_tabs { BrowserTab, css, role }
 import ../rules/sample
-import ../steps { open_page, rebuild }
+import ../steps { messages, open_page, rebuild }
 
 with test_tabs
 
@@ -42,9 +42,29 @@ fn records(tab: BrowserTab, trait: Str) -> List<Text> {
   tab.texts(css("[aria-label^='{trait} of ']"))
 }
 
-// What each toast says, without its button.
-fn messages(tab: BrowserTab) -> List<Text> {
-  tab.texts(css("[data-kind]")).map(toast => toast.replace(" ×", ""))
+test "a trait needs a name of its own and two to eight different states, and Cancel saves nothing" {
+  tab = open_page()
+  open_form(tab, "Twigs")
+  expect tab.is_disabled("Remove state 1") and tab.is_disabled("Remove state 2")
+  tab.type("State 2", " OPPOSITE ")
+  tab.click("Save")
+  expect tab.texts(css("dialog [role=alert]")) == ["Two of the states are the same."]
+  tab.type("State 2", "alternate")
+  tab.type("Name", " bark ")
+  tab.click("Save")
+  expect tab.texts(css("dialog [role=alert]")) == ["That name is already in use."]
+  for _ in 0..6 { tab.click("Add a state") }
+
+  expect tab.is_disabled("Add a state")
+  tab.click("Cancel")
+  expect tab.is_disabled("Undo")
+}
+
+test "removing a trait that has no questions under its own gives just one message" {
+  tab = open_page()
+  open_form(tab, "Needles")
+  tab.click("Remove trait")
+  expect messages(tab) == ["Removed Needles, and any questions about it. Undo brings them back."]
 }
 
 test "a state that's removed and typed back is the same state" {
