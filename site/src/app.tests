@@ -1,4 +1,5 @@
 import test_tabs { css, open_tab, role }
+import ./steps { show }
 
 with test_tabs
 
@@ -26,7 +27,7 @@ test "no screen is too wide for a phone" {
   tab.resize(360, 740)
   tab.click("Finish with suggestions")
   for screen in Screen.all {
-    tab.click(role(:tab, screen.title))
+    show(tab, screen.title)
     expect not tab.overflows_horizontally(css("html"))
   }
 }

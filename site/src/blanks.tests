@@ -1,5 +1,5 @@
 // The warnings about questions whose trait isn't recorded for a species there.
-import test_tabs { BrowserTab, css, role }
+import test_tabs { BrowserTab, css }
 import ./rules/flow { Side }
 import ./rules/guide { Guide }
 import ./rules/outline { Route, id_of }
@@ -7,18 +7,15 @@ import ./rules/parks { Plan }
 import ./rules/sample
 import ./rules/traits { Season }
 import ./rules/words
-import ./steps { open_guide, open_page, rebuild, select, toggle_missing }
+import ./steps { open_guide, open_page, printed, rebuild, select, show, toggle_missing }
 
 with test_tabs
 
-fn on_print(tab: BrowserTab) -> List<Text> {
-  tab.click(role(:tab, "Print"))
-  tab.texts(css(".unrecorded"))
-}
+fn on_print(tab: BrowserTab) -> List<Text> { printed(tab, ".unrecorded") }
 
 // The warning in a branch's panel, and then the species that it names.
 fn in_panel(tab: BrowserTab, branch_id: Str) -> List<Text> {
-  tab.click(role(:tab, "Write the key"))
+  show(tab, "Write the key")
   tab.click(css("[data-branch={branch_id}] .lead"))
   tab.texts(css(".panel .unrecorded p"))
 }

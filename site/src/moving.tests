@@ -1,7 +1,7 @@
-import test_tabs { BrowserTab, becomes_true, css, role, wait }
+import test_tabs { BrowserTab, becomes_true, css, wait }
 import ./rules/edits
 import ./rules/parks
-import ./steps { open_on_touch_screen, open_page, rows, select }
+import ./steps { open_on_touch_screen, open_page, rows, select, show }
 
 with test_tabs
 
@@ -66,7 +66,7 @@ test "a question that's out of season and dragged to the start is flagged, and n
   expect tab.texts(css(".question")) == ["1 Foliage?", "Leaves? Not in winter"]
   tab.drag(question("Leaves? Not in winter"), css(".lead", text: "Any tree in the park"))
   expect rows(tab)[0] == "Any tree in the park > Leaves? Not in winter"
-  tab.click(role(:tab, "Print"))
+  show(tab, "Print")
   expect tab.count(css(".choice")) == 0
 }
 
@@ -102,7 +102,7 @@ test "Move asks for a branch and counts the species left, until another screen c
     == ["Choose a branch for Needles? Above it, it's asked first. Elsewhere, it swaps."]
   expect tab.texts(css(".left"))
     == ["3 species left", "2 species left", "3 species left", "6 species left"]
-  for screen in ["Species", "Write the key"] { tab.click(role(:tab, screen)) }
+  for screen in ["Species", "Write the key"] { show(tab, screen) }
 
   expect not tab.is_visible("Cancel the move") and tab.is_disabled("Undo")
 }

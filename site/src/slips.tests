@@ -1,9 +1,9 @@
 // Presses and drags that aren't meant to move a question.
 import random { Rng }
-import test_tabs { BoundingBox, BrowserTab, css, role, wait }
+import test_tabs { BoundingBox, BrowserTab, css, wait }
 import ./rules/parks { Plan }
 import ./rules/sample
-import ./steps { open_guide, open_on_touch_screen }
+import ./steps { open_guide, open_on_touch_screen, show }
 
 with test_tabs
 
@@ -197,7 +197,7 @@ test "on a phone, a swipe from a question scrolls, and a finger that rests on on
   tab.finger_up()
   expect tab.texts(css(".question"))[0] == "1 Needles?"
   expect tab.has_text(css(".how-to"), "With a finger, rest on it briefly first.")
-  tab.click(role(:tab, "Print"))
+  show(tab, "Print")
   expect tab.count(css(".couplet")) == 13
 }
 

@@ -2,6 +2,7 @@
 import json
 import test_tabs { BrowserTab, css, open_blank_tab, open_tab, role }
 import ./rules/guide { Guide }
+import ./rules/traits { Season }
 
 // Opens the page in a window that's tall enough for the outline to draw all of its rows.
 pub fn open_page() -> BrowserTab {
@@ -28,6 +29,25 @@ pub fn open_on_touch_screen(saved: Guide, width: Int, height: Int) -> BrowserTab
   tab
 }
 
+// Goes to one of the page's screens, such as "Print".
+pub fn show(tab: BrowserTab, screen: Str) { tab.click(role(:tab, screen)) }
+
+pub fn open_trait(tab: BrowserTab, name: Str) {
+  show(tab, "Traits")
+  tab.click("Edit {name}")
+}
+
+pub fn open_species(tab: BrowserTab, name: Str) {
+  show(tab, "Species")
+  tab.click("Edit {name}")
+}
+
+// Puts a trait in a season or takes it out, and stays on Traits.
+pub fn toggle_season(tab: BrowserTab, trait: Str, season: Season) {
+  show(tab, "Traits")
+  tab.click("{trait} in {season.name}")
+}
+
 // Opens a file from Guide, in place of the guide that's shown.
 pub fn open_file(tab: BrowserTab, body: [u8]) {
   tab.add_file("park.json", "application/json", body)
@@ -38,14 +58,13 @@ pub fn open_file(tab: BrowserTab, body: [u8]) {
 
 // Ticks a trait's "May be missing", or unticks it, and stays on Traits.
 pub fn toggle_missing(tab: BrowserTab, trait: Str) {
-  tab.click(role(:tab, "Traits"))
-  tab.click("Edit {trait}")
+  open_trait(tab, trait)
   tab.click(role(:checkbox, "May be missing"))
   tab.click("Save")
 }
 
 pub fn rebuild(tab: BrowserTab) {
-  tab.click(role(:tab, "Write the key"))
+  show(tab, "Write the key")
   tab.click("More for this outline")
   tab.click("Rebuild from suggestions")
 }
@@ -57,6 +76,12 @@ pub fn select(tab: BrowserTab, lead: Str) { tab.click(css(".lead-number", text: 
 pub fn rows(tab: BrowserTab) -> List<Text> {
   (leads, nexts) = (tab.texts(css(".lead")), tab.texts(css(".next")))
   List.filled_by(leads.size, at => "{leads[at]} > {nexts[at]}")
+}
+
+// Goes to Print, and reads the parts that match a selector.
+pub fn printed(tab: BrowserTab, part: Str) -> List<Text> {
+  show(tab, "Print")
+  tab.texts(css(part))
 }
 
 // What each toast says, without its button.

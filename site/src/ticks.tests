@@ -3,13 +3,14 @@ import json
 import test_tabs { BrowserTab, css, role }
 import ./rules/grove
 import ./rules/sample
-import ./steps { open_file, open_guide, open_page, rebuild, rows, select }
+import ./rules/traits { Season }
+import ./steps { open_file, open_guide, open_page, rebuild, rows, select, show, toggle_season }
 
 with test_tabs
 
 // Ticks these seasons, or unticks them, and stays on Print.
 fn toggle(tab: BrowserTab, seasons: [Str]) {
-  tab.click(role(:tab, "Print"))
+  show(tab, "Print")
   for season in seasons { tab.click("Also for {season.lower_ascii()}") }
 }
 
@@ -20,7 +21,7 @@ fn reasons(tab: BrowserTab) -> List<Text> { tab.texts(css(".tick small")).filter
 
 test "the heading names the ticked seasons in the year's order, over the same leads" {
   tab = open_page()
-  tab.click(role(:tab, "Print"))
+  show(tab, "Print")
   (paper, leads) = (tab.texts(css(".handout")), tab.texts(css(".choice")))
   expect heading(tab) == "A key for summer" and tickable(tab) == ["Spring", "Autumn"]
   expect reasons(tab) == ["Question 4, Leaves, can't be answered in winter."]
@@ -43,7 +44,7 @@ test "the rebuilt summer key serves autumn, whose own outline stays empty" {
     "Question 5, Leaves, can't be answered in winter.",
   ]
   expect heading(tab) == "A key for summer and autumn" and tab.count(css(".couplet")) == 18
-  tab.click(role(:tab, "Write the key"))
+  show(tab, "Write the key")
   tab.click("Autumn")
   expect tab.texts(css(".lead")) == ["Any tree in the park"]
 }
@@ -73,7 +74,7 @@ test "printing from any screen uses the ticks, and leaves them off the paper" {
   tab = open_page()
   toggle(tab, ["Autumn"])
   expect tab.is_visible("Also for")
-  tab.click(role(:tab, each("Species", "Print")))
+  show(tab, each("Species", "Print"))
   tab.set_printing(true)
   expect tab.is_visible("A key for summer and autumn")
   expect not tab.is_visible("Also for") and not tab.screen().contains("can't be answered")
@@ -90,10 +91,10 @@ test "a backup that a ticked season can't see gives way on paper, in the panel a
   expect tab.texts(css(".backup")) == [by_bark]
   toggle(tab, ["Winter"])
   expect tab.texts(css(".backup")) == [by_twigs]
-  tab.click(role(:tab, "Try it"))
+  show(tab, "Try it")
   tab.click("Nothing to see")
   expect tab.is_visible("Twigs?")
-  tab.click(role(:tab, "Write the key"))
+  show(tab, "Write the key")
   expect tab.texts(css(".panel .backup")) == [by_twigs]
 
   // By Twigs, the third score would be 1 of 3.
@@ -107,21 +108,20 @@ test "a reason fits on a phone, however long its trait's name is" {
   guide.traits[3].name = "Mammutbaum".repeat(9)
   tab = open_guide(guide)
   tab.resize(360, 740)
-  tab.click(role(:tab, "Print"))
+  show(tab, "Print")
   expect reasons(tab)[0].contains("Mammutbaum") and not tab.overflows_horizontally(css("html"))
 }
 
-// Presses one of the season toggles under Traits, and goes back to Print.
-fn toggle_trait(tab: BrowserTab, label: Str) {
-  tab.click(role(:tab, "Traits"))
-  tab.click(label)
-  tab.click(role(:tab, "Print"))
+// Puts a trait in a season or takes it out, and goes back to Print.
+fn toggle_trait(tab: BrowserTab, trait: Str, season: Season) {
+  toggle_season(tab, trait, season)
+  show(tab, "Print")
 }
 
 test "a change clears just the tick that it rules out, and Undo doesn't bring it back" {
   tab = open_page()
   toggle(tab, ["Spring", "Autumn"])
-  toggle_trait(tab, "Leaf edges in spring")
+  toggle_trait(tab, "Leaf edges", :spring)
   expect heading(tab) == "A key for summer and autumn" and ticked(tab) == ["Autumn"]
   expect reasons(tab)[0] == "Question 5, Leaf edges, can't be answered in spring."
   tab.click("Undo")
@@ -137,7 +137,7 @@ test "a change clears just the tick that it rules out, and Undo doesn't bring it
 test "emptying the key clears its ticks" {
   tab = open_page()
   toggle(tab, ["Autumn"])
-  toggle_trait(tab, "Foliage in summer")
+  toggle_trait(tab, "Foliage", :summer)
   expect heading(tab) == "A key for summer" and tab.count(role(:checkbox)) == 0
   tab.click("Undo")
   expect tab.count(role(:checkbox)) == 3 and ticked(tab).is_empty()
@@ -154,7 +154,7 @@ test "choosing another season clears the ticks, and so does reloading" {
   expect heading(tab) == "A key for summer" and ticked(tab).is_empty()
   toggle(tab, ["Autumn"])
   tab.reload()
-  tab.click(role(:tab, "Print"))
+  show(tab, "Print")
   expect heading(tab) == "A key for summer" and ticked(tab).is_empty()
 }
 
@@ -194,7 +194,7 @@ test "each browser tab has its own ticks, and loses one that another tab's chang
   (tab, other) = (open_page(), open_page())
   toggle(tab, ["Spring", "Autumn"])
   other.click("Summer")
-  toggle_trait(other, "Leaf edges in spring")
+  toggle_trait(other, "Leaf edges", :spring)
   expect heading(tab) == "A key for summer and autumn" and heading(other) == "A key for summer"
   other.click("Undo")
   expect tickable(tab) == ["Spring", "Autumn"] and ticked(tab) == ["Autumn"]

@@ -1,7 +1,7 @@
-import test_tabs { BrowserTab, css, role }
+import test_tabs { BrowserTab, css }
 import ./rules/guide { Guide }
 import ./rules/parks { Plan }
-import ./steps { messages, open_guide, open_page, rows }
+import ./steps { messages, open_guide, open_page, open_trait, rows }
 
 with test_tabs
 
@@ -42,8 +42,7 @@ fn carry_out(tab: BrowserTab, change: Rearrangement, before: Guide) {
     :ask_first => for button in ["Ask another first", "Ask it"] { tab.click(button) }
     :take_out => tab.click("Take out")
     :remove_trait => {
-      tab.click(role(:tab, "Traits"))
-      tab.click("Edit {before.find_trait(questions[[]].trait_id)?.name else ""}")
+      open_trait(tab, before.find_trait(questions[[]].trait_id)?.name else "")
       tab.click("Remove trait")
     }
   }

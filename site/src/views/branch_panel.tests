@@ -1,9 +1,11 @@
-import test_tabs { css, role }
+import test_tabs { css }
 import ../rules/grove
 import ../rules/guide { Guide }
 import ../rules/species { Species }
 import ../rules/traits { Season, State, Trait }
-import ../steps { open_guide, open_page, rows, select, toggle_missing }
+import ../steps {
+  open_guide, open_page, printed, rows, select, show, toggle_missing, toggle_season,
+}
 
 with test_tabs
 
@@ -67,17 +69,15 @@ test "a question that only sometimes helps is offered for lookalikes, but not us
   expect tab.texts(css(".suggestion :is(h4, .badge)")) == ["Leaves?", "Only sometimes helps"]
   expect tab.is_disabled("Finish with suggestions")
   tab.click("Ask about Leaves")
-  tab.click(role(:tab, "Print"))
-  expect tab.texts(css(".choice"))
+  expect printed(tab, ".choice")
     == ["1a Leaves plain Sassafras", "1b Leaves lobed Oak or Sassafras"]
   expect tab.is_visible("1 answer still ends with more than one species.")
 }
 
 test "the panel says where the printed key stops, and that visitors can't get any further" {
   tab = open_page()
-  tab.click(role(:tab, "Traits"))
-  tab.click("Leaves in summer")
-  tab.click(role(:tab, "Write the key"))
+  toggle_season(tab, "Leaves", :summer)
+  show(tab, "Write the key")
   select(tab, "3a")
   expect tab.texts(css(".panel :is(.verdict, .note)"))
     == ["This question can't be answered in summer, so the printed key stops here."]
@@ -86,7 +86,7 @@ test "the panel says where the printed key stops, and that visitors can't get an
     "2 species reach this question.",
     "Visitors can't get here, since a question above is out of season.",
   ]
-  tab.click(role(:tab, "Print"))
+  show(tab, "Print")
   expect tab.count(css(".couplet")) == 3
   expect tab.texts(css(".choice"))[4]
     == "3a Twigs opposite Sugar maple, Red maple, White ash or Flowering dogwood"
@@ -127,7 +127,7 @@ test "dependable traits are suggested first, until the other is unmarked" {
   tab.click("Clear from here")
   expect tab.texts(css(".suggestion h4")) == ["Bark?", "Twigs?", "Fruit?"]
   toggle_missing(tab, "Fruit")
-  tab.click(role(:tab, "Write the key"))
+  show(tab, "Write the key")
   expect tab.texts(css(".suggestion h4")) == ["Fruit?", "Bark?", "Twigs?"]
   tab.click("Undo")
   expect tab.texts(css(".suggestion h4")) == ["Bark?", "Twigs?", "Fruit?"]

@@ -2,7 +2,7 @@ import json
 import test_tabs { BrowserTab, css, role }
 import ../rules/guide { Guide }
 import ../rules/sample
-import ../steps { open_page, rows }
+import ../steps { open_page, rows, show }
 
 with test_tabs
 
@@ -51,7 +51,7 @@ test "a key is written from nothing" {
   tab.click("Guide")
   tab.click("Start an empty guide")
   tab.click("Replace")
-  for screen in ["Print", "Try it", "Species", "Write the key"] { tab.click(role(:tab, screen)) }
+  for screen in ["Print", "Try it", "Species", "Write the key"] { show(tab, screen) }
 
   tab.click("Go to the traits")
   tab.click("Add trait")
@@ -60,7 +60,7 @@ test "a key is written from nothing" {
   }
 
   tab.click("Save")
-  tab.click("Write the key")
+  show(tab, "Write the key")
   tab.click("Go to the species")
   for (name, state) in [("Hawthorn", "long"), ("Elm", "absent")] {
     tab.click("Add species")
@@ -69,7 +69,7 @@ test "a key is written from nothing" {
     tab.click("Save")
   }
 
-  tab.click("Write the key")
+  show(tab, "Write the key")
   tab.click("Ask about Thorns")
   tab.reload()
   expect rows(tab)[1..] == ["1a Thorns long > Hawthorn", "1b Thorns absent > Elm"]
@@ -139,7 +139,7 @@ test "a species that's added to a file with the highest id is still there after 
   tab = open_page()
   choose_file(tab, guide)
   tab.click("Replace")
-  tab.click(role(:tab, "Species"))
+  show(tab, "Species")
   tab.click("Add species")
   tab.type("Name", "Elm")
   tab.click("Save")

@@ -1,6 +1,6 @@
 import json
 import random
-import test_tabs { BrowserTab, css, role }
+import test_tabs { css }
 import ../rules/fixtures
 import ../rules/grove
 import ../rules/guide { Guide }
@@ -8,14 +8,15 @@ import ../rules/parks { Plan, Tree }
 import ../rules/sample
 import ../rules/survey
 import ../rules/traits { Season, Trait }
-import ../steps { open_file, open_guide, open_page, rebuild, select, toggle_missing }
+import ../steps {
+  open_file, open_guide, open_page, printed, rebuild, select, show, toggle_missing, toggle_season,
+}
 
 with test_tabs
 
 test "the summer key is printed with the outline's numbers" {
   tab = open_page()
-  tab.click(role(:tab, "Print"))
-  expect tab.texts(css(".choice")) == [
+  expect printed(tab, ".choice") == [
     "1a Foliage evergreen go to 2",
     "1b Foliage broad and deciduous go to 3",
     "2a Needles in fives White pine",
@@ -45,10 +46,8 @@ test "the key leaves out a question that's out of season, and says when a tree i
   tab.click("toothed: answer a")
   tab.click("bristle-tipped: answer b")
   tab.click("Save")
-  tab.click(role(:tab, "Traits"))
-  tab.click("Needles in summer")
-  tab.click(role(:tab, "Print"))
-  choices = tab.texts(css(".choice"))
+  toggle_season(tab, "Needles", :summer)
+  choices = printed(tab, ".choice")
   expect choices[0] == "1a Foliage evergreen White pine, Red pine, Eastern hemlock or Red cedar"
   expect choices[1] == "1b Foliage broad and deciduous go to 2"
   expect choices[10] == "6a Leaf edges toothed not in this key"
@@ -64,8 +63,7 @@ test "printing from any screen gives the key alone" {
 test "a tip is printed where a visitor first meets its trait, and not again on the same way" {
   tab = open_page()
   tab.click("Ask about Needles at 2b")
-  tab.click(role(:tab, "Print"))
-  expect tab.texts(css(".couplet:has(.tip) .choice:first-child .label"))
+  expect printed(tab, ".couplet:has(.tip) .choice:first-child .label")
     == ["1a", "2a", "4a", "5a", "7a"]
 }
 
@@ -75,7 +73,7 @@ test "a visitor with only the text on the paper finds what the slow model does, 
   tab = open_page()
   tab.store(:local, "guide", json.encode(guide))
   tab.reload()
-  tab.click(role(:tab, "Print"))
+  show(tab, "Print")
   for season in Season.all {
     tab.click(season.title)
     lines = tab.texts(css(".choice"))
@@ -110,8 +108,7 @@ test "two leads that read alike are flagged in the outline and before printing, 
   select(tab, "3a")
   expect tab.texts(css(".asked .answer")) == ["a red or brown", "b red or brown"]
   expect tab.is_visible(warning)
-  tab.click(role(:tab, "Print"))
-  expect tab.texts(css(".alike")) == ["4 Leaves? {warning}", "6 Leaves? {warning}"]
+  expect printed(tab, ".alike") == ["4 Leaves? {warning}", "6 Leaves? {warning}"]
   tab.set_printing(true)
   expect not tab.is_visible(css(".alike", text: "4 Leaves? {warning}"))
 }
@@ -142,7 +139,7 @@ test "a couplet is flagged just when a reader would find one phrase in both of i
 
   phrases["None of these"] = [-1]
   tab = open_guide(guide)
-  tab.click(role(:tab, "Print"))
+  show(tab, "Print")
   var kinds = Set<Bool>()
   for season in Season.all {
     tab.click(season.title)
@@ -162,10 +159,9 @@ test "a couplet is flagged just when a reader would find one phrase in both of i
 
 test "a key that's empty because its first question is out of season says so" {
   tab = open_page()
-  tab.click(role(:tab, "Traits"))
-  tab.click("Foliage in summer")
+  toggle_season(tab, "Foliage", :summer)
   for screen in ["Print", "Try it"] {
-    tab.click(role(:tab, screen))
+    show(tab, screen)
     expect tab.has_text(css("main"), "The first question can't be answered in summer")
   }
 }
@@ -181,7 +177,7 @@ test "the page says that a season has no questions just when none is written" {
   for edit trait in guide.traits { trait.seasons.retain(season => season != :winter) }
 
   tab = open_guide(guide)
-  tab.click(role(:tab, screen))
+  show(tab, screen)
   for season in Season.all {
     tab.click(season.title)
     expect tab.has_text(css("main"), "no questions") == guide.outline(season).questions.is_empty()
@@ -223,8 +219,7 @@ test "the sample's rebuilt summer key opens with Bark, and leaves Fruit until it
   tab = open_page()
   rebuild(tab)
   expect tab.texts(css("dd"))[..2] == ["16 of 18", "4.2"]
-  tab.click(role(:tab, "Print"))
-  expect tab.texts(css(".choice"))[0].starts_with("1a Bark") and tab.count(css(".couplet")) == 18
+  expect printed(tab, ".choice")[0].starts_with("1a Bark") and tab.count(css(".couplet")) == 18
   expect tab.texts(css(".choice"))
       .filter(line => line.contains("a Fruit"))
       .map(line => Text(line.cut(' ').0))
@@ -235,13 +230,11 @@ test "the sample's rebuilt summer key opens with Bark, and leaves Fruit until it
 
 test "an older file of the sample prints as it did, and is still rebuilt from Fruit" {
   tab = open_page()
-  tab.click(role(:tab, "Print"))
-  as_it_did = tab.texts(css(".handout"))
+  as_it_did = printed(tab, ".handout")
   open_file(tab, fixtures.older_sample)
   expect tab.texts(css(".handout")) == as_it_did
   rebuild(tab)
-  tab.click(role(:tab, "Print"))
-  expect tab.texts(css(".choice"))[0].starts_with("1a Fruit") and tab.count(css(".couplet")) == 17
+  expect printed(tab, ".choice")[0].starts_with("1a Fruit") and tab.count(css(".couplet")) == 17
   expect tab.count(css(".backup")) == 0
 }
 
@@ -251,13 +244,12 @@ test "a backup line is in its branch's panel, and with its question on paper, wh
   expect tab.texts(css(".panel .backup")) == [line]
   select(tab, "1b")
   expect tab.count(css(".panel .backup")) == 0
-  tab.click(role(:tab, "Print"))
-  expect tab.texts(css(".couplet:nth-child(1) > *"))
+  expect printed(tab, ".couplet:nth-child(1) > *")
     == ["1a Fruit acorn Oak", "1b Fruit winged go to 2", line]
   expect tab.count(css(".backup")) == 1 and tab.count(css(".alike")) == 0
   expect tab.has_text(css(".handout header"), "Drop a path where nothing fits")
   toggle_missing(tab, "Fruit")
-  tab.click(role(:tab, "Print"))
+  show(tab, "Print")
   expect tab.count(css(".backup")) == 0 and not tab.has_text(css(".handout"), "Try both")
 }
 
@@ -281,6 +273,5 @@ test "any two groups of a backup line that read alike get the same warning as le
   warning = "Both answers say “red”, so a visitor may not know which to take."
   tab = open_guide(guide)
   expect tab.texts(css(".panel .alert")) == [warning]
-  tab.click(role(:tab, "Print"))
-  expect tab.texts(css(".alike")) == ["1 Nothing to see? Bark? {warning}"]
+  expect printed(tab, ".alike") == ["1 Nothing to see? Bark? {warning}"]
 }

@@ -1,6 +1,6 @@
-import test_tabs { css, role }
+import test_tabs { css }
 import ../rules/grove
-import ../steps { messages, open_guide, open_page, rows, toggle_missing }
+import ../steps { messages, open_guide, open_page, rows, show, toggle_missing, toggle_season }
 
 with test_tabs
 
@@ -75,12 +75,11 @@ test "the third score is there only while a trait in season is marked" {
   tab = open_guide(grove.of())
   expect tab.texts(css("dd")) == ["3 of 3", "1.3", "1 of 3 Which aren't?"]
   toggle_missing(tab, "Fruit")
-  tab.click(role(:tab, "Write the key"))
+  show(tab, "Write the key")
   expect tab.texts(css("dd")) == ["3 of 3", "1.3"]
   tab.click("Undo")
   expect tab.count(css("dd")) == 3
-  tab.click(role(:tab, "Traits"))
-  tab.click("Fruit in summer")
-  tab.click(role(:tab, "Write the key"))
+  toggle_season(tab, "Fruit", :summer)
+  show(tab, "Write the key")
   expect tab.count(css("dd")) == 2
 }

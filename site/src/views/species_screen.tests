@@ -1,11 +1,11 @@
 import test_tabs { BrowserTab, css, role, wait }
-import ../steps { messages, open_page, rows, select }
+import ../steps { messages, open_page, open_species, printed, rows, select, show }
 
 with test_tabs
 
 test "the table shows what's recorded of each species" {
   tab = open_page()
-  tab.click(role(:tab, "Species"))
+  show(tab, "Species")
   tab.type("Find a species", "albidum")
   wait(1s)
   expect tab.texts(css("tbody td, tbody th"))[..7] == [
@@ -21,23 +21,23 @@ test "the table shows what's recorded of each species" {
 
 test "making a trait variable sends the species down a second branch" {
   tab = open_page()
-  tab.click(role(:tab, "Species"))
+  show(tab, "Species")
   tab.click("Leaf edges of Red maple: toothed")
   tab.click(css("[role=menuitemcheckbox]", text: "untoothed"))
   tab.press("escape")
-  tab.click("Write the key")
+  show(tab, "Write the key")
   expect rows(tab)[7..9]
     == ["5a Leaf edges untoothed > Try Bark?", "5b Leaf edges toothed > Red maple"]
 }
 
 test "a new species follows every answer that's unknown for it" {
   tab = open_page()
-  tab.click(role(:tab, "Species"))
+  show(tab, "Species")
   tab.click("Add species")
   tab.type("Name", "Norway spruce")
   tab.click(css("dialog .toggle", text: "evergreen"))
   tab.click("Save")
-  tab.click("Write the key")
+  show(tab, "Write the key")
   expect rows(tab)[2] == "2a Needles in fives > 2 lookalikes"
     and tab.texts(css("dd"))[0] == "2 of 19"
   select(tab, "2a")
@@ -49,16 +49,14 @@ test "a new species follows every answer that's unknown for it" {
 test "a species' details are trimmed and saved, and its states keep their field's name in a file" {
   tab = open_page()
   expect tab.texts(css("dd"))[1] == "3.3"
-  tab.click(role(:tab, "Species"))
-  tab.click("Edit Red oak")
+  open_species(tab, "Red oak")
   tab.type("Scientific name", " Quercus borealis ")
   tab.type("How common", "Rare")
   tab.type("Note for visitors", "By the pond.")
   tab.click("Save")
   tab.reload()
   expect tab.texts(css("dd"))[1] == "3.2"
-  tab.click(role(:tab, "Print"))
-  expect tab.texts(css(".index li")).has("Red oak Quercus borealis Rare. By the pond.")
+  expect printed(tab, ".index li").has("Red oak Quercus borealis Rare. By the pond.")
   tab.click("Guide")
   tab.click("Save to a file")
   expect tab.downloads()[0]
@@ -70,7 +68,7 @@ test "a species' details are trimmed and saved, and its states keep their field'
 
 test "a species isn't saved without a name of its own, or after Cancel" {
   tab = open_page()
-  tab.click(role(:tab, "Species"))
+  show(tab, "Species")
   tab.click("Add species")
   tab.click("Save")
   expect tab.is_visible("Give it a name.")
@@ -86,11 +84,10 @@ test "a species isn't saved without a name of its own, or after Cancel" {
 
 test "removing a species leaves a dead end, until it's undone" {
   tab = open_page()
-  tab.click(role(:tab, "Species"))
-  tab.click("Edit White pine")
+  open_species(tab, "White pine")
   tab.click("Remove species")
   expect messages(tab) == ["Removed White pine. Undo brings it back."]
-  tab.click("Write the key")
+  show(tab, "Write the key")
   expect rows(tab)[2] == "2a Needles in fives > Dead end"
   select(tab, "2a")
   expect tab.texts(css(".verdict")) == ["Dead end. No species could give these answers."]
@@ -101,7 +98,7 @@ test "removing a species leaves a dead end, until it's undone" {
 test "a form that was left open doesn't overwrite what another tab recorded" {
   set_time_limit(120s)
   (one, two) = (open_page(), open_page())
-  for tab in [one, two] { tab.click(role(:tab, "Species")) }
+  for tab in [one, two] { show(tab, "Species") }
 
   one.click("Edit Red maple")
   one.type("Note for visitors", "By the pond.")
@@ -123,7 +120,7 @@ fn add_species(tab: BrowserTab, name: Str) {
 test "a form that was left open doesn't replace or remove a new species that has the same id" {
   set_time_limit(120s)
   (one, two) = (open_page(), open_page())
-  for tab in [one, two] { tab.click(role(:tab, "Species")) }
+  for tab in [one, two] { show(tab, "Species") }
 
   add_species(two, "Yew")
   for tab in [one, two] { tab.click("Edit Yew") }

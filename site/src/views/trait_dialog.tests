@@ -1,18 +1,13 @@
 import json
-import test_tabs { BrowserTab, css, role }
+import test_tabs { BrowserTab, css }
 import ../rules/sample
-import ../steps { messages, open_page, rebuild }
+import ../steps { messages, open_page, open_trait, printed, rebuild, show }
 
 with test_tabs
 
-fn open_form(tab: BrowserTab, trait: Str) {
-  tab.click(role(:tab, "Traits"))
-  tab.click("Edit {trait}")
-}
-
 // Takes one of Bark's five states off the form, types a label on a new last row, and saves.
 fn type_back(tab: BrowserTab, row: Int, label: Str) {
-  open_form(tab, "Bark")
+  open_trait(tab, "Bark")
   tab.click("Remove state {row}")
   tab.click("Add a state")
   tab.type("State 5", label)
@@ -20,31 +15,26 @@ fn type_back(tab: BrowserTab, row: Int, label: Str) {
 }
 
 fn retype_twigs(tab: BrowserTab, first: Str, second: Str) {
-  open_form(tab, "Twigs")
+  open_trait(tab, "Twigs")
   tab.type("State 1", first)
   tab.type("State 2", second)
   tab.click("Save")
 }
 
-fn printed(tab: BrowserTab, part: Str) -> List<Text> {
-  tab.click(role(:tab, "Print"))
-  tab.texts(css(part))
-}
-
 fn always_named(tab: BrowserTab) -> Text {
-  tab.click(role(:tab, "Write the key"))
+  show(tab, "Write the key")
   tab.texts(css("dd"))[0]
 }
 
 // What Species shows for each tree under one trait.
 fn records(tab: BrowserTab, trait: Str) -> List<Text> {
-  tab.click(role(:tab, "Species"))
+  show(tab, "Species")
   tab.texts(css("[aria-label^='{trait} of ']"))
 }
 
 test "a trait needs a name of its own and two to eight different states, and Cancel saves nothing" {
   tab = open_page()
-  open_form(tab, "Twigs")
+  open_trait(tab, "Twigs")
   expect tab.is_disabled("Remove state 1") and tab.is_disabled("Remove state 2")
   tab.type("State 2", " OPPOSITE ")
   tab.click("Save")
@@ -62,7 +52,7 @@ test "a trait needs a name of its own and two to eight different states, and Can
 
 test "removing a trait that has no questions under its own gives just one message" {
   tab = open_page()
-  open_form(tab, "Needles")
+  open_trait(tab, "Needles")
   tab.click("Remove trait")
   expect messages(tab) == ["Removed Needles, and any questions about it. Undo brings them back."]
 }
@@ -93,7 +83,7 @@ test "states that are retyped in another order keep their species and their lead
   expect tab.is_visible("alternate · opposite") and messages(tab).is_empty()
   expect printed(tab, ".choice")[4..6]
     == ["3a Twigs opposite go to 4", "3b Twigs alternate go to 6"]
-  tab.click(role(:tab, "Species"))
+  show(tab, "Species")
   expect tab.is_visible("Twigs of Red maple: opposite")
 }
 
@@ -101,12 +91,12 @@ test "a state that's removed or blanked is reported, a renamed one isn't, and on
   is_blanked = each(false, true)
   tab = open_page()
   (handout, before) = (printed(tab, ".handout"), records(tab, "Bark"))
-  open_form(tab, "Bark")
+  open_trait(tab, "Bark")
   tab.type("State 2", "peeling")
   if is_blanked { tab.type("State 5", "") } else { tab.click("Remove state 5") }
   tab.click("Save")
   expect messages(tab) == ["Removed “scaly” from 7 species. Undo brings it back."]
-  tab.click(role(:tab, "Species"))
+  show(tab, "Species")
   for record in ["Paper birch: peeling", "Red maple: smooth", "White oak: unknown"] {
     expect tab.is_visible("Bark of {record}")
   }
@@ -126,7 +116,7 @@ test "a new label is a new state if the one that was on its row has moved" {
 
 test "each state that species lose has its own message, which stays off the paper" {
   tab = open_page()
-  open_form(tab, "End buds")
+  open_trait(tab, "End buds")
   for _ in 0..4 { tab.click("Remove state 1") }
 
   tab.click("Save")
@@ -144,7 +134,7 @@ test "a message counts the species as another tab left them, even if this one mi
   var guide = sample.park
   guide.species.retain(species => species.name != "White oak")
   tab = open_page()
-  open_form(tab, "Bark")
+  open_trait(tab, "Bark")
   tab.click("Remove state 5")
   tab.store(:local, "guide", json.encode(guide), is_heard: false)
   tab.click("Save")
@@ -157,6 +147,6 @@ test "two names are exchanged by way of a spare one" {
   retype_twigs(tab, "spare", "opposite")
   retype_twigs(tab, "alternate", "opposite")
   expect messages(tab).is_empty()
-  tab.click(role(:tab, "Species"))
+  show(tab, "Species")
   expect tab.is_visible("Twigs of Red maple: alternate")
 }

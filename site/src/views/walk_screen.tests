@@ -1,18 +1,18 @@
 import json
-import test_tabs { BrowserTab, css, role }
+import test_tabs { BrowserTab, css }
 import ../rules/fixtures { outline_of }
 import ../rules/grove { acorn, alternate, bark, fruit, opposite, scaly, smooth, twigs, winged }
 import ../rules/guide { Guide }
 import ../rules/parks { Plan }
 import ../rules/species { Species }
 import ../rules/traits { Season }
-import ../steps { open_guide, open_page, select }
+import ../steps { open_guide, open_page, select, show }
 
 with test_tabs
 
 test "a visitor is led to a name, and can go back a step" {
   tab = open_page()
-  tab.click(role(:tab, "Try it"))
+  show(tab, "Try it")
   tab.click("broad and deciduous")
   expect tab.count(css(".fallen")) == 4
   for answer in ["opposite", "lobed", "toothed"] { tab.click(answer) }
@@ -25,7 +25,7 @@ test "a visitor is led to a name, and can go back a step" {
 
 test "lookalikes are offered together, and a new season starts the walk again" {
   tab = open_page()
-  tab.click(role(:tab, "Try it"))
+  show(tab, "Try it")
   for answer in ["broad and deciduous", "alternate", "lobed", "bristle-tipped"] {
     tab.click(answer)
   }
@@ -42,7 +42,7 @@ test "a walk starts again if the key changes under it" {
   tab = open_page()
   select(tab, "3a")
   tab.click("Take out")
-  tab.click(role(:tab, "Try it"))
+  show(tab, "Try it")
   for answer in ["broad and deciduous", "opposite", "toothed"] { tab.click(answer) }
 
   tab.click("Undo")
@@ -58,7 +58,7 @@ test "however the questions change during a walk, the visitor's own tree is neve
   tab = open_guide(guide)
   for lender in Season.all {
     tab.store(:local, "guide", json.encode(guide))
-    for screen in ["Print", "Try it"] { tab.click(role(:tab, screen)) }
+    for screen in ["Print", "Try it"] { show(tab, screen) }
 
     for side in parks.walk(guide, :summer, tree).route {
       tab.click(css(".way:nth-child({Int(side) + 1})"))
@@ -73,7 +73,7 @@ test "however the questions change during a walk, the visitor's own tree is neve
 
 fn try_it(guide: Guide, presses: [Str]) -> BrowserTab {
   tab = open_guide(guide)
-  tab.click(role(:tab, "Try it"))
+  show(tab, "Try it")
   for label in presses { tab.click(label) }
 
   tab
