@@ -48,11 +48,16 @@ pub fn toggle_season(tab: BrowserTab, trait: Str, season: Season) {
   tab.click("{trait} in {season.name}")
 }
 
-// Opens a file from Guide, in place of the guide that's shown.
-pub fn open_file(tab: BrowserTab, body: [u8]) {
+// Picks a file under Guide, and stops before the page asks whether to replace its own.
+pub fn choose_file(tab: BrowserTab, body: [u8]) {
   tab.add_file("park.json", "application/json", body)
   tab.click("Guide")
   tab.type(css("input[type=file]"), "park.json")
+}
+
+// Opens a file in place of the guide that's shown.
+pub fn open_file(tab: BrowserTab, body: [u8]) {
+  choose_file(tab, body)
   tab.click("Replace")
 }
 
@@ -76,6 +81,11 @@ pub fn select(tab: BrowserTab, lead: Str) { tab.click(css(".lead-number", text: 
 pub fn rows(tab: BrowserTab) -> List<Text> {
   (leads, nexts) = (tab.texts(css(".lead")), tab.texts(css(".next")))
   List.filled_by(leads.size, at => "{leads[at]} > {nexts[at]}")
+}
+
+// The guide that the page has saved in the browser.
+pub fn saved_guide(tab: BrowserTab) -> Guide {
+  guide.read(tab.stored(:local, "guide") else "") else panic("the guide was saved")
 }
 
 // Goes to Print, and reads the parts that match a selector.

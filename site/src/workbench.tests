@@ -1,7 +1,7 @@
 import test_tabs { BrowserTab, css }
 import ./rules/guide { Guide }
 import ./rules/parks { Plan }
-import ./steps { messages, open_guide, open_page, open_trait, rows }
+import ./steps { messages, open_guide, open_page, open_trait, rows, saved_guide }
 
 with test_tabs
 
@@ -55,7 +55,7 @@ test "no question leaves any season's key unless she asked for that, or is told"
   change = each(Rearrangement.all)
   tab = open_guide(before)
   carry_out(tab, change, before)
-  after = guide.read(tab.stored(:local, "guide") else "") else panic("the guide was saved")
+  after = saved_guide(tab)
   notices = tab.screen().lines().filter(line => line.contains("Left out of"))
 
   var lost_count = 0
@@ -84,6 +84,5 @@ test "finishing a key that's just within the limit gives no message" {
   set_time_limit(120s)
   tab = open_guide(parks.mingled_families(15, 32))
   tab.click("Finish with suggestions")
-  saved = guide.read(tab.stored(:local, "guide") else "") else panic("the guide was saved")
-  expect saved.outline(:summer).questions.size == 479 and messages(tab).is_empty()
+  expect saved_guide(tab).outline(:summer).questions.size == 479 and messages(tab).is_empty()
 }

@@ -3,11 +3,10 @@ import ./guide { Guide }
 import ./parks { Arrival, Plan, Tree }
 
 fn printed(guide: Guide, season: Season) -> List<Text> {
-  numbered(survey.branches(guide, season), guide.traits, season)
-    .flat_map(couplet => couplet.leads.map(lead => {
-      target = if lead.goes_to is some(number) { "{number}" } else { names(lead.species).join("/") }
-      "{couplet.number}{lead.side.name} {couplet.trait.name} {lead.wording()}: {target}"
-    }))
+  parks.key_of(guide, season).flat_map(couplet => couplet.leads.map(lead => {
+    target = if lead.goes_to is some(number) { "{number}" } else { names(lead.species).join("/") }
+    "{couplet.number}{lead.side.name} {couplet.trait.name} {lead.wording()}: {target}"
+  }))
 }
 
 const three_questions = wood([("", foliage, needles), ("b", leaves, lobed), ("bb", bark, smooth)])
@@ -33,7 +32,7 @@ test "the printed key takes a visitor where the outline does, by its words and n
 ) {
   guide = parks.park(plan)
   for season in Season.all {
-    key = numbered(survey.branches(guide, season), guide.traits, season)
+    key = parks.key_of(guide, season)
     for tree in parks.trees(guide, plan.seed) {
       expected = parks.walk(guide, season, tree)
       expect expected.species.has(tree.species)

@@ -60,6 +60,12 @@ pub const trees: List<Species> = [pine, oak, beech, sassafras]
 
 pub fn names(species: [Species]) -> List<Text> { species.map(one => one.name) }
 
+// A trait that can be seen all year. Its states have the ids that follow its own.
+pub fn trait_of(id: Int, name: Str, labels: [Str]) -> Trait {
+  states = List.filled_by(labels.size, at => State { id: id + at + 1, label: labels[at] })
+  Trait { id, name, states, seasons: Season.all }
+}
+
 // Reads a route such as "ab".
 pub fn route(letters: Str) -> Route {
   letters.bytes.map(letter => if letter == 'a' { Side.a } else { Side.b })

@@ -1,8 +1,8 @@
 // Three trees whose summer key opens with Fruit, which may be missing.
-import ./fixtures { outline_of }
+import ./fixtures { outline_of, trait_of }
 import ./guide { Guide }
 import ./species { Species }
-import ./traits { Season, State, Trait }
+import ./traits { Season, Trait }
 
 pub const acorn = 11
 pub const winged = 12
@@ -15,11 +15,6 @@ pub const alternate = 32
 pub const fruit = Trait { ..trait_of(10, "Fruit", ["acorn", "winged"]), may_be_missing: true }
 pub const bark = trait_of(20, "Bark", ["smooth", "furrowed", "scaly"])
 pub const twigs = trait_of(30, "Twigs", ["opposite", "alternate"])
-
-fn trait_of(id: Int, name: Str, labels: [Str]) -> Trait {
-  states = List.filled_by(labels.size, at => State { id: id + at + 1, label: labels[at] })
-  Trait { id, name, states, seasons: Season.all }
-}
 
 // The grove, with other states for the maple or the elm if they're given.
 pub fn of(

@@ -2,6 +2,7 @@
 import random { Rng }
 import ./arrange
 import ./couplets { Couplet }
+import ./fixtures { trait_of }
 import ./flow { Question, Side }
 import ./guide { Guide }
 import ./outline { Outline, Route }
@@ -93,10 +94,19 @@ pub type FamilySize = Int where 1 <= it <= 32
 // family is told apart by five traits that don't apply to the other, so a key that didn't start
 // that way would need far more questions.
 pub fn two_families(conifers: FamilySize, broadleaves: FamilySize) -> Guide {
-  var guide = Guide { title: "A mixed wood", traits: [either_or(100, "Foliage")], species: [] }
+  forms = ["form 0", "form 1"]
+  var guide = Guide {
+    title: "A mixed wood",
+    traits: [trait_of(100, "Foliage", forms)],
+    species: [],
+  }
+
   foliage = guide.traits[0].state_ids()
   for family, (name, size) in [("Conifer", conifers), ("Broadleaf", broadleaves)] {
-    own = List.filled_by(5, at => either_or(200 + family * 100 + at * 10, "{name} trait {at}"))
+    own = List.filled_by(
+      5,
+      at => trait_of(200 + family * 100 + at * 10, "{name} trait {at}", forms),
+    )
     guide.traits.extend(own)
     for number in 0..size {
       marks = List.filled_by(5, at => own[at].states[(number >> at) & 1].id) + [foliage[family]]
@@ -105,11 +115,6 @@ pub fn two_families(conifers: FamilySize, broadleaves: FamilySize) -> Guide {
   }
 
   with_outline(guide, :summer, arrange.rebuild(guide, :summer))
-}
-
-fn either_or(id: Int, name: Str) -> Trait {
-  states = List.filled_by(2, at => State { id: id + 1 + at, label: "form {at}" })
-  Trait { id, name, states, seasons: Season.all }
 }
 
 // The same trees with no Foliage to part the families, and no question yet.

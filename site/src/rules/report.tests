@@ -1,4 +1,3 @@
-import ./couplets
 import ./fixtures { bark, foliage, leaves, lobed, needles, smooth, wood }
 import ./guide { Guide }
 import ./parks { Plan }
@@ -45,7 +44,7 @@ test "a species is always named just when the printed key never lists it with an
   season: Season,
 ) {
   guide = parks.park(plan)
-  key = couplets.numbered(survey.branches(guide, season), guide.traits, season)
+  key = parks.key_of(guide, season)
   leads = key.flat_map(couplet => couplet.leads.filter(lead => lead.goes_to is none))
   lists = if key.is_empty() { [guide.species][..] } else { leads.map(lead => lead.species)[..] }
   for it in report_on(guide, season).outcomes {

@@ -1,8 +1,8 @@
 import test_tabs { css }
+import ../rules/fixtures { trait_of }
 import ../rules/grove
 import ../rules/guide { Guide }
 import ../rules/species { Species }
-import ../rules/traits { Season, State, Trait }
 import ../steps {
   open_guide, open_page, printed, rows, select, show, toggle_missing, toggle_season,
 }
@@ -54,10 +54,9 @@ test "lookalikes come with the seasons that would part them" {
 }
 
 test "a question that only sometimes helps is offered for lookalikes, but not used to finish" {
-  states: List<State> = [State { id: 11, label: "lobed" }, State { id: 12, label: "plain" }]
   tab = open_guide(Guide {
     title: "Two trees",
-    traits: [Trait { id: 10, name: "Leaves", states, seasons: Season.all }],
+    traits: [trait_of(10, "Leaves", ["lobed", "plain"])],
     species: [
       Species { id: 1, name: "Oak", marks: [11] },
       Species { id: 2, name: "Sassafras", marks: [11, 12] },

@@ -1,8 +1,8 @@
 import json
-import test_tabs { BrowserTab, css, role }
+import test_tabs { css, role }
 import ../rules/guide { Guide }
 import ../rules/sample
-import ../steps { open_page, rows, show }
+import ../steps { choose_file, open_file, open_page, rows, show }
 
 with test_tabs
 
@@ -18,18 +18,13 @@ test "a guide is saved to a file, and opened again" {
   tab.click("Start an empty guide")
   tab.click("Replace")
   expect tab.is_visible("A key starts with traits and trees")
-  tab.add_file("mill.json", "application/json", file.body)
-  tab.click("Guide")
-  tab.type(css("input[type=file]"), "mill.json")
-  tab.click("Replace")
+  open_file(tab, file.body)
   expect tab.texts(css("h1")) == ["Mill Woods"] and rows(tab) == finished
 }
 
 test "a file that isn't a guide, a blank title and a change of mind all change nothing" {
   tab = open_page()
-  tab.click("Guide")
-  tab.add_file("notes.json", "application/json", `{"title": "Notes"}`.bytes)
-  tab.type(css("input[type=file]"), "notes.json")
+  choose_file(tab, `{"title": "Notes"}`)
   expect tab.has_text(role(:alert), "That file isn't a guide")
   tab.type("Title", " ")
   tab.click("Start an empty guide")
@@ -117,17 +112,11 @@ test "whatever couldn't be read, and whatever she does next, she can get it back
   expect tab.downloads().map(file => file.text()) == [damaged]
 }
 
-fn choose_file(tab: BrowserTab, guide: Guide) {
-  tab.add_file("park.json", "application/json", json.encode(guide).bytes)
-  tab.click("Guide")
-  tab.type(css("input[type=file]"), "park.json")
-}
-
 test "a file in which both leads of a question would read alike isn't opened" {
   var guide = sample.park
   guide.traits[0].states[1].label = "Evergreen"
   tab = open_page()
-  choose_file(tab, guide)
+  choose_file(tab, json.encode(guide))
   expect tab.has_text(role(:alert), "That file isn't a guide")
   tab.click("Done")
   expect tab.is_disabled("Undo")
@@ -137,8 +126,7 @@ test "a species that's added to a file with the highest id is still there after 
   var guide = Guide { ..sample.park, title: "Mill Woods" }
   guide.species[0].id = 1_099_511_627_776
   tab = open_page()
-  choose_file(tab, guide)
-  tab.click("Replace")
+  open_file(tab, json.encode(guide))
   show(tab, "Species")
   tab.click("Add species")
   tab.type("Name", "Elm")

@@ -1,4 +1,3 @@
-import json
 import random
 import test_tabs { css }
 import ../rules/fixtures
@@ -6,7 +5,6 @@ import ../rules/grove
 import ../rules/guide { Guide }
 import ../rules/parks { Plan, Tree }
 import ../rules/sample
-import ../rules/survey
 import ../rules/traits { Season, Trait }
 import ../steps {
   open_file, open_guide, open_page, printed, rebuild, select, show, toggle_missing, toggle_season,
@@ -70,9 +68,7 @@ test "a tip is printed where a visitor first meets its trait, and not again on t
 test "a visitor with only the text on the paper finds what the slow model does, in every season" {
   // With this seed, every season's key is at least four questions deep.
   guide = parks.park(Plan { seed: 2, traits: 5, species: 9, questions: 14, has_high_ids: true })
-  tab = open_page()
-  tab.store(:local, "guide", json.encode(guide))
-  tab.reload()
+  tab = open_guide(guide)
   show(tab, "Print")
   for season in Season.all {
     tab.click(season.title)
@@ -144,7 +140,7 @@ test "a couplet is flagged just when a reader would find one phrase in both of i
   for season in Season.all {
     tab.click(season.title)
     flagged = tab.texts(css(".alike b")).map(number => number.to_int())
-    for couplet in couplets.numbered(survey.branches(guide, season), guide.traits, season) {
+    for couplet in parks.key_of(guide, season) {
       [a, b] = couplet.leads.map(lead => lead.labels.flat_map(label => phrases[label]))
         else panic("a couplet has two leads")
       is_alike =

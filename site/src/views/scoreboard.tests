@@ -1,6 +1,8 @@
 import test_tabs { css }
 import ../rules/grove
-import ../steps { messages, open_guide, open_page, rows, show, toggle_missing, toggle_season }
+import ../steps {
+  messages, open_guide, open_page, rebuild, rows, show, toggle_missing, toggle_season,
+}
 
 with test_tabs
 
@@ -51,8 +53,7 @@ test "a winter key asks nothing about leaves or fruit, whether it's borrowed or 
   tab.click("More for this outline")
   tab.click("Replace with summer's questions")
   expect tab.texts(css(".question")) == ["1 Foliage?", "2 Needles?", "3 Twigs?"]
-  tab.click("More for this outline")
-  tab.click("Rebuild from suggestions")
+  rebuild(tab)
   in_winter = ["Foliage", "Needles", "Twigs", "Bark", "Scratched twig", "End buds"]
   expect tab.texts(css(".question")).size > 15
   expect tab.texts(css(".lead b"))[1..].all(name => in_winter.has(name))
@@ -60,8 +61,7 @@ test "a winter key asks nothing about leaves or fruit, whether it's borrowed or 
 
 test "the rebuilt sample names 11 of 18 without the marked traits, and lists the others" {
   tab = open_page()
-  tab.click("More for this outline")
-  tab.click("Rebuild from suggestions")
+  rebuild(tab)
   expect tab.texts(css("dd")) == ["16 of 18", "4.2", "11 of 18 Which aren't?"]
   tab.click("Which aren't?")
   expect tab.has_text(css(".left-over"), "With no Fruit or Scratched twig to see")
