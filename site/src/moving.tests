@@ -1,25 +1,14 @@
-import test_tabs { BrowserTab, becomes_true, css, wait }
+import test_tabs { becomes_true, css, wait }
+import ./pointing { hold, is_lifted, long_rest, question }
 import ./rules/edits
 import ./rules/parks
-import ./steps { open_on_touch_screen, open_page, rows, select, show }
+import ./steps { lead, open_on_touch_screen, open_page, rows, select, show }
 
 with test_tabs
 
-fn question(text: Str) -> Text { css(".question", text: text) }
-
-fn lead(name: Str) -> Text { css(".lead-number", text: name) }
-
-// Picks up a question with the mouse, and holds it over a branch.
-fn hold(tab: BrowserTab, text: Str, over: Str) {
-  tab.point_at(question(text), 10.0, 10.0)
-  tab.pointer_down()
-  tab.point_at(question(text), 30.0, 12.0)
-  tab.point_at(lead(over), 5.0, 5.0)
-}
-
 test "a question that's dragged to an open branch takes along those under it" {
   tab = open_page()
-  hold(tab, "7 Leaf edges?", "6b")
+  hold(tab, :mouse, "7 Leaf edges?", "6b")
   expect tab.is_visible("Move it here")
   tab.pointer_up()
   expect rows(tab)[11..] == [
@@ -33,7 +22,7 @@ test "a question that's dragged to an open branch takes along those under it" {
 
 test "a question that's dragged onto another swaps with it" {
   tab = open_page()
-  hold(tab, "5 Leaf edges?", "6a")
+  hold(tab, :mouse, "5 Leaf edges?", "6a")
   expect tab.is_visible("Swap it with this question")
   tab.pointer_up()
   expect rows(tab)[7..9] == [
@@ -45,7 +34,7 @@ test "a question that's dragged onto another swaps with it" {
 
 test "a question that's dragged up is asked first, and the trees that were named still are" {
   tab = open_page()
-  hold(tab, "6 Leaves?", "1b")
+  hold(tab, :mouse, "6 Leaves?", "1b")
   expect tab.is_visible("Ask it first here")
   tab.pointer_up()
   expect tab.texts(css(".question"))[2..]
@@ -72,13 +61,13 @@ test "a question that's out of season and dragged to the start is flagged, and n
 
 test "a drag changes nothing if it ends under itself, off the outline, or with Escape" {
   tab = open_page()
-  hold(tab, "3 Twigs?", "5a")
+  hold(tab, :mouse, "3 Twigs?", "5a")
   tab.pointer_up()
   expect tab.is_visible("A question can't go under itself.")
-  hold(tab, "3 Twigs?", "2b")
+  hold(tab, :mouse, "3 Twigs?", "2b")
   tab.point_at(css("h1"), 5.0, 5.0)
   tab.pointer_up()
-  hold(tab, "3 Twigs?", "2b")
+  hold(tab, :mouse, "3 Twigs?", "2b")
   tab.press("escape")
   tab.pointer_up()
   expect tab.is_disabled("Undo") and not tab.is_visible("Cancel the move")
@@ -125,10 +114,7 @@ test "a move is called off by Escape, by another season, and by Undo" {
 test "a finger moves a question, unless its touch is interrupted" {
   tab = open_page()
   for is_interrupted in [true, false] {
-    tab.finger_down(question("7 Leaf edges?"), 10.0, 10.0)
-    wait(600ms)
-    tab.finger_move(question("7 Leaf edges?"), 30.0, 12.0)
-    tab.finger_move(lead("6b"), 5.0, 5.0)
+    hold(tab, :finger, "7 Leaf edges?", "6b")
     expect tab.is_visible("Move it here")
     if is_interrupted { tab.cancel_touch() } else { tab.finger_up() }
     expect tab.is_disabled("Undo") == is_interrupted and not tab.is_visible("Cancel the move")
@@ -139,7 +125,7 @@ test "the outline scrolls while a question is held near its edge" {
   tab = open_page()
   tab.resize(1280, 700)
   top = tab.bounding_box(lead("1b")).y
-  hold(tab, "2 Needles?", "2b")
+  hold(tab, :mouse, "2 Needles?", "2b")
   tab.point_at(css(".outline"), 200.0, tab.bounding_box(css(".outline")).height - 4.0)
   wait(200ms)
   expect tab.bounding_box(lead("1b")).y < top
@@ -154,12 +140,12 @@ test "a finger keeps hold of a question whose row has scrolled far out of sight"
   tab = open_on_touch_screen(guide, 1280, 800)
   own_row = css("[data-branch=start-a]")
   tab.finger_down(css("[data-branch=start-a] .question"), 10.0, 10.0)
-  wait(600ms)
+  wait(long_rest)
   height = tab.bounding_box(css(".outline")).height
   tab.finger_move(css(".outline"), 300.0, height - 4.0)
   expect becomes_true(20s, () => tab.count(own_row) == 0)
   tab.finger_move(css(".outline"), 300.0, height / 2.0)
-  expect tab.count(css(".ghost-question")) == 1
+  expect is_lifted(tab)
   tab.finger_move(css(".outline"), 300.0, height / 3.0)
   expect tab.count(css(".ghost-question small")) == 1
 }

@@ -1,6 +1,7 @@
 // Presses and drags that aren't meant to move a question.
 import random { Rng }
 import test_tabs { BoundingBox, BrowserTab, css, wait }
+import ./pointing { Pointer, Spot, is_lifted, let_go, long_rest, middle_of, press, question, slide }
 import ./rules/parks { Plan }
 import ./rules/sample
 import ./steps { open_guide, open_on_touch_screen, show }
@@ -17,27 +18,18 @@ const sample_questions: List<Text> = [
   "7 Leaf edges?",
 ]
 
-fn question(text: Str) -> Text { css(".question", text: text) }
-
-fn middle(tab: BrowserTab, target: Str) -> (F64, F64) {
-  box = tab.bounding_box(target)
-  (box.width / 2.0, box.height / 2.0)
-}
-
 fn row_boxes(tab: BrowserTab) -> List<BoundingBox> { tab.bounding_boxes(css("[data-branch]")) }
-
-fn is_lifted(tab: BrowserTab) -> Bool { tab.count(css(".ghost-question")) == 1 }
 
 test "a finger that lifts a question and slides 5 px shifts no row, and changes nothing" {
   set_time_limit(120s)
   (width, height) = each((1024, 768), (1080, 810), (744, 1133))
   tab = open_on_touch_screen(sample.park, width, height)
   for text in sample_questions {
-    (x, y) = middle(tab, question(text))
-    tab.finger_down(question(text), x, y)
+    spot = middle_of(tab, question(text))
+    press(tab, :finger, spot)
     before = row_boxes(tab)
-    wait(600ms)
-    tab.finger_move(question(text), x + 5.0, y)
+    wait(long_rest)
+    slide(tab, :finger, spot.moved(5.0, 0.0))
     expect is_lifted(tab) and row_boxes(tab) == before
     tab.finger_up()
     expect tab.is_disabled("Undo")
@@ -50,11 +42,9 @@ test "a mouse that slips 6 px on a question with a long name changes nothing" {
   tab = open_guide(guide)
   tab.resize(1024, 768)
   asked = tab.texts(css(".question"))
-  target = question("2 Needle bundles?")
-  (x, y) = middle(tab, target)
-  tab.point_at(target, x, y)
-  tab.pointer_down()
-  tab.point_at(target, x + 6.0, y)
+  spot = middle_of(tab, question("2 Needle bundles?"))
+  press(tab, :mouse, spot)
+  slide(tab, :mouse, spot.moved(6.0, 0.0))
   expect is_lifted(tab)
   tab.pointer_up()
   expect asked.size == 7 and tab.texts(css(".question")) == asked and tab.is_disabled("Undo")
@@ -69,9 +59,6 @@ fn open_any(edit rng: Rng, width: Int) -> BrowserTab {
   open_on_touch_screen(guide, width + rng.below(60), 560 + rng.below(500))
 }
 
-// A place in the window.
-data Spot { x: F64, y: F64 }
-
 // Scrolls the outline by any amount, and returns a spot on the highest question that's in sight,
 // one on the lowest, and one on any.
 fn spots_on_questions(tab: BrowserTab, edit rng: Rng) -> List<Spot> {
@@ -80,46 +67,20 @@ fn spots_on_questions(tab: BrowserTab, edit rng: Rng) -> List<Spot> {
   frame = tab.bounding_box(css(".outline"))
   in_sight = tab.bounding_boxes(css(".question"))
     .map(box => Spot {
-      x: box.x + 14.0 + rng.float() * 20.0,
-      y: box.y + 2.0 + rng.float() * (box.height - 4.0),
+      target: css(".outline"),
+      x: box.x - frame.x + 14.0 + rng.float() * 20.0,
+      y: box.y - frame.y + 2.0 + rng.float() * (box.height - 4.0),
     })
-    .filter(spot => max(frame.y, 0.0) + 2.0 < spot.y < frame.y + frame.height - 2.0)
-    .filter(spot => spot.x < frame.x + frame.width - 20.0)
+    .filter(spot => max(-frame.y, 0.0) + 2.0 < spot.y < frame.height - 2.0)
+    .filter(spot => spot.x < frame.width - 20.0)
   if in_sight.is_empty() { return [] }
   [in_sight[0], in_sight[in_sight.size - 1], in_sight[rng.below(in_sight.size)]]
 }
 
-type Pointer = mouse | finger
-
-// The usual rest is long enough for a finger to lift what's there.
-fn press(tab: BrowserTab, pointer: Pointer, spot: Spot, rest: Duration = 600ms) {
-  origin = tab.bounding_box(css(".outline"))
-  (x, y) = (spot.x - origin.x, spot.y - origin.y)
-  if pointer == :finger {
-    tab.finger_down(css(".outline"), x, y)
-  } else {
-    tab.point_at(css(".outline"), x, y)
-    tab.pointer_down()
-  }
-
-  wait(rest)
-}
-
-// Moves to a spot and stays there, so that the outline has time to scroll.
-fn slide(tab: BrowserTab, pointer: Pointer, spot: Spot) {
-  origin = tab.bounding_box(css(".outline"))
-  (x, y) = (spot.x - origin.x, spot.y - origin.y)
-  if pointer == :finger {
-    tab.finger_move(css(".outline"), x, y)
-  } else {
-    tab.point_at(css(".outline"), x, y)
-  }
-
+// Slides to a spot and stays there, so that the outline has time to scroll.
+fn linger(tab: BrowserTab, pointer: Pointer, spot: Spot) {
+  slide(tab, pointer, spot)
   wait(200ms)
-}
-
-fn let_go(tab: BrowserTab, pointer: Pointer) {
-  if pointer == :finger { tab.finger_up() } else { tab.pointer_up() }
 }
 
 const widths: List<Int> = [330, 390, 520, 700, 850, 980, 1100, 1400]
@@ -134,8 +95,9 @@ test "lifting a question shifts no row, and a slip in any direction changes noth
     for spot in spots_on_questions(tab, edit rng) {
       before = row_boxes(tab)
       press(tab, pointer, spot)
+      wait(long_rest)
       (x, y) = [(7.0, 0.0), (-7.0, 0.0), (0.0, 7.0), (0.0, -7.0)][rng.below(4)]
-      slide(tab, pointer, Spot { x: spot.x + x, y: spot.y + y })
+      linger(tab, pointer, spot.moved(x, y))
       expect is_lifted(tab) and row_boxes(tab) == before
       let_go(tab, pointer)
       expect tab.is_disabled("Undo") and not is_lifted(tab)
@@ -156,9 +118,10 @@ test "a drag that comes back to where it began changes nothing, even if the outl
     spot = spots_on_questions(tab, edit rng).last() else panic("a question is in sight")
     frame = tab.bounding_box(css(".outline"))
     press(tab, pointer, spot)
-    slide(tab, pointer, Spot { ..spot, y: frame.y + frame.height / 2.0 })
-    slide(tab, pointer, Spot { ..spot, y: frame.y + frame.height - 3.0 })
-    slide(tab, pointer, Spot { x: spot.x + 2.0, y: spot.y - 2.0 })
+    wait(long_rest)
+    linger(tab, pointer, Spot { ..spot, y: frame.height / 2.0 })
+    linger(tab, pointer, Spot { ..spot, y: frame.height - 3.0 })
+    linger(tab, pointer, spot.moved(2.0, -2.0))
     expect is_lifted(tab)
     let_go(tab, pointer)
     expect tab.is_disabled("Undo")
@@ -183,16 +146,16 @@ test "lifting a question shifts no row while Move is holding another" {
 
 test "on a phone, a swipe from a question scrolls, and a finger that rests on one moves it" {
   tab = open_on_touch_screen(sample.park, 390, 844)
-  (x, y) = middle(tab, question("3 Twigs?"))
-  tab.finger_down(question("3 Twigs?"), x, y)
+  spot = middle_of(tab, question("3 Twigs?"))
+  press(tab, :finger, spot)
   top = row_boxes(tab)[0].y
-  tab.finger_move(question("3 Twigs?"), x, y - 120.0)
+  slide(tab, :finger, spot.moved(0.0, -120.0))
   tab.finger_up()
   expect tab.is_disabled("Undo") and row_boxes(tab)[0].y < top - 60.0
 
   tab.scroll_by(css(".outline"), 0.0, -200.0)
-  tab.finger_down(question("2 Needles?"), x, y)
-  wait(600ms)
+  press(tab, :finger, Spot { ..spot, target: question("2 Needles?") })
+  wait(long_rest)
   tab.finger_move(css(".lead", text: "Any tree in the park"), 80.0, 10.0)
   tab.finger_up()
   expect tab.texts(css(".question"))[0] == "1 Needles?"
@@ -209,8 +172,9 @@ test "a swipe from any question, in any direction, lifts nothing and changes not
   for (x, y) in [(0.0, -1.0), (0.0, 1.0), (1.0, 0.0), (0.7, -0.7)] {
     spot = spots_on_questions(tab, edit rng).last() else panic("a question is in sight")
     length = 20.0 + rng.float() * 150.0
-    press(tab, :finger, spot, rest: 50ms)
-    slide(tab, :finger, Spot { x: spot.x + x * length, y: spot.y + y * length })
+    press(tab, :finger, spot)
+    wait(50ms)
+    linger(tab, :finger, spot.moved(x * length, y * length))
 
     // It's too late to lift the question by resting now.
     wait(400ms)

@@ -74,8 +74,10 @@ pub fn rebuild(tab: BrowserTab) {
   tab.click("Rebuild from suggestions")
 }
 
-// Selects a branch by its number and letter, such as "3b".
-pub fn select(tab: BrowserTab, lead: Str) { tab.click(css(".lead-number", text: lead)) }
+// A branch in the outline, by its number and letter, such as "3b".
+pub fn lead(name: Str) -> Text { css(".lead-number", text: name) }
+
+pub fn select(tab: BrowserTab, name: Str) { tab.click(lead(name)) }
 
 // Each row of the outline, as its answer and then what comes next.
 pub fn rows(tab: BrowserTab) -> List<Text> {
