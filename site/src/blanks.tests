@@ -60,7 +60,7 @@ test "asking about needles first is warned of, but not on paper, until Needles i
 test "Print warns of the lowest number and lists the others, and each panel has its own" {
   var guide = sample.park
   cleared = guide.traits[2].state_ids() + guide.traits[3].state_ids()
-  guide.species[2].marks.retain(state => not cleared.has(state))
+  guide.species[2].recorded.retain(state => not cleared.has(state))
   tab = open_guide(guide)
   expect on_print(tab) == ["{warning(3, "Twigs", 1)} Check 4 and 6 too."]
   expect in_panel(tab, "start-b") == [warning(3, "Twigs", 1), "Red oak"]
@@ -82,7 +82,7 @@ fn expected(guide: Guide, season: Season, route: Route, ruled_out: List<Int>) ->
   blank = guide.species.filter(species => {
     is_there =
       guide.traits.all(it => parks.possible(species, it).any(state => not ruled_out.has(state)))
-    is_there and not trait.may_be_missing and not species.marks.any(state => states.has(state))
+    is_there and not trait.may_be_missing and not species.recorded.any(state => states.has(state))
   })
 
   var found = List<Expected>()

@@ -18,8 +18,8 @@ pub fn save_species(species: Species, opened: Species) -> Text? {
   none
 }
 
-pub fn set_mark(species_id: Int, state: Int, is_marked: Bool) {
-  notebook.change(guide => edits.set_mark(edit guide, species_id, state, is_marked))
+pub fn set_recorded(species_id: Int, state: Int, is_recorded: Bool) {
+  notebook.change(guide => edits.set_recorded(edit guide, species_id, state, is_recorded))
 }
 
 // Returns why the species has to stay, or none if it was removed.

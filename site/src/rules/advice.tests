@@ -2,7 +2,7 @@ import ./fixtures { bark, beech, foliage, leaves, needles, oak, pine, wood }
 import ./guide { Guide }
 
 test "a trait that's out of season is named if it would tell lookalikes apart" {
-  guide = Guide { ..wood([]), species: [oak, Species { ..beech, marks: [fixtures.plain] }] }
+  guide = Guide { ..wood([]), species: [oak, Species { ..beech, recorded: [fixtures.plain] }] }
   expect later_traits(guide.traits, :winter, survey.branches(guide, :winter)[0]) == [leaves]
   expect later_traits(guide.traits, :summer, survey.branches(guide, :summer)[0]).is_empty()
 }

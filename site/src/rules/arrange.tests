@@ -89,8 +89,8 @@ test "a question that rules nothing out is kept if a later one about its trait r
   guide = Guide {
     ..wood([("", leaves, divided), ("a", bark, smooth), ("b", leaves, lobed)]),
     species: [
-      Species { id: 101, name: "Maple", marks: [lobed, divided, rough] },
-      Species { id: 102, name: "Ash", marks: [plain, divided, rough] },
+      Species { id: 101, name: "Maple", recorded: [lobed, divided, rough] },
+      Species { id: 102, name: "Ash", recorded: [plain, divided, rough] },
     ],
   }
 

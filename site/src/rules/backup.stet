@@ -67,7 +67,7 @@ pub fn choose(
 
     prove every species in here {
       every state in open {
-        is_left(state, species, trait, branch.trail) == species.marks.has(state)
+        is_left(state, species, trait, branch.trail) == species.recorded.has(state)
       }
     }
 
@@ -121,13 +121,13 @@ pub spec fn all_follow(followers: [Species], state: Int, trait: Trait, branch: B
   }
 }
 
-// A dependable trait is recorded for all of the species, so they show only what's marked.
+// A dependable trait is unknown for none of the species, so they show only what's recorded.
 fn is_shown_by(some_species: [Species], state: Int) -> Bool {
-  some_species.any(species => species.marks.has(state))
+  some_species.any(species => species.recorded.has(state))
 }
 
 fn count_shown(species: Species, states: [Int]) -> F64 {
-  F64(states.count(state => species.marks.has(state)))
+  F64(states.count(state => species.recorded.has(state)))
 }
 
 // `not_a` and `not_b` are the species at the question that don't follow that lead.

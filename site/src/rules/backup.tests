@@ -62,7 +62,7 @@ test "a variable species weighs only as much as its trees that get to the questi
     42,
   ])
   guide.traits.push(buds)
-  guide.species[0].marks.push(41)
+  guide.species[0].recorded.push(41)
   guide.species[2].abundance = :common
   guide.outlines[:summer] = outline_of([("", twigs, opposite), ("b", fruit, acorn)])
 

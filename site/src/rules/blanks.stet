@@ -74,7 +74,7 @@ spec fn is_about(warning: Warning, branch: Branch) -> Bool {
 }
 
 spec fn is_blank(species: Species, trait: Trait) -> Bool {
-  every state in trait.states { not species.marks.has(state.id) }
+  every state in trait.states { not species.recorded.has(state.id) }
 }
 
 // Whichever traits are `offered` for its backups, the printed key gives each warning's question the

@@ -56,12 +56,12 @@ spec fn loses_only<T: Equal>(opened: T?, before: [T], after: [T]) -> Bool {
   every it in before { after.has(it) or it == opened }
 }
 
-pub fn set_mark(edit guide: Guide, species_id: Int, state: Int, is_marked: Bool) {
+pub fn set_recorded(edit guide: Guide, species_id: Int, state: Int, is_recorded: Bool) {
   claim if valid.is_guide(old guide) { valid.is_guide(guide) }
 
   if not guide.state_ids().has(state) { return }
   at = guide.species.find_where(species => species.id == species_id) else return
-  guide.species[at].set_mark(state, is_marked)
+  guide.species[at].set_recorded(state, is_recorded)
 }
 
 pub fn toggle_season(edit guide: Guide, trait_id: Int, season: Season) {
@@ -227,7 +227,7 @@ spec fn keeps_ids(was: Trait, now: Trait) -> Bool {
 spec fn has_same_species(one: Int, before: Guide, other: Int, after: Guide) -> Bool {
   before.species.size == after.species.size and every at, species in before.species {
     after.species[at].id == species.id
-      and after.species[at].marks.has(other) == species.marks.has(one)
+      and after.species[at].recorded.has(other) == species.recorded.has(one)
   }
 }
 
@@ -249,7 +249,7 @@ pub fn erased(before: Guide, after: Guide) -> List<Erased> {
     .flat_map(trait => trait.states.filter(state => not left.has(state.id)))
     .map(state => Erased {
       label: state.label,
-      species_count: before.species.count(species => species.marks.has(state.id)),
+      species_count: before.species.count(species => species.recorded.has(state.id)),
     })
     .filter(it => it.species_count > 0)
 }
@@ -417,20 +417,20 @@ spec fn is_anothers(id: Int, trait_id: Int, guide: Guide) -> Bool {
 
 // An id may be given out again, so nothing can be left that refers to a state which has gone.
 fn forget_missing_states(edit guide: Guide) {
-  claim if valid.is_guide_but_for_marks(old guide) { valid.is_guide(guide) }
+  claim if valid.is_guide_but_for_records(old guide) { valid.is_guide(guide) }
   claim identical(guide.traits, old guide.traits)
   claim every it in old guide.species {
-    if every mark in it.marks { valid.is_state(mark, guide.traits) } { guide.species.has(it) }
+    if every state in it.recorded { valid.is_state(state, guide.traits) } { guide.species.has(it) }
   }
 
   claim keeps_known_states(old guide, guide)
 
   states = guide.state_ids()
-  for edit species in guide.species { species.marks.retain(state => states.has(state)) }
+  for edit species in guide.species { species.recorded.retain(state => states.has(state)) }
 
-  prove valid.has_known_marks(guide.species, guide.traits)
+  prove valid.records_real_states(guide.species, guide.traits)
   for season in Season.all {
-    invariant if valid.is_guide_but_for_marks(old guide) { valid.is_guide(guide) }
+    invariant if valid.is_guide_but_for_records(old guide) { valid.is_guide(guide) }
     invariant every id in states { has_same_sides(id, old guide, id, guide) }
 
     if edit guide.outlines.get(season) is some(outline) { outline.keep_states(states) }

@@ -40,7 +40,7 @@ test "a species whose only state is removed becomes unknown" {
   var guide = wood([("", leaves, lobed)])
   put_trait(edit guide, Trait { ..leaves, states: leaves.states[1..] }, opened: leaves)
   expect guide.species[1].is_unknown(guide.traits[1])
-  expect guide.species[3].marks.has(plain) and not guide.species[3].marks.has(lobed)
+  expect guide.species[3].recorded.has(plain) and not guide.species[3].recorded.has(lobed)
   expect survey.branches(guide, :summer)[1].status == :dead_end
 }
 
@@ -153,7 +153,7 @@ fn meant_by(row: State, form: Trait, opened: Trait) -> State? {
 // Whether each species has the state, and then whether it's in each question's answer a.
 fn uses_of(state: Int, guide: Guide) -> List<Bool> {
   questions = Season.all.flat_map(season => guide.outline(season).questions.values())
-  guide.species.map(it => it.marks.has(state)) + questions.map(it => it.first.has(state))
+  guide.species.map(it => it.recorded.has(state)) + questions.map(it => it.first.has(state))
 }
 
 test "however a form's states are retyped, each has the species and the sides that it should" (
@@ -182,7 +182,7 @@ test "however a form's states are retyped, each has the species and the sides th
 
   var lost = List<Erased>()
   for state in opened.states {
-    species_count = before.species.count(species => species.marks.has(state.id))
+    species_count = before.species.count(species => species.recorded.has(state.id))
     if species_count > 0 and rows.all(row => meant_by(row, form, opened) != state) {
       lost.push(Erased { label: state.label, species_count })
     }
@@ -196,7 +196,7 @@ type Edit =
   | add_species
   | rename_species(u8, name: u8)
   | drop_species(u8)
-  | mark(species: u8, trait: u8)
+  | record(species: u8, trait: u8)
   | add_trait
   | toggle(trait: u8)
   | retitle(is_blank: Bool)
@@ -235,18 +235,18 @@ fn take_step(
   edit rng: Rng,
 ) {
   routes = survey.branches(guide, season).map(branch => branch.route)
-  marks = stale.traits.flat_map(trait => parks.draw_states(edit rng, trait))
+  recorded = stale.traits.flat_map(trait => parks.draw_states(edit rng, trait))
   var outline = guide.outline(season)
   match step {
-    :add_species => return put_species(edit guide, Species { id: unsaved, name, marks })
+    :add_species => return put_species(edit guide, Species { id: unsaved, name, recorded })
     :rename_species(which, number) => {
-      draft = Species { ..picked(stale.species, which), name: " tree {number % 12}", marks }
+      draft = Species { ..picked(stale.species, which), name: " tree {number % 12}", recorded }
       return put_species(edit guide, draft, opened: copy guide.find_species(draft.id))
     }
     :drop_species(which) => return remove_species(edit guide, picked(guide.species, which))
-    :mark(which, trait) => {
+    :record(which, trait) => {
       state = picked(stale.traits, trait).states[0].id
-      return set_mark(edit guide, picked(stale.species, which).id, state, marks.has(state))
+      return set_recorded(edit guide, picked(stale.species, which).id, state, recorded.has(state))
     }
     :toggle(which) => return toggle_season(edit guide, picked(stale.traits, which).id, season)
     :retitle(is_blank) => return set_title(edit guide, if is_blank { " " } else { name })
@@ -256,19 +256,19 @@ fn take_step(
     }
     :restate(which, added) => {
       var draft = picked(stale.traits, which)
-      draft.states.retain(state => marks.has(state.id))
+      draft.states.retain(state => recorded.has(state.id))
       if added { draft.states.extend(states(["new", " ", "form 1"])) }
       return put_trait(edit guide, draft, opened: copy guide.find_trait(draft.id))
     }
     :drop_trait(which) => return remove_trait(edit guide, picked(guide.traits, which))
     :ask(at, which) => {
-      question = Question { trait_id: picked(stale.traits, which).id, first: marks }
+      question = Question { trait_id: picked(stale.traits, which).id, first: recorded }
       outline = arrange.ask(guide, season, picked(routes, at), question)
     }
     :reword(at) => {
       question = outline.questions.get(picked(routes, at)) else return
       outline =
-        arrange.reword(guide, season, picked(routes, at), Question { ..question, first: marks })
+        arrange.reword(guide, season, picked(routes, at), Question { ..question, first: recorded })
     }
     :move(from, to) =>
       outline = arrange.move(guide, season, picked(routes, from), picked(routes, to))

@@ -39,21 +39,27 @@ pub const bark = Trait {
 }
 
 // The pine's leaves are unknown, and the sassafras's are variable.
-pub const pine = Species { id: 101, name: "Pine", abundance: :common, marks: [needles, rough] }
-pub const oak = Species { id: 102, name: "Oak", abundance: :abundant, marks: [broad, lobed, rough] }
+pub const pine = Species { id: 101, name: "Pine", abundance: :common, recorded: [needles, rough] }
+
+pub const oak = Species {
+  id: 102,
+  name: "Oak",
+  abundance: :abundant,
+  recorded: [broad, lobed, rough],
+}
 
 pub const beech = Species {
   id: 103,
   name: "Beech",
   abundance: :occasional,
-  marks: [broad, plain, smooth],
+  recorded: [broad, plain, smooth],
 }
 
 pub const sassafras = Species {
   id: 104,
   name: "Sassafras",
   abundance: :rare,
-  marks: [broad, lobed, plain, rough],
+  recorded: [broad, lobed, plain, rough],
 }
 
 pub const trees: List<Species> = [pine, oak, beech, sassafras]

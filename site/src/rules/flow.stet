@@ -46,10 +46,10 @@ pub fn remaining(all: [Species], trail: [Answer]) -> List<Species> {
 // This is the brief's rule: a species follows an answer that accepts any state that it's known to
 // show, and if none is known, it follows any answer that accepts a state at all.
 pub spec fn could_give(species: Species, given: Answer) -> Bool {
-  if every state in given.trait.states { not species.marks.has(state.id) } {
+  if every state in given.trait.states { not species.recorded.has(state.id) } {
     given.states.size > 0
   } else {
-    any state in given.states { species.marks.has(state) }
+    any state in given.states { species.recorded.has(state) }
   }
 }
 

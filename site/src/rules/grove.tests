@@ -25,9 +25,9 @@ pub fn of(
     title: "The grove",
     traits: [fruit, bark, twigs],
     species: [
-      Species { id: 1, name: "Oak", abundance: :abundant, marks: [acorn, furrowed, alternate] },
-      Species { id: 2, name: "Maple", abundance: :common, marks: maple },
-      Species { id: 3, name: "Elm", abundance: :rare, marks: elm },
+      Species { id: 1, name: "Oak", abundance: :abundant, recorded: [acorn, furrowed, alternate] },
+      Species { id: 2, name: "Maple", abundance: :common, recorded: maple },
+      Species { id: 3, name: "Elm", abundance: :rare, recorded: elm },
     ],
     outlines: Map.of_pairs([
       (Season.summer, outline_of([("", fruit, acorn), ("b", twigs, opposite)])),

@@ -102,7 +102,7 @@ pub fn Guide.holds_together(self) -> Bool {
     and names.are_clear(@traits.map(trait => trait.name))
     and @traits.all(trait => 2 <= trait.states.size <= max_states)
     and @traits.all(trait => names.are_clear(trait.states.map(state => state.label)))
-    and @species.all(species => species.marks.all(state => states.has(state)))
+    and @species.all(species => species.recorded.all(state => states.has(state)))
     and @outlines.all((_, outline) => @can_ask(outline))
 }
 

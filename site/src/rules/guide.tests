@@ -14,7 +14,7 @@ test "a guide that doesn't hold together isn't read" {
     Guide { ..sound, species: [Species { ..oak, id: needles }] },
     Guide { ..sound, species: [Species { ..oak, id: 0 }] },
     Guide { ..sound, species: [Species { ..oak, id: Int.max_value() }] },
-    Guide { ..sound, species: [Species { ..oak, marks: [999] }] },
+    Guide { ..sound, species: [Species { ..oak, recorded: [999] }] },
     Guide { ..sound, species: [], traits: [bark] },
     Guide { ..sound, species: [], traits: [Trait { ..foliage, states: [] }] },
     Guide {

@@ -41,7 +41,7 @@ pub fn park(plan: Plan) -> Guide {
     id: ids[50 + at],
     name: "Tree {at}",
     abundance: Abundance.all[rng.below(Abundance.all.size)],
-    marks: traits.flat_map(trait => draw_marks(edit rng, trait)),
+    recorded: traits.flat_map(trait => draw_record(edit rng, trait)),
   })
 
   var outlines = Map<Season, Outline>()
@@ -63,7 +63,7 @@ fn draw_trait(edit rng: Rng, number: Int, ids: [Int]) -> Trait {
 }
 
 // A trait is as likely to be variable as to have one state, and is sometimes unknown.
-fn draw_marks(edit rng: Rng, trait: Trait) -> List<Int> {
+fn draw_record(edit rng: Rng, trait: Trait) -> List<Int> {
   match rng.below(7) {
     0 => []
     1..=3 => rng.sample(trait.state_ids(), 1)
@@ -109,8 +109,8 @@ pub fn two_families(conifers: FamilySize, broadleaves: FamilySize) -> Guide {
     )
     guide.traits.extend(own)
     for number in 0..size {
-      marks = List.filled_by(5, at => own[at].states[(number >> at) & 1].id) + [foliage[family]]
-      guide.species.push(Species { id: guide.species.size + 1, name: "{name} {number}", marks })
+      recorded = List.filled_by(5, at => own[at].states[(number >> at) & 1].id) + [foliage[family]]
+      guide.species.push(Species { id: guide.species.size + 1, name: "{name} {number}", recorded })
     }
   }
 
@@ -121,7 +121,7 @@ pub fn two_families(conifers: FamilySize, broadleaves: FamilySize) -> Guide {
 pub fn mingled_families(conifers: FamilySize, broadleaves: FamilySize) -> Guide {
   var guide = two_families(conifers, broadleaves)
   foliage = guide.traits.remove(0).state_ids()
-  for edit species in guide.species { species.marks.retain(state => not foliage.has(state)) }
+  for edit species in guide.species { species.recorded.retain(state => not foliage.has(state)) }
 
   guide.outlines.clear()
   guide
@@ -140,12 +140,12 @@ pub fn key_of(guide: Guide, season: Season) -> List<Couplet> {
 // The states that a species' trees may show. The model uses none of the rules' own functions.
 pub fn possible(species: Species, trait: Trait) -> List<Int> {
   all = trait.states.map(state => state.id)
-  known = all.filter(state => species.marks.has(state))
+  known = all.filter(state => species.recorded.has(state))
   if known.is_empty() { all } else { known }
 }
 
 pub fn is_dependable(trait: Trait, season: Season, here: [Species]) -> Bool {
-  is_recorded = here.all(species => trait.states.any(state => species.marks.has(state.id)))
+  is_recorded = here.all(species => trait.states.any(state => species.recorded.has(state.id)))
   is_recorded and trait.seasons.has(season) and not trait.may_be_missing
 }
 

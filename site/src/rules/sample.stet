@@ -287,8 +287,8 @@ fn tree(
   note: Str,
   labels: Str,
 ) -> Species {
-  marks = labels.split(',').list().map(label => find(label.trim()).1)
-  Species { id, name, latin, abundance, sketch, note, marks }
+  recorded = labels.split(',').list().map(label => find(label.trim()).1)
+  Species { id, name, latin, abundance, sketch, note, recorded }
 }
 
 fn question_at(letters: Str, label: Str) -> (List<Side>, Question) {

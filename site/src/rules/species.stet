@@ -31,26 +31,29 @@ pub type Sketch =
 
 pub Sketch is Json
 
-// `marks` has the ids of the states that it's known to show. A trait with several of its states
-// marked is variable, and one with none is unknown.
-pub data Species is Json {
+// `recorded` has the ids of the states that it's known to show. A trait with several of its states
+// recorded is variable, and one with none is unknown.
+pub data Species {
   key id: Int,
   name: Text,
   latin: Text = "",
   abundance: Abundance = :common,
   sketch: Sketch = :oval,
   note: Text = "",
-  marks: List<Int> = [],
+  recorded: List<Int> = [],
 }
+
+// Saved guides have always had this name for it. It has nothing to do with a marked trait.
+pub Species is Json { recorded as "marks" }
 
 pub Species is fields.Fields
 
 pub fn Species.is_unknown(self, trait: Trait) -> Bool {
-  not trait.states.any(state => @marks.has(state.id))
+  not trait.states.any(state => @recorded.has(state.id))
 }
 
 pub fn Species.could_show(self, trait: Trait, state: Int) -> Bool {
-  @marks.has(state) or @is_unknown(trait)
+  @recorded.has(state) or @is_unknown(trait)
 }
 
 // Whether a visitor can count on finding the trait, whichever of these species their tree is.
@@ -62,7 +65,7 @@ pub fn is_dependable(trait: Trait, season: Season, here: [Species]) -> Bool {
     and not here.any(species => species.is_unknown(trait))
 }
 
-pub fn Species.set_mark(edit self, state: Int, is_marked: Bool) {
-  @marks.retain(other => other != state)
-  if is_marked { @marks.push(state) }
+pub fn Species.set_recorded(edit self, state: Int, is_recorded: Bool) {
+  @recorded.retain(other => other != state)
+  if is_recorded { @recorded.push(state) }
 }

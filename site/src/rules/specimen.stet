@@ -16,15 +16,15 @@ pub spec fn is_complete(tree: Specimen, traits: [Trait]) -> Bool {
 // The tree agrees with whatever has been recorded of the species.
 pub spec fn is_of(tree: Specimen, species: Species, traits: [Trait]) -> Bool {
   every trait in traits {
-    if any state in trait.states { species.marks.has(state.id) } {
-      tree.get(trait.id) is some(shown) and species.marks.has(shown)
+    if any state in trait.states { species.recorded.has(state.id) } {
+      tree.get(trait.id) is some(shown) and species.recorded.has(shown)
     }
   }
 }
 
 // The state is one that's recorded for the species, or else nothing is known of the trait.
 pub spec fn may_show(species: Species, trait: Trait, state: Int) -> Bool {
-  species.marks.has(state) or every it in trait.states { not species.marks.has(it.id) }
+  species.recorded.has(state) or every it in trait.states { not species.recorded.has(it.id) }
 }
 
 // Every answer on the trail is true of the tree.

@@ -64,7 +64,7 @@ test "two species that differ only in the last of eight states are still told ap
     seasons: [:summer],
   }
 
-  here = [Species { ..oak, marks: color.state_ids()[..7] }, Species { ..beech, marks: [58] }]
+  here = [Species { ..oak, recorded: color.state_ids()[..7] }, Species { ..beech, recorded: [58] }]
   [only] = suggestions([color], :summer, here, []) else panic("expected one")
   expect only.is_decisive and only.a.size == 1 and only.b.size == 1
 }
@@ -96,7 +96,7 @@ test "a dependable trait leads one that may be missing, but not if it only somet
   names_of = suggestions([marked, leaves, bark], :summer, trees, []).map(it => it.trait.name)
   expect names_of == ["Bark", "Foliage", "Leaves"]
 
-  either_bark = Species { ..oak, marks: oak.marks + [smooth] }
+  either_bark = Species { ..oak, recorded: oak.recorded + [smooth] }
   expect suggestions([bark, marked], :summer, [pine, either_bark], []).map(it => it.trait.name)
     == ["Foliage", "Bark"]
 }

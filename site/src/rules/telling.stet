@@ -61,7 +61,7 @@ pub spec fn can_tell_apart(
 // The trait is in season, unmarked, and recorded for every one of the species.
 pub spec fn can_depend_on(trait: Trait, season: Season, here: [Species]) -> Bool {
   trait.seasons.has(season) and not trait.may_be_missing and every species in here {
-    any state in trait.states { species.marks.has(state.id) }
+    any state in trait.states { species.recorded.has(state.id) }
   }
 }
 

@@ -18,7 +18,8 @@ pub const max_states = 8
 // in different traits.
 pub data State is Json { key id: Int, label: Text }
 
-// One that `may_be_missing` can be in season and still not be there, like fruit on a young tree.
+// A trait is *marked* if it `may_be_missing`: it can be in season and still not be there, like
+// fruit on a young tree.
 pub data Trait is Json {
   key id: Int,
   name: Text,

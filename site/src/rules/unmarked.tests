@@ -20,8 +20,8 @@ test "a species doesn't count if trying both leads could give another name too" 
 
 test "a tree can't show one state to a backup, and another to a later question" {
   var guide = grove.of(maple: [smooth, alternate], elm: [winged, scaly, alternate])
-  guide.species[0].marks = [acorn, smooth, scaly, opposite]
-  guide.species.push(Species { id: 4, name: "Pin oak", marks: [acorn, furrowed] })
+  guide.species[0].recorded = [acorn, smooth, scaly, opposite]
+  guide.species.push(Species { id: 4, name: "Pin oak", recorded: [acorn, furrowed] })
   guide.outlines[:summer] = outline_of([
     ("", fruit, acorn),
     ("a", bark, furrowed),

@@ -7,10 +7,10 @@ import ./species { Species }
 import ./traits { Trait, max_states }
 
 pub spec fn is_guide(guide: Guide) -> Bool {
-  is_guide_but_for_marks(guide) and has_known_marks(guide.species, guide.traits)
+  is_guide_but_for_records(guide) and records_real_states(guide.species, guide.traits)
 }
 
-pub spec fn is_guide_but_for_marks(guide: Guide) -> Bool {
+pub spec fn is_guide_but_for_records(guide: Guide) -> Bool {
   is_name(guide.title)
     and has_clear_names(guide.species, guide.traits)
     and has_own_ids(guide.species, guide.traits)
@@ -63,9 +63,9 @@ pub spec fn uses(trait: Trait, id: Int) -> Bool {
   trait.id == id or any state in trait.states { state.id == id }
 }
 
-pub spec fn has_known_marks(species: [Species], traits: [Trait]) -> Bool {
+pub spec fn records_real_states(species: [Species], traits: [Trait]) -> Bool {
   every it in species {
-    every mark in it.marks { is_state(mark, traits) }
+    every state in it.recorded { is_state(state, traits) }
   }
 }
 

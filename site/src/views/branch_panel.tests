@@ -58,8 +58,8 @@ test "a question that only sometimes helps is offered for lookalikes, but not us
     title: "Two trees",
     traits: [trait_of(10, "Leaves", ["lobed", "plain"])],
     species: [
-      Species { id: 1, name: "Oak", marks: [11] },
-      Species { id: 2, name: "Sassafras", marks: [11, 12] },
+      Species { id: 1, name: "Oak", recorded: [11] },
+      Species { id: 2, name: "Sassafras", recorded: [11, 12] },
     ],
   })
 

@@ -263,7 +263,7 @@ test "any two groups of a backup line that read alike get the same warning as le
 
   // The maple shares scaly bark with the oak, so each state of Bark has a group of its own.
   var guide = grove.of(elm: [grove.winged, grove.smooth, grove.alternate])
-  guide.species[0].marks.push(grove.scaly)
+  guide.species[0].recorded.push(grove.scaly)
   guide.traits[1].states[one].label = "gray or red"
   guide.traits[1].states[other].label = "Red"
   warning = "Both answers say “red”, so a visitor may not know which to take."

@@ -21,8 +21,8 @@
   box-shadow: inset 0 0 0 2px var(--primary);
 }
 
-.marks { display: grid; gap: 0.4rem; }
-.marks small { color: var(--muted-foreground); font-weight: 400; }
+.recorded { display: grid; gap: 0.4rem; }
+.recorded small { color: var(--muted-foreground); font-weight: 400; }
 .trait { display: grid; grid-template-columns: 7.5rem 1fr; align-items: baseline; gap: 0.5rem; }
 .trait b { font-weight: 500; overflow-wrap: anywhere; }
 .trait div { display: flex; flex-wrap: wrap; gap: 0.25rem; }

@@ -41,7 +41,7 @@ pub view SpeciesDialog(species: Species, on.close) {
       </div>
       <SketchPicker sketch={edit @draft.sketch}/>
       if not notebook.guide.traits.is_empty() {
-        <fieldset class="marks">
+        <fieldset class="recorded">
           <legend>
             "Traits " <small>"Pick several states if it varies, or none if you don't know."</small>
           </legend>
@@ -83,8 +83,8 @@ view StatePicker(trait: Trait, edit species: Species) {
         <button
           type="button"
           class="toggle"
-          aria-pressed={@species.marks.has(state.id)}
-          on.click={@species.set_mark(state.id, not @species.marks.has(state.id))}
+          aria-pressed={@species.recorded.has(state.id)}
+          on.click={@species.set_recorded(state.id, not @species.recorded.has(state.id))}
         >
           {state.label}
         </button>

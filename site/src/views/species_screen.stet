@@ -70,7 +70,7 @@ pub view SpeciesScreen() {
 fn field_of(trait: Trait) -> Text { "trait-{trait.id}" }
 
 view StatesMenu(species: Species, trait: Trait) {
-  live labels = trait.labels(species.marks)
+  live labels = trait.labels(species.recorded)
 
   <menus.Menu
     class="plain states"
@@ -85,8 +85,8 @@ view StatesMenu(species: Species, trait: Trait) {
     }
     for state in trait.states {
       <menus.CheckboxItem
-        checked={species.marks.has(state.id)}
-        on.click={editing.set_mark(species.id, state.id, not species.marks.has(state.id))}
+        checked={species.recorded.has(state.id)}
+        on.click={editing.set_recorded(species.id, state.id, not species.recorded.has(state.id))}
       >
         {state.label}
       </menus.CheckboxItem>

@@ -106,7 +106,7 @@ test "a path where nothing fits is dropped, and going back brings it back" {
     id: 4,
     name: "Pin oak",
     abundance: :rare,
-    marks: [acorn, alternate],
+    recorded: [acorn, alternate],
   })
 
   guide.outlines[:summer] = outline_of([("", fruit, acorn), ("b", bark, smooth)])
