@@ -196,7 +196,7 @@ The printed key:
   Its states and their leads are as "The backup line" says above (backup.stet, couplets.stet). Which
   trait it uses, and that there's a backup whenever one would help, are only tested.
 - **A missing trait never loses a tree.** Whichever marked traits a visitor can't see, the key and
-  its backups take them to their species, perhaps along with other names (fallback.stet). In Try it,
+  its backups take them to their species, perhaps along with other names (reading_backups.stet). In Try it,
   no true answer loses their species, and the result lists each name once (walk.stet). That each
   press moves on, what Back does, and which buttons are offered are only tested.
 - **A printed question has a warning just when its trait is unmarked, and blank for a species there.**
@@ -253,7 +253,7 @@ species, any marks, and an outline of up to 14 questions for each season (parks.
   tested with up to 64 species, on both sides of the limit on questions.
 - A species is counted as always named just when the printed key never lists it with another.
 - Each backup line, the names that a walk ends with and their order, and the third score are those
-  of a slow model, which tries every tree of a species for the score (missing.tests).
+  of a slow model, which tries every tree of a species for the score (backup_model.tests).
 - Marking changes no branch's species or status, neither of the first two scores, and nothing about
   the suggestions but that dependable ones move ahead.
 - Ticks change nothing in a key but its backups, which are the slow model's for the traits that all

@@ -7,7 +7,7 @@ import ./rules/parks { Plan }
 import ./rules/sample
 import ./rules/traits { Season }
 import ./rules/words
-import ./steps { open_guide, open_page, printed, rebuild, select, show, toggle_missing }
+import ./steps { open_guide, open_page, printed, rebuild, select, show, toggle_marked }
 
 with test_tabs
 
@@ -53,7 +53,7 @@ test "asking about needles first is warned of, but not on paper, until Needles i
   expect is_off_the_paper(tab)
   expect in_panel(tab, "start-a").is_empty() and on_print(tab) == [said]
   expect tab.is_enabled("Print the summer key") and is_off_the_paper(tab)
-  toggle_missing(tab, "Needles")
+  toggle_marked(tab, "Needles")
   expect on_print(tab).is_empty() and in_panel(tab, "start").is_empty()
 }
 
@@ -66,7 +66,7 @@ test "Print warns of the lowest number and lists the others, and each panel has 
   expect in_panel(tab, "start-b") == [warning(3, "Twigs", 1), "Red oak"]
   expect in_panel(tab, "start-b-a") == [warning(4, "Leaves", 1), "Red oak"]
   expect in_panel(tab, "start-b-b") == [warning(6, "Leaves", 1), "Red oak"]
-  toggle_missing(tab, "Twigs")
+  toggle_marked(tab, "Twigs")
   expect on_print(tab) == ["{warning(4, "Leaves", 1)} Check 6 too."]
 }
 

@@ -62,7 +62,7 @@ pub fn open_file(tab: BrowserTab, body: [u8]) {
 }
 
 // Ticks a trait's "May be missing", or unticks it, and stays on Traits.
-pub fn toggle_missing(tab: BrowserTab, trait: Str) {
+pub fn toggle_marked(tab: BrowserTab, trait: Str) {
   open_trait(tab, trait)
   tab.click(role(:checkbox, "May be missing"))
   tab.click("Save")

@@ -2,10 +2,10 @@
 import ./flow { Answer, Question, Side }
 import ./guide { Guide }
 import ./outline { Outline, Route, is_within, max_questions, place_after_swap }
+import ./proofs/valid
 import ./species { Species }
 import ./suggest
 import ./traits { Season, Trait }
-import ./valid
 
 pub type Refusal = no_such_branch | inside_itself | too_many_questions
 

@@ -1,11 +1,12 @@
-// What a visitor can look at instead, when a question's trait isn't there to see.
+// What a visitor can look at instead, when a marked trait is missing. proofs/reading_backups.stet
+// has the claims about following these, and backup_model.tests is their slow model.
 import ./flow { Side }
+import ./proofs/telling { can_depend_on, is_left }
+import ./proofs/written
 import ./species { Species, is_dependable }
 import ./survey { Branch }
-import ./telling { can_depend_on, is_left }
 import ./traits { Season, Trait }
 import ./words
-import ./written
 
 // Where a visitor goes from a question: along one of its leads, or along each in turn.
 pub type Way = a | b | both

@@ -1,7 +1,7 @@
+import ./backup_model
 import ./fixtures { outline_of }
 import ./grove { acorn, alternate, bark, fruit, furrowed, opposite, scaly, smooth, twigs, winged }
 import ./guide { Guide }
-import ./missing
 import ./parks { Plan }
 import ./traits { State }
 
@@ -83,6 +83,7 @@ test "a tree that hardly ever gets to a question still decides between two trait
 test "every line is the one that the slow model gives" (plan: Plan, season: Season) {
   guide = parks.park(plan)
   for couplet in parks.key_of(guide, season) {
-    expect couplet.backup_line() == missing.line_at(guide, season, couplet.route, couplet.number)
+    expect couplet.backup_line()
+      == backup_model.line_at(guide, season, couplet.route, couplet.number)
   }
 }

@@ -2,9 +2,9 @@
 import ./backup { Backup, Way }
 import ./flow { Side }
 import ./outline { Route }
+import ./proofs/telling
 import ./species { Species }
 import ./survey { Branch }
-import ./telling
 import ./traits { Season, Trait }
 import ./words
 

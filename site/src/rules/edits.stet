@@ -3,9 +3,9 @@ import unicode
 import ./arrange
 import ./guide { Guide, max_id }
 import ./names
+import ./proofs/valid
 import ./species { Species }
 import ./traits { Season, State, Trait, max_states }
-import ./valid
 
 // The id of a species, a trait or a state that hasn't been saved. It's given a real one then.
 pub const unsaved = 0

@@ -1,8 +1,8 @@
 import json
 import random { Rng }
+import ./fixtures { bark, foliage, leaves, lobed, needles, oak, outline_of, plain, smooth, wood }
 import ./flow { Question }
 import ./guide as reader
-import ./fixtures { bark, foliage, leaves, lobed, needles, oak, outline_of, plain, smooth, wood }
 import ./parks { FamilySize, Plan }
 import ./survey
 import ./traits { State }

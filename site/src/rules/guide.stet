@@ -2,9 +2,9 @@
 import json { Json }
 import ./names
 import ./outline { Outline, max_questions }
+import ./proofs/valid
 import ./species { Species }
 import ./traits { Season, Trait, max_states }
-import ./valid
 
 pub data Guide is Json {
   title: Text,

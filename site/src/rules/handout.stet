@@ -1,12 +1,12 @@
 // One season's printed key, as a handout that serves other seasons too.
 import ./couplets { Couplet }
-import ./fallback
 import ./guide { Guide }
+import ./proofs/reading_backups
+import ./proofs/specimen { Specimen }
+import ./proofs/valid
 import ./species { Species }
-import ./specimen { Specimen }
 import ./survey { Branch }
 import ./traits { Season, Trait }
-import ./valid
 import ./words
 
 // Returns the first of the key's questions that can't be answered in the season.
@@ -91,16 +91,16 @@ pub proof fn keeps_every_tree(
   served: [Season],
   species: Species,
   tree: Specimen,
-  absent: [Int],
+  missing: [Int],
 ) {
   require valid.is_guide(guide) and guide.species.has(species)
   require specimen.is_complete(tree, guide.traits) and specimen.is_of(tree, species, guide.traits)
   claim if survey.branches(guide, chosen) returns found
       and numbered(found, guide.traits, chosen, served) returns key {
-    key.size == 0 or fallback.gets_name(key, 1, species, tree, absent)
+    key.size == 0 or reading_backups.gets_name(key, 1, species, tree, missing)
   }
 
   if lasting(guide.traits, served) returns offered {
-    fallback.keeps_every_tree(guide, chosen, offered, species, tree, absent)
+    reading_backups.keeps_every_tree(guide, chosen, offered, species, tree, missing)
   }
 }

@@ -1,6 +1,6 @@
+import ./backup_model
 import ./grove
 import ./guide { Guide }
-import ./missing
 import ./parks { Plan, key_of }
 import ./sample
 
@@ -56,7 +56,8 @@ test "ticks change only the backups, which are the slow model's without the trai
     }
 
     for couplet in key {
-      expect couplet.backup_line() == missing.line_at(bare, chosen, couplet.route, couplet.number)
+      expect couplet.backup_line()
+        == backup_model.line_at(bare, chosen, couplet.route, couplet.number)
     }
   }
 }

@@ -1,7 +1,7 @@
 // The questions of one season's key, as the naturalist has nested them.
 import json { Json }
 import ./flow { Question, Side }
-import ./valid
+import ./proofs/valid
 
 // The answers that lead from the start to a branch.
 pub type Route = List<Side>

@@ -1,7 +1,7 @@
 // The trees of the park, and what's been recorded of each.
 import fields
 import json { Json }
-import ./telling
+import ./proofs/telling
 import ./traits { Season, Trait }
 
 // A visitor is taken to meet a tree of each grade three times as often as one of the grade below.

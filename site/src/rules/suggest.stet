@@ -1,13 +1,13 @@
 // Finds the questions that are worth asking next at a branch.
 import ./flow { Answer, Question, Side }
-import ./species { Species, is_dependable }
-import ./specimen
-import ./telling {
+import ./proofs/specimen
+import ./proofs/telling {
   are_possible, are_possible_for, can_depend_on, can_tell_apart, could_help, follows, is_left,
   is_taken, never_match, rules_out, tells_apart,
 }
+import ./proofs/written
+import ./species { Species, is_dependable }
 import ./traits { Season, Trait }
-import ./written
 
 part proofs/masks
 

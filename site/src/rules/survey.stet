@@ -2,13 +2,13 @@
 import ./flow { Answer, Side }
 import ./guide { Guide }
 import ./outline { Outline, Route, is_within }
+import ./proofs/specimen { Specimen }
+import ./proofs/telling
+import ./proofs/valid
+import ./proofs/written
 import ./species { Species }
-import ./specimen { Specimen }
 import ./suggest { Suggestion }
-import ./telling
 import ./traits { Season, Trait }
-import ./valid
-import ./written
 
 pub type Status =
   | asks           // It has a question that a visitor can answer.

@@ -1,8 +1,8 @@
 import ./arrange
+import ./backup_model
 import ./fixtures { names, outline_of }
 import ./grove { acorn, alternate, bark, fruit, furrowed, opposite, scaly, smooth, twigs, winged }
 import ./guide { Guide }
-import ./missing
 import ./parks { Plan }
 import ./traits { Season }
 
@@ -50,5 +50,5 @@ test "a species counts just when the slow model names each of its trees alone" (
   var guide = parks.park(plan)
   if is_rebuilt { guide.outlines[season] = arrange.rebuild(guide, season) }
   expect unnamed(parks.key_of(guide, season), guide.species)
-    == guide.species.filter(it => not missing.is_named_without_marked(guide, season, it))
+    == guide.species.filter(it => not backup_model.is_named_without_marked(guide, season, it))
 }

@@ -1,10 +1,10 @@
 // A visitor's progress through the numbered key, which forks wherever they try both leads.
 import ./backup { Way }
 import ./couplets { Couplet }
-import ./fallback
 import ./outline { Route }
+import ./proofs/reading_backups
+import ./proofs/specimen { Specimen }
 import ./species { Species }
-import ./specimen { Specimen }
 
 // `go` is an answer, either to a question or to its backup.
 pub type Step = go(Way) | nothing_to_see | none_of_these
@@ -19,7 +19,7 @@ pub fn start(key: [Couplet], all: [Species]) -> Walk {
   claim every visitor: Visitor {
     if all.has(visitor.species)
         and (key.size == 0
-          or fallback.gets_name(key, 1, visitor.species, visitor.tree, visitor.absent)) {
+          or reading_backups.gets_name(key, 1, visitor.species, visitor.tree, visitor.missing)) {
       will_name(result, key, visitor)
     }
   }
@@ -90,14 +90,14 @@ pub fn after(steps: [Step], key: [Couplet], all: [Species]) -> Walk {
   walk
 }
 
-// Someone with a tree of this species, which lacks the traits whose ids are in `absent`.
-pub spec data Visitor { species: Species, tree: Specimen, absent: List<Int> }
+// Someone with a tree of this species, which lacks the traits whose ids are in `missing`.
+pub spec data Visitor { species: Species, tree: Specimen, missing: List<Int> }
 
 // Some path has ended with their species, or will if they go on as the paper says.
 pub spec fn will_name(walk: Walk, key: [Couplet], visitor: Visitor) -> Bool {
   any path in walk.paths {
     if path.goes_to is some(number) {
-      fallback.gets_name(key, number, visitor.species, visitor.tree, visitor.absent)
+      reading_backups.gets_name(key, number, visitor.species, visitor.tree, visitor.missing)
     } else {
       path.species.has(visitor.species)
     }
@@ -108,10 +108,10 @@ pub spec fn will_name(walk: Walk, key: [Couplet], visitor: Visitor) -> Bool {
 // nowhere. They can always say that there's nothing to see.
 pub spec fn is_truthful(step: Step, couplet: Couplet, visitor: Visitor) -> Bool {
   match step {
-    :go(way) => fallback.sends(couplet, way, visitor.tree, visitor.absent)
+    :go(way) => reading_backups.sends(couplet, way, visitor.tree, visitor.missing)
     :nothing_to_see => true
     :none_of_these => every way: Way {
-      not fallback.sends(couplet, way, visitor.tree, visitor.absent)
+      not reading_backups.sends(couplet, way, visitor.tree, visitor.missing)
     }
   }
 }

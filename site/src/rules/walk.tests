@@ -1,6 +1,6 @@
+import ./backup_model
 import ./fixtures { names }
 import ./grove
-import ./missing
 import ./parks { Plan, TraitBits, Tree }
 import ./traits { Season, Trait }
 
@@ -17,8 +17,8 @@ fn fits(tree: Tree, trait: Trait, labels: [Text]) -> Bool {
 }
 
 // What a visitor presses, going by the words alone.
-fn press(walk: Walk, couplet: Couplet, tree: Tree, unseen: [Int]) -> Step {
-  if unseen.has(couplet.trait.id) and not walk.is_at_backup { return :nothing_to_see }
+fn press(walk: Walk, couplet: Couplet, tree: Tree, missing: [Int]) -> Step {
+  if missing.has(couplet.trait.id) and not walk.is_at_backup { return :nothing_to_see }
   fitting = if walk.is_at_backup and couplet.backup is some(instead) {
     instead.groups.filter(it => fits(tree, instead.trait, it.labels)).map(it => it.way)
   } else {
@@ -33,20 +33,20 @@ fn press(walk: Walk, couplet: Couplet, tree: Tree, unseen: [Int]) -> Step {
 test "a visitor ends with the slow model's names, and their own, whichever marked traits they can't see" (
   plan: Plan,
   season: Season,
-  absent: TraitBits,
+  missing_bits: TraitBits,
 ) {
   guide = parks.park(plan)
   key = parks.key_of(guide, season)
-  unseen = parks.park(Plan { ..plan, marked: plan.marked & absent }).traits
+  missing = parks.park(Plan { ..plan, marked: plan.marked & missing_bits }).traits
     .filter(it => it.may_be_missing)
     .map(it => it.id)
   for tree in parks.trees(guide, plan.seed) {
     var walk = start(key, guide.species)
     while walk.number() is some(number) {
-      walk.take_step(key, press(walk, key[number - 1], tree, unseen))
+      walk.take_step(key, press(walk, key[number - 1], tree, missing))
       expect walk.species().has(tree.species)
     }
 
-    expect walk.species() == missing.names_from(guide, season, [], tree, unseen)
+    expect walk.species() == backup_model.names_from(guide, season, [], tree, missing)
   }
 }

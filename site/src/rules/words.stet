@@ -1,8 +1,8 @@
 // Lists, as they're said in a sentence.
 import unicode
 import ./flow { Answer }
+import ./proofs/specimen
 import ./species { Species }
-import ./specimen
 
 // Returns "a", "a or b" or "a, b or c", with `last` in the place of "or".
 pub fn listed(items: [Text], last: Str) -> Text {

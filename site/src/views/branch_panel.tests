@@ -3,9 +3,7 @@ import ../rules/fixtures { trait_of }
 import ../rules/grove
 import ../rules/guide { Guide }
 import ../rules/species { Species }
-import ../steps {
-  open_guide, open_page, printed, rows, select, show, toggle_missing, toggle_season,
-}
+import ../steps { open_guide, open_page, printed, rows, select, show, toggle_marked, toggle_season }
 
 with test_tabs
 
@@ -125,7 +123,7 @@ test "dependable traits are suggested first, until the other is unmarked" {
   tab = open_guide(grove.of())
   tab.click("Clear from here")
   expect tab.texts(css(".suggestion h4")) == ["Bark?", "Twigs?", "Fruit?"]
-  toggle_missing(tab, "Fruit")
+  toggle_marked(tab, "Fruit")
   show(tab, "Write the key")
   expect tab.texts(css(".suggestion h4")) == ["Fruit?", "Bark?", "Twigs?"]
   tab.click("Undo")

@@ -7,7 +7,7 @@ import ../rules/parks { Plan, Tree }
 import ../rules/sample
 import ../rules/traits { Season, Trait }
 import ../steps {
-  open_file, open_guide, open_page, printed, rebuild, select, show, toggle_missing, toggle_season,
+  open_file, open_guide, open_page, printed, rebuild, select, show, toggle_marked, toggle_season,
 }
 
 with test_tabs
@@ -244,7 +244,7 @@ test "a backup line is in its branch's panel, and with its question on paper, wh
     == ["1a Fruit acorn Oak", "1b Fruit winged go to 2", line]
   expect tab.count(css(".backup")) == 1 and tab.count(css(".alike")) == 0
   expect tab.has_text(css(".handout header"), "Drop a path where nothing fits")
-  toggle_missing(tab, "Fruit")
+  toggle_marked(tab, "Fruit")
   show(tab, "Print")
   expect tab.count(css(".backup")) == 0 and not tab.has_text(css(".handout"), "Try both")
 }

@@ -1,7 +1,7 @@
 import test_tabs { css }
 import ../rules/grove
 import ../steps {
-  messages, open_guide, open_page, rebuild, rows, show, toggle_missing, toggle_season,
+  messages, open_guide, open_page, rebuild, rows, show, toggle_marked, toggle_season,
 }
 
 with test_tabs
@@ -74,7 +74,7 @@ test "the rebuilt sample names 11 of 18 without the marked traits, and lists the
 test "the third score is there only while a trait in season is marked" {
   tab = open_guide(grove.of())
   expect tab.texts(css("dd")) == ["3 of 3", "1.3", "1 of 3 Which aren't?"]
-  toggle_missing(tab, "Fruit")
+  toggle_marked(tab, "Fruit")
   show(tab, "Write the key")
   expect tab.texts(css("dd")) == ["3 of 3", "1.3"]
   tab.click("Undo")

@@ -5,7 +5,7 @@ import ../rules/parks
 import ../rules/sample
 import ../steps {
   messages, open_file, open_guide, open_page, open_trait, printed, rebuild, rows, select, show,
-  toggle_missing,
+  toggle_marked,
 }
 
 with test_tabs
@@ -241,11 +241,11 @@ test "a mark is saved and undone like any change, and survives a reload and a fi
   in_sample: List<Text> = ["Fruit", "Scratched twig", "Flowers"]
   tab = open_page()
   expect marked(tab) == in_sample
-  toggle_missing(tab, "Fruit")
+  toggle_marked(tab, "Fruit")
   expect marked(tab) == in_sample[1..]
   tab.click("Undo")
   expect marked(tab) == in_sample
-  toggle_missing(tab, "Bark")
+  toggle_marked(tab, "Bark")
   tab.reload()
   expect marked(tab) == ["Bark"] + in_sample
   tab.click("Guide")

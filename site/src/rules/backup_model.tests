@@ -1,5 +1,5 @@
-// A slow model of the key for a visitor who can't see some traits. It works from the outline and
-// the records, counts in whole numbers, and uses none of the rules' own functions.
+// A slow model of the backups, and of where they take a visitor. It works from the outline and the
+// records, counts in whole numbers, and uses none of the rules' own functions.
 import ./flow { Side }
 import ./guide { Guide }
 import ./parks { Tree, possible }
@@ -93,17 +93,17 @@ pub fn line_at(guide: Guide, season: Season, route: [Side], number: Int) -> Text
 }
 
 // The species that a visitor ends with from a branch, in the order reached, if they can't see the
-// traits whose ids are in `unseen`.
+// traits whose ids are in `missing`.
 pub fn names_from(
   guide: Guide,
   season: Season,
   route: [Side],
   tree: Tree,
-  unseen: [Int],
+  missing: [Int],
 ) -> List<Species> {
   trait = trait_at(guide, season, route) else return species_at(guide, season, route)
   var sides = List<Side>()
-  if not unseen.has(trait.id) {
+  if not missing.has(trait.id) {
     // A lead fits if it lists the state, and it lists those that its species could show.
     for side in Side.all {
       under = route + [side]
@@ -119,7 +119,7 @@ pub fn names_from(
   }
 
   var names = List<Species>()
-  for species in sides.flat_map(side => names_from(guide, season, route + [side], tree, unseen)) {
+  for species in sides.flat_map(side => names_from(guide, season, route + [side], tree, missing)) {
     if not names.has(species) { names.push(species) }
   }
 
@@ -129,11 +129,11 @@ pub fn names_from(
 // Whether every tree that agrees with the species' record ends with its name alone, for a visitor
 // who can see no marked trait. This tries each of those trees.
 pub fn is_named_without_marked(guide: Guide, season: Season, species: Species) -> Bool {
-  unseen = guide.traits.filter(it => it.may_be_missing).map(it => it.id)
+  missing = guide.traits.filter(it => it.may_be_missing).map(it => it.id)
   var looks: List<List<Int>> = [[]]
   for trait in guide.traits.filter(it => it.seasons.has(season) and not it.may_be_missing) {
     looks = looks.flat_map(shown => possible(species, trait).map(state => shown + [state]))
   }
 
-  looks.all(shown => names_from(guide, season, [], Tree { species, shown }, unseen) == [species])
+  looks.all(shown => names_from(guide, season, [], Tree { species, shown }, missing) == [species])
 }

@@ -1,10 +1,10 @@
 // What a guide has to be like to be read back, for claims about the reader and the edits.
 import unicode
-import ./flow { Side }
-import ./guide { Guide, max_id }
-import ./outline { Outline, max_questions }
-import ./species { Species }
-import ./traits { Trait, max_states }
+import ../flow { Side }
+import ../guide { Guide, max_id }
+import ../outline { Outline, max_questions }
+import ../species { Species }
+import ../traits { Trait, max_states }
 
 pub spec fn is_guide(guide: Guide) -> Bool {
   is_guide_but_for_records(guide) and records_real_states(guide.species, guide.traits)

@@ -1,11 +1,11 @@
 // A visitor who has only the printed key, for claims about where it takes them.
-import ./couplets { Couplet, Lead }
-import ./flow { Side }
-import ./guide { Guide }
-import ./species { Species }
+import ../couplets { Couplet, Lead }
+import ../flow { Side }
+import ../guide { Guide }
+import ../species { Species }
+import ../survey { Branch }
+import ../traits { Season, Trait }
 import ./specimen { Specimen }
-import ./survey { Branch }
-import ./traits { Season, Trait }
 import ./valid
 import ./written
 

@@ -1,9 +1,9 @@
 // What the naturalist's questions mean, for claims that the key keeps to them. None of this is
 // shared with the code that it checks.
-import ./flow { Answer, Question, Side }
-import ./guide { Guide }
+import ../flow { Answer, Question, Side }
+import ../guide { Guide }
+import ../traits { Season, Trait }
 import ./specimen { Specimen }
-import ./traits { Season, Trait }
 
 pub spec fn question_at(guide: Guide, season: Season, route: [Side]) -> Question? {
   outline = try guide.outlines.get(season)

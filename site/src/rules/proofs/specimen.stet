@@ -1,7 +1,7 @@
 // A real tree beside the trail, for claims about what happens to a visitor who's looking at it.
-import ./flow { Answer }
-import ./species { Species }
-import ./traits { Trait }
+import ../flow { Answer }
+import ../species { Species }
+import ../traits { Trait }
 
 // The id of the state that the tree shows, for each trait's id.
 pub type Specimen = Map<Int, Int>

@@ -1,8 +1,8 @@
 // What it takes to tell a branch's species apart, for claims about suggestions and lookalikes.
-import ./flow { Answer, Side }
-import ./species { Species }
+import ../flow { Answer, Side }
+import ../species { Species }
+import ../traits { Season, Trait, max_states }
 import ./specimen
-import ./traits { Season, Trait, max_states }
 import ./written
 
 // A tree of this species could show the state, and still have given the answers on the trail.
