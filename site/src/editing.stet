@@ -1,7 +1,8 @@
 // Saving changes to the species and the traits.
 import widgets/toasts
 import ./notebook
-import ./rules/edits { Erased, Problem }
+import ./rules/edits { Problem }
+import ./rules/erasures { Erasure }
 import ./rules/outline { max_questions }
 import ./rules/species { Species }
 import ./rules/traits { Season, Trait, max_states }
@@ -34,11 +35,11 @@ pub fn remove_species(species: Species) -> Text? {
 
 // Returns what's wrong with the trait, or none if it was saved.
 pub fn save_trait(trait: Trait, opened: Trait) -> Text? {
-  var erased = List<Erased>()
+  var erased = List<Erasure>()
   notebook.change(guide => {
     before = copy guide
     edits.put_trait(edit guide, trait, opened: copy opened)
-    erased = edits.erased(before, guide)
+    erased = erasures.between(before, guide)
   }) catch problem {
     return explain(problem)
   }

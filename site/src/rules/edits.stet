@@ -3,6 +3,7 @@ import unicode
 import ./arrange
 import ./guide { Guide, max_id }
 import ./names
+import ./proofs/meanings
 import ./proofs/valid
 import ./species { Species }
 import ./traits { Season, State, Trait, max_states }
@@ -26,10 +27,7 @@ pub fn put_species(edit guide: Guide, take species: Species, opened: Species? = 
   claim if fails { identical(guide, old guide) }
   claim if valid.is_guide(old guide) { loses_only(opened, old guide.species, guide.species) }
 
-  if guide.species.any(it => it.id == species.id and it != opened) {
-    fail Problem.changed_elsewhere
-  }
-
+  check_unchanged(guide.species, it => it.id == species.id, opened)
   species.name =
     checked_name(species.name, guide.species.filter(it => it.id != species.id).map(it => it.name))
   (species.latin, species.note) = (unicode.trim(species.latin), unicode.trim(species.note))
@@ -47,8 +45,13 @@ pub fn remove_species(edit guide: Guide, opened: Species) {
   claim if fails { identical(guide, old guide) }
   claim loses_only(some(opened), old guide.species, guide.species)
 
-  if guide.species.any(it => it.id == opened.id and it != opened) { fail Problem.changed_elsewhere }
+  check_unchanged(guide.species, it => it.id == opened.id, opened)
   guide.species.retain(species => species.id != opened.id)
+}
+
+// Fails if the record that a form is for has changed since it was opened, as another tab may do.
+fn check_unchanged<T: Equal>(records: [T], is_the_one: fn(T) -> Bool, opened: read T?) {
+  if records.any(it => is_the_one(it) and it != opened) { fail Problem.changed_elsewhere }
 }
 
 // Nothing is replaced or removed but the record that she saw, just as she saw it.
@@ -84,9 +87,11 @@ pub fn put_trait(edit guide: Guide, take trait: Trait, opened: Trait? = none) {
   claim if valid.is_guide(old guide) { valid.is_guide(guide) }
   claim if fails { identical(guide, old guide) }
   claim if valid.is_guide(old guide) { loses_only(opened, old guide.traits, guide.traits) }
-  claim if succeeds and valid.is_guide(old guide) { labels_keep_their_meaning(old guide, guide) }
+  claim if succeeds and valid.is_guide(old guide) {
+    meanings.labels_keep_their_meaning(old guide, guide)
+  }
 
-  if guide.traits.any(it => it.id == trait.id and it != opened) { fail Problem.changed_elsewhere }
+  check_unchanged(guide.traits, it => it.id == trait.id, opened)
   trait.name =
     checked_name(trait.name, guide.traits.filter(it => it.id != trait.id).map(it => it.name))
   trait.hint = unicode.trim(trait.hint)
@@ -109,7 +114,9 @@ pub fn put_trait(edit guide: Guide, take trait: Trait, opened: Trait? = none) {
   prove if valid.is_guide(old guide) { valid.has_own_ids(guide.species, guide.traits) }
   spec replaced = guide
   forget_missing_states(edit guide)
-  proof if valid.is_guide(old guide) { keeps_meaning_by_ids(old guide, saved, replaced, guide) }
+  proof if valid.is_guide(old guide) {
+    meanings.keeps_meaning_by_ids(old guide, saved, replaced, guide)
+  }
 }
 
 // Works out which of a form's states the trait already has, and gives ids to the others.
@@ -120,7 +127,7 @@ fn identify(edit trait: Trait, guide: Guide) {
   claim trait.id == old trait.id or every other in guide.traits { other.id != trait.id }
   claim if valid.is_guide(guide) { has_room_for(trait, guide) }
   claim every was in guide.traits {
-    if valid.is_guide(guide) and was.id == trait.id { keeps_ids(was, trait) }
+    if valid.is_guide(guide) and was.id == trait.id { meanings.keeps_ids(was, trait) }
   }
 
   earlier = guide.find_trait(trait.id) else return give_ids(edit trait, guide)
@@ -135,7 +142,7 @@ fn identify(edit trait: Trait, guide: Guide) {
     }
   }
 
-  prove if valid.is_guide(guide) { keeps_ids(earlier, trait) }
+  prove if valid.is_guide(guide) { meanings.keeps_ids(earlier, trait) }
   prove every was in guide.traits {
     if valid.is_guide(guide) and was.id == trait.id { was == earlier }
   }
@@ -168,92 +175,6 @@ fn matched_by_label(rows: [State], earlier: Trait) -> List<State> {
   })
 }
 
-// A label that a trait has both before and after has the same species, and belongs to the same
-// answer of every question in every season.
-spec fn labels_keep_their_meaning(before: Guide, after: Guide) -> Bool {
-  every was in before.traits {
-    every now in after.traits {
-      was.id != now.id or every one in was.states {
-        every other in now.states {
-          if unicode.name_key(one.label) == unicode.name_key(other.label) {
-            has_same_species(one.id, before, other.id, after)
-              and has_same_sides(one.id, before, other.id, after)
-          }
-        }
-      }
-    }
-  }
-}
-
-// The species and the questions refer to states by id, so it's enough that a label keeps its id.
-proof fn keeps_meaning_by_ids(before: Guide, saved: Trait, replaced: Guide, after: Guide) {
-  require valid.is_guide(before)
-  require every was in before.traits { was.id != saved.id or keeps_ids(was, saved) }
-  require identical(replaced, Guide { ..before, traits: after.traits })
-  require every now in after.traits { now == saved or before.traits.has(now) }
-  require keeps_known_states(replaced, after)
-  claim labels_keep_their_meaning(before, after)
-
-  prove every was in before.traits {
-    every now in before.traits { was.id != now.id or was == now }
-  }
-
-  prove every now in after.traits {
-    every state in now.states {
-      has_same_species(state.id, before, state.id, after)
-        and has_same_sides(state.id, before, state.id, after)
-    }
-  } by {
-    prove valid.is_state(state.id, after.traits)
-  }
-}
-
-spec fn keeps_known_states(before: Guide, after: Guide) -> Bool {
-  every id: Int {
-    if valid.is_state(id, after.traits) {
-      has_same_species(id, before, id, after) and has_same_sides(id, before, id, after)
-    }
-  }
-}
-
-spec fn keeps_ids(was: Trait, now: Trait) -> Bool {
-  every one in was.states {
-    every other in now.states {
-      if unicode.name_key(one.label) == unicode.name_key(other.label) { one.id == other.id }
-    }
-  }
-}
-
-spec fn has_same_species(one: Int, before: Guide, other: Int, after: Guide) -> Bool {
-  before.species.size == after.species.size and every at, species in before.species {
-    after.species[at].id == species.id
-      and after.species[at].recorded.has(other) == species.recorded.has(one)
-  }
-}
-
-spec fn has_same_sides(one: Int, before: Guide, other: Int, after: Guide) -> Bool {
-  every season, outline in before.outlines {
-    after.outlines.get(season) is some(later) and every route, question in outline.questions {
-      later.questions.get(route) is some(kept) and kept.first.has(other) == question.first.has(one)
-    }
-  }
-}
-
-// A state that has been removed, and how many species had it.
-pub data Erased { label: Text, species_count: Int }
-
-// Returns the states that some species had before a change, and that the guide no longer has.
-pub fn erased(before: Guide, after: Guide) -> List<Erased> {
-  left = after.state_ids()
-  before.traits
-    .flat_map(trait => trait.states.filter(state => not left.has(state.id)))
-    .map(state => Erased {
-      label: state.label,
-      species_count: before.species.count(species => species.recorded.has(state.id)),
-    })
-    .filter(it => it.species_count > 0)
-}
-
 // Removes a trait, and takes the questions about it out of every outline. It's refused if an
 // outline has no room for the questions that were under them.
 pub fn remove_trait(edit guide: Guide, opened: Trait) {
@@ -261,7 +182,7 @@ pub fn remove_trait(edit guide: Guide, opened: Trait) {
   claim if fails { identical(guide, old guide) }
   claim loses_only(some(opened), old guide.traits, guide.traits)
 
-  if guide.traits.any(it => it.id == opened.id and it != opened) { fail Problem.changed_elsewhere }
+  check_unchanged(guide.traits, it => it.id == opened.id, opened)
   var changed = copy guide
   drop_trait(edit changed, opened.id)
   guide = changed
@@ -319,10 +240,7 @@ fn checked_name(typed: Str, taken: [Text]) -> Text {
 
   name = unicode.trim(typed)
   if names.is_blank(name) { fail Problem.no_name }
-  if taken.any(other => unicode.name_key(other) == unicode.name_key(name)) {
-    fail Problem.name_taken
-  }
-
+  if taken.any(other => names.are_same(other, name)) { fail Problem.name_taken }
   name
 }
 
@@ -423,7 +341,7 @@ fn forget_missing_states(edit guide: Guide) {
     if every state in it.recorded { valid.is_state(state, guide.traits) } { guide.species.has(it) }
   }
 
-  claim keeps_known_states(old guide, guide)
+  claim meanings.keeps_known_states(old guide, guide)
 
   states = guide.state_ids()
   for edit species in guide.species { species.recorded.retain(state => states.has(state)) }
@@ -431,7 +349,7 @@ fn forget_missing_states(edit guide: Guide) {
   prove valid.records_real_states(guide.species, guide.traits)
   for season in Season.all {
     invariant if valid.is_guide_but_for_records(old guide) { valid.is_guide(guide) }
-    invariant every id in states { has_same_sides(id, old guide, id, guide) }
+    invariant every id in states { meanings.has_same_sides(id, old guide, id, guide) }
 
     if edit guide.outlines.get(season) is some(outline) { outline.keep_states(states) }
   }

@@ -1,5 +1,6 @@
 import json
 import random { Rng }
+import ./erasures { Erasure }
 import ./fixtures { bark, foliage, leaves, lobed, needles, oak, outline_of, plain, smooth, wood }
 import ./flow { Question }
 import ./guide as reader
@@ -180,15 +181,15 @@ test "however a form's states are retyped, each has the species and the sides th
     expect uses_of(saved[at].id, after) == uses_of(was, before)
   }
 
-  var lost = List<Erased>()
+  var lost = List<Erasure>()
   for state in opened.states {
     species_count = before.species.count(species => species.recorded.has(state.id))
     if species_count > 0 and rows.all(row => meant_by(row, form, opened) != state) {
-      lost.push(Erased { label: state.label, species_count })
+      lost.push(Erasure { label: state.label, species_count })
     }
   }
 
-  expect erased(before, after) == lost
+  expect erasures.between(before, after) == lost
 }
 
 // Each u8 picks a species, a trait or a branch.
