@@ -1,15 +1,13 @@
 // Adding, changing and removing species and traits, so that the outlines stay in step with them.
 import unicode
 import ./arrange
-import ./guide { Guide, max_id }
+import ./guide { Guide }
+import ./ids
 import ./names
 import ./proofs/meanings
 import ./proofs/valid
 import ./species { Species }
-import ./traits { Season, State, Trait, max_states }
-
-// The id of a species, a trait or a state that hasn't been saved. It's given a real one then.
-pub const unsaved = 0
+import ./traits { Season, Trait, max_states }
 
 pub type Problem =
   | no_name
@@ -34,7 +32,7 @@ pub fn put_species(edit guide: Guide, take species: Species, opened: Species? = 
   if guide.species.find_where(other => other.id == species.id) is some(at) {
     guide.species[at] = species
   } else {
-    guide.species.push(Species { ..species, id: fresh_id(guide.ids()) })
+    guide.species.push(Species { ..species, id: ids.fresh(guide.ids()) })
   }
 
   forget_missing_states(edit guide)
@@ -102,7 +100,7 @@ pub fn put_trait(edit guide: Guide, take trait: Trait, opened: Trait? = none) {
   if trait.states.size > max_states { fail Problem.too_many_states }
   if not names.are_distinct(trait.states.map(state => state.label)) { fail Problem.repeated_state }
 
-  identify(edit trait, guide)
+  ids.settle(edit trait, guide)
   spec saved = trait
   if guide.traits.find_where(other => other.id == trait.id) is some(at) {
     guide.traits[at] = trait
@@ -117,62 +115,6 @@ pub fn put_trait(edit guide: Guide, take trait: Trait, opened: Trait? = none) {
   proof if valid.is_guide(old guide) {
     meanings.keeps_meaning_by_ids(old guide, saved, replaced, guide)
   }
-}
-
-// Works out which of a form's states the trait already has, and gives ids to the others.
-fn identify(edit trait: Trait, guide: Guide) {
-  proved require valid.has_clear_states(trait)
-  claim trait.name == old trait.name and valid.has_clear_states(trait)
-  claim trait.id == old trait.id or every other in guide.traits { other.id != old trait.id }
-  claim trait.id == old trait.id or every other in guide.traits { other.id != trait.id }
-  claim if valid.is_guide(guide) { has_room_for(trait, guide) }
-  claim every was in guide.traits {
-    if valid.is_guide(guide) and was.id == trait.id { meanings.keeps_ids(was, trait) }
-  }
-
-  earlier = guide.find_trait(trait.id) else return give_ids(edit trait, guide)
-  trait.states = matched_by_label(trait.states, earlier)
-  spec matched = trait
-  give_ids(edit trait, guide)
-  prove if valid.is_guide(guide) {
-    every at, row in matched.states {
-      if any state in earlier.states { names.are_same(state.label, row.label) } {
-        is_first_to_have(at, matched.states, earlier)
-      }
-    }
-  }
-
-  prove if valid.is_guide(guide) { meanings.keeps_ids(earlier, trait) }
-  prove every was in guide.traits {
-    if valid.is_guide(guide) and was.id == trait.id { was == earlier }
-  }
-}
-
-// Each row of a form has the id of the state that it opened with. But a label that the trait had is
-// that same state, on whichever row it now is, so a row whose state has moved away is a new one.
-fn matched_by_label(rows: [State], earlier: Trait) -> List<State> {
-  claim result.size == rows.size and every at, row in rows { result[at].label == row.label }
-  claim if valid.has_clear_states(earlier) and valid.is_numbered(earlier) {
-    every state in earlier.states {
-      if any row in rows { names.are_same(state.label, row.label) } {
-        every row in result {
-          (row.id == state.id) == names.are_same(state.label, row.label)
-        }
-      }
-    }
-  }
-
-  rows.map(row => {
-    if earlier.states.first_where(state => names.are_same(state.label, row.label)) is some(same) {
-      return State { ..row, id: same.id }
-    }
-
-    has_moved = earlier.states.any(state => {
-      state.id == row.id and rows.any(other => names.are_same(state.label, other.label))
-    })
-
-    State { ..row, id: if has_moved { unsaved } else { row.id } }
-  })
 }
 
 // Removes a trait, and takes the questions about it out of every outline. It's refused if an
@@ -242,95 +184,6 @@ fn checked_name(typed: Str, taken: [Text]) -> Text {
   if names.is_blank(name) { fail Problem.no_name }
   if taken.any(other => names.are_same(other, name)) { fail Problem.name_taken }
   name
-}
-
-// Returns the id after the highest. A file may have left no room there, and then it's the lowest
-// that's free.
-fn fresh_id(taken: [Int]) -> Int {
-  claim 0 < result <= max_id and not taken.has(result)
-
-  highest = taken.max() else unsaved
-  if 0 <= highest < max_id { return highest + 1 }
-  used = Set.of(taken)
-  for id in 1..=max_id {
-    if not used.has(id) { return id }
-  }
-
-  panic("no guide is large enough to use every id")
-}
-
-// Gives fresh ids to the trait and to each of its states, where the guide doesn't have them yet.
-fn give_ids(edit trait: Trait, guide: Guide) {
-  claim trait.name == old trait.name and trait.states.size == old trait.states.size
-  claim every at, state in trait.states { state.label == (old trait.states)[at].label }
-  claim trait.id == old trait.id or every other in guide.traits { other.id != old trait.id }
-  claim trait.id == old trait.id or every other in guide.traits { other.id != trait.id }
-  claim if valid.has_own_ids(guide.species, guide.traits) { has_room_for(trait, guide) }
-  claim if guide.find_trait(old trait.id) is some(was) {
-    every at, state in old trait.states {
-      if is_first_to_have(at, old trait.states, was) { trait.states[at].id == state.id }
-    }
-  }
-
-  var taken = guide.ids()
-  var kept = guide.find_trait(trait.id)?.state_ids() else []
-  if guide.find_trait(trait.id) is none {
-    trait.id = fresh_id(taken)
-    taken.push(trait.id)
-  }
-
-  for at in 0..trait.states.size {
-    invariant taken.has(trait.id) and every id in kept { taken.has(id) }
-
-    invariant every state in trait.states[..at] { taken.has(state.id) and not kept.has(state.id) }
-    invariant trait.states[..at].all_distinct(state => state.id)
-    invariant if valid.has_own_ids(guide.species, guide.traits) {
-      (every id in kept { is_spare(id, trait.id, guide) })
-        and every state in trait.states[..at] { is_spare(state.id, trait.id, guide) }
-    }
-
-    invariant if guide.find_trait(old trait.id) is some(was) {
-      (every state in was.states {
-        kept.has(state.id) or any done in 0..at { (old trait.states)[done].id == state.id }
-      })
-        and every done in 0..at {
-          if is_first_to_have(done, old trait.states, was) {
-            trait.states[done].id == (old trait.states)[done].id
-          }
-        }
-    }
-
-    id = trait.states[at].id
-    if kept.has(id) {
-      kept.retain(other => other != id)
-    } else {
-      trait.states[at].id = fresh_id(taken)
-      taken.push(trait.states[at].id)
-    }
-  }
-}
-
-// The row has the id of one of the saved trait's states, and no row above it does.
-spec fn is_first_to_have(at: Int, rows: [State], saved: Trait) -> Bool {
-  0 <= at < rows.size
-    and (any state in saved.states { state.id == rows[at].id })
-    and every above in 0..at { rows[above].id != rows[at].id }
-}
-
-// The trait's ids are all different, and nothing has any of them but the trait that it replaces.
-spec fn has_room_for(trait: Trait, guide: Guide) -> Bool {
-  valid.is_numbered(trait)
-    and not is_anothers(trait.id, trait.id, guide)
-    and every state in trait.states { not is_anothers(state.id, trait.id, guide) }
-}
-
-spec fn is_spare(id: Int, trait_id: Int, guide: Guide) -> Bool {
-  0 < id <= max_id and id != trait_id and not is_anothers(id, trait_id, guide)
-}
-
-spec fn is_anothers(id: Int, trait_id: Int, guide: Guide) -> Bool {
-  (any species in guide.species { species.id == id })
-    or any other in guide.traits { other.id != trait_id and valid.uses(other, id) }
 }
 
 // An id may be given out again, so nothing can be left that refers to a state which has gone.

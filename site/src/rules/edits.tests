@@ -4,6 +4,7 @@ import ./erasures { Erasure }
 import ./fixtures { bark, foliage, leaves, lobed, needles, oak, outline_of, plain, smooth, wood }
 import ./flow { Question }
 import ./guide as reader
+import ./ids { unsaved }
 import ./parks { FamilySize, Plan }
 import ./survey
 import ./traits { State }

@@ -2,7 +2,7 @@
 import widgets/dialog
 import ../editing
 import ../notebook
-import ../rules/edits
+import ../rules/ids { unsaved }
 import ../rules/species { Abundance, Sketch, Species }
 import ../rules/traits { Trait }
 import ./leaf { Drawing }
@@ -10,7 +10,7 @@ import ./leaf { Drawing }
 pub view SpeciesDialog(species: Species, on.close) {
   var draft = species
   var problem: Text? = none
-  live is_new = species.id == edits.unsaved
+  live is_new = species.id == unsaved
 
   fn save() {
     @problem = editing.save_species(@draft, species)

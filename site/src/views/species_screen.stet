@@ -4,7 +4,7 @@ import extra/data_table { Column }
 import widgets/menus
 import ../editing
 import ../notebook
-import ../rules/edits
+import ../rules/ids { unsaved }
 import ../rules/species { Species }
 import ../rules/traits { Trait }
 import ../rules/words
@@ -32,7 +32,7 @@ pub view SpeciesScreen() {
         " follows every answer that it could match."
       </p>
       <data_table.Search table={@table} label="Find a species"/>
-      <button class="primary" on.click={@opened = Species { id: edits.unsaved, name: "" }}>
+      <button class="primary" on.click={@opened = Species { id: unsaved, name: "" }}>
         <Icon name={icons.plus}/>"Add species"
       </button>
     </header>

@@ -2,7 +2,7 @@
 import icons { Icon }
 import widgets/dialog
 import ../editing
-import ../rules/edits { unsaved }
+import ../rules/ids { unsaved }
 import ../rules/traits { Season, State, Trait, max_states }
 import ./masthead { SeasonIcon }
 
