@@ -85,7 +85,7 @@ pub proof fn suits_its_seasons(
 }
 
 // Whichever seasons the backups are chosen for, a missing trait never loses a tree.
-pub proof fn keeps_every_tree(
+pub proof fn ticks_lose_no_tree(
   guide: Guide,
   chosen: Season,
   served: [Season],

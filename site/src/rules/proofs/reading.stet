@@ -9,11 +9,13 @@ import ./specimen { Specimen }
 import ./valid
 import ./written
 
-// The lead lists the label of the state that the tree shows.
+// One of the labels is that of the state that the tree shows.
+pub spec fn shows_one_of(tree: Specimen, trait: Trait, labels: [Text]) -> Bool {
+  any state in trait.states { tree.get(trait.id) == state.id and labels.has(state.label) }
+}
+
 pub spec fn fits(tree: Specimen, couplet: Couplet, lead: Lead) -> Bool {
-  any state in couplet.trait.states {
-    tree.get(couplet.trait.id) == state.id and lead.labels.has(state.label)
-  }
+  shows_one_of(tree, couplet.trait, lead.labels)
 }
 
 // Follows the key from a number, and returns the lead that has no "go to". It's none if the visitor
@@ -89,7 +91,7 @@ proof fn finds_from(
   species: Species,
   tree: Specimen,
 ) {
-  require is_fair_tree(tree, species, guide)
+  require is_fair(tree, species, guide)
   require survey.is_whole(found, [])
     and every branch in found { survey.is_sound(branch, guide, season) }
   require identical(asking, found.filter(branch => couplets.is_answerable(branch, season)))
@@ -120,16 +122,7 @@ proof fn finds_from(
   fits_its_own_side(guide, season, couplet, branch, other, other_side, beside, species, tree)
   prove fits(tree, couplet, lead) and not fits(tree, couplet, other)
   if lead.goes_to is some(next) {
-    prove survey.is_sound(asking[next - 1], guide, season)
-    written.trail_matches_route(guide, season, under.route, under.trail, tree)
-    prove every later in 0..asking.size {
-      every earlier in 0..later {
-        written.comes_before(asking[earlier].route, asking[later].route)
-      }
-    }
-
-    // A branch comes after its parent, so the visitor is sent forward.
-    prove next > number
+    goes_forward(season, found, asking, number - 1, next - 1, side, under)
     finds_from(guide, season, found, asking, key, next, species, tree)
   } else {
     // The key would have a couplet for any question here that was in season.
@@ -137,8 +130,34 @@ proof fn finds_from(
   }
 }
 
-spec fn is_fair_tree(tree: Specimen, species: Species, guide: Guide) -> Bool {
-  (every trait in guide.traits { trait.states.all_distinct(state => state.label) })
+// No two branches have the same route, and each comes after its parent.
+pub proof fn goes_forward(
+  season: Season,
+  found: [Branch],
+  asking: [Branch],
+  from: Int,
+  to: Int,
+  side: Side,
+  under: Branch,
+) {
+  require survey.is_whole(found, []) and any it in found { identical(it, under) }
+  require identical(asking, found.filter(branch => couplets.is_answerable(branch, season)))
+  require 0 <= from < asking.size and 0 <= to < asking.size
+  require asking[to].route == under.route and under.route == asking[from].route + [side]
+  claim to > from and identical(asking[to], under)
+
+  prove every later in 0..asking.size {
+    every earlier in 0..later {
+      written.comes_before(asking[earlier].route, asking[later].route)
+    }
+  }
+}
+
+// The tree is of one of the guide's species, and a reader can tell the guide's traits and states
+// apart.
+pub spec fn is_fair(tree: Specimen, species: Species, guide: Guide) -> Bool {
+  guide.traits.all_distinct(trait => trait.id)
+    and (every trait in guide.traits { trait.states.all_distinct(state => state.label) })
     and guide.species.has(species)
     and specimen.is_complete(tree, guide.traits)
     and specimen.is_of(tree, species, guide.traits)
@@ -156,7 +175,7 @@ proof fn fits_its_own_side(
   species: Species,
   tree: Specimen,
 ) {
-  require is_fair_tree(tree, species, guide)
+  require is_fair(tree, species, guide)
   require survey.is_sound(branch, guide, season) and survey.is_sound(under, guide, season)
   require couplets.is_answerable(branch, season) and couplet.trait == branch.asked
   require couplets.is_made_from(lead, under, branch.route + [side])

@@ -7,7 +7,7 @@ import ../guide { Guide }
 import ../species { Species }
 import ../survey { Branch }
 import ../traits { Season, Trait }
-import ./reading
+import ./reading { fits, goes_forward, is_fair, shows_one_of }
 import ./specimen { Specimen }
 import ./telling
 import ./valid
@@ -18,17 +18,12 @@ pub spec fn is_missing(trait: Trait, missing: [Int]) -> Bool {
   trait.may_be_missing and missing.has(trait.id)
 }
 
-spec fn shows_one_of(tree: Specimen, trait: Trait, labels: [Text]) -> Bool {
-  any state in trait.states { tree.get(trait.id) == state.id and labels.has(state.label) }
-}
-
 // The couplet sends the visitor this way, and no other. If the trait is missing, they read its
 // backup line, and have to be able to see what that asks about.
 pub spec fn sends(couplet: Couplet, way: Way, tree: Specimen, missing: [Int]) -> Bool {
   if not is_missing(couplet.trait, missing) {
-    return way != :both and every lead in couplet.leads {
-      reading.fits(tree, couplet, lead) == is_along(lead.side, way)
-    }
+    return way != :both
+      and every lead in couplet.leads { fits(tree, couplet, lead) == is_along(lead.side, way) }
   }
 
   instead = couplet.backup else return way == :both
@@ -120,14 +115,6 @@ spec fn is_on_track(branch: Branch, species: Species, tree: Specimen, missing: [
   }
 }
 
-spec fn is_fair(guide: Guide, species: Species, tree: Specimen) -> Bool {
-  guide.traits.all_distinct(trait => trait.id)
-    and (every trait in guide.traits { trait.states.all_distinct(state => state.label) })
-    and guide.species.has(species)
-    and specimen.is_complete(tree, guide.traits)
-    and specimen.is_of(tree, species, guide.traits)
-}
-
 // The same, from any couplet where the tree is on track.
 proof fn keeps_from(
   guide: Guide,
@@ -140,7 +127,7 @@ proof fn keeps_from(
   tree: Specimen,
   missing: [Int],
 ) {
-  require is_fair(guide, species, tree)
+  require is_fair(tree, species, guide)
   require survey.is_whole(found, [])
     and every branch in found { survey.is_sound(branch, guide, season) }
   require every branch in found {
@@ -175,29 +162,6 @@ proof fn keeps_from(
   }
 }
 
-// No two branches have the same route, and each comes after its parent.
-proof fn goes_forward(
-  season: Season,
-  found: [Branch],
-  asking: [Branch],
-  from: Int,
-  to: Int,
-  side: Side,
-  under: Branch,
-) {
-  require survey.is_whole(found, []) and any it in found { identical(it, under) }
-  require identical(asking, found.filter(branch => couplets.is_answerable(branch, season)))
-  require 0 <= from < asking.size and 0 <= to < asking.size
-  require asking[to].route == under.route and under.route == asking[from].route + [side]
-  claim to > from and identical(asking[to], under)
-
-  prove every later in 0..asking.size {
-    every earlier in 0..later {
-      written.comes_before(asking[earlier].route, asking[later].route)
-    }
-  }
-}
-
 // The visitor is sent along a lead, and is still on track at the branch under it.
 spec fn goes_on(
   couplet: Couplet,
@@ -222,7 +186,7 @@ proof fn stays_on_track(
   tree: Specimen,
   missing: [Int],
 ) {
-  require is_fair(guide, species, tree) and is_on_track(branch, species, tree, missing)
+  require is_fair(tree, species, guide) and is_on_track(branch, species, tree, missing)
   require survey.is_sound(branch, guide, season) and couplet.trait == branch.asked
   require survey.is_sound(under_a, guide, season) and survey.is_sound(under_b, guide, season)
   require couplet.leads.size == 2 and couplet.leads[0].side == :a and couplet.leads[1].side == :b
@@ -264,7 +228,7 @@ proof fn shows_what_is_left(
   tree: Specimen,
   missing: [Int],
 ) {
-  require is_fair(guide, species, tree) and is_on_track(branch, species, tree, missing)
+  require is_fair(tree, species, guide) and is_on_track(branch, species, tree, missing)
   require specimen.is_about(branch.trail, guide.traits)
     and guide.traits.has(trait)
     and not is_missing(trait, missing)
@@ -283,7 +247,7 @@ proof fn steps_down(
   tree: Specimen,
   missing: [Int],
 ) {
-  require is_fair(guide, species, tree) and is_on_track(branch, species, tree, missing)
+  require is_fair(tree, species, guide) and is_on_track(branch, species, tree, missing)
   require survey.is_sound(branch, guide, season) and survey.is_sound(under, guide, season)
   require couplet.trait == branch.asked
     and couplets.is_made_from(lead, under, branch.route + [lead.side])
@@ -300,9 +264,9 @@ proof fn steps_down(
 
   claim if not is_missing(couplet.trait, missing) {
     tree.get(couplet.trait.id) is some(shown)
-      and reading.fits(tree, couplet, lead)
+      and fits(tree, couplet, lead)
         == (written.side_for(guide, season, branch.route, shown) == lead.side)
-      and if reading.fits(tree, couplet, lead) { is_on_track(under, species, tree, missing) }
+      and if fits(tree, couplet, lead) { is_on_track(under, species, tree, missing) }
   }
 
   last = branch.route.size
