@@ -6,6 +6,7 @@ import widgets/toasts
 import widgets/tooltips
 import ./moving
 import ./notebook
+import ./printing
 import ./screens { Screen }
 import ./views/key_screen { KeyScreen }
 import ./views/masthead { Masthead }
@@ -52,7 +53,7 @@ view Page() {
           :species => <SpeciesScreen/>
           :traits => <TraitsScreen/>
           // Answers to one key mean nothing in another, so the walk starts over if it changes.
-          :walk => <WalkScreen key={(notebook.season, notebook.numbered)}/>
+          :walk => <WalkScreen key={(notebook.season, printing.key)}/>
           :print => <PrintScreen/>
         }
       </tabs.Panel>

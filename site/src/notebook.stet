@@ -1,78 +1,37 @@
-// The guide as it's saved in this browser, the chosen and ticked seasons, and what follows from
-// those.
-import storage
+// The guide and the chosen season, what follows from those, and the changes that can be undone.
 import extra/undo
+import ./printing
 import ./rules/blanks
 import ./rules/couplets
 import ./rules/guide { Guide }
-import ./rules/handout
 import ./rules/report
-import ./rules/sample
 import ./rules/survey
 import ./rules/traits { Season }
 import ./rules/unmarked
+import ./saving
 
 var history = undo.History<Guide>.new(max_steps: 200)
 
-// The other seasons that the key of `ticked_in` is also for. They aren't saved or undone.
-var ticks: List<Season> = []
-var ticked_in: Season? = none
-
 // Undo would erase another tab's work, so it's forgotten when that tab saves.
-live saved = storage.slot("guide", sample.park, from_text: guide.read, on.outside_change: {
-  @history.clear()
-  drop_stale_ticks()
-})
+live saved = saving.slots(on.outside_edit: @history.clear(), on.change: printing.drop_stale_ticks())
 
-live saved_season = storage.slot("season", Season.summer, on.outside_change: drop_stale_ticks())
-
-pub live guide: Guide = @saved.value
+pub live guide: Guide = @saved.guide
 pub live is_unreadable = @saved.is_unreadable
-pub live season: Season = @saved_season.value
+pub live season: Season = @saved.season
 pub live branches = survey.branches(@guide, @season)
 pub live starts_out_of_season = @branches[0].status == :out_of_season
 pub live results = report.of(@branches, @guide.species, @season)
 pub live blank_warnings = blanks.warnings(@branches, @season)
 pub live marked = @guide.traits.filter(trait => trait.may_be_missing and trait.is_visible(@season))
-pub live unnamed_without_marked = unmarked.unnamed(@own_key, @guide.species)
+pub live unnamed_without_marked = unmarked.unnamed(@scored_key, @guide.species)
 
-// The scores are for the chosen season's own key. The one that's printed and tried is `numbered`,
-// whose backups may differ, since they have to do for the ticked seasons too.
-live own_key = couplets.numbered(@branches, @guide.traits, @season)
-pub live served = handout.seasons(@own_key, @season, @ticks)
+// The third score is for the chosen season alone. What goes on paper is `printing.key`, whose
+// backups may differ.
+pub live scored_key = couplets.of(@branches, @guide.traits, @season)
 
-pub live numbered = if @ticks.is_empty() {
-  @own_key
-} else {
-  handout.numbered(@branches, @guide.traits, @season, @served)
-}
+pub fn unread_text() -> Text? { @saved.unread_text() }
 
-// Returns the latest saved text that couldn't be read. The slot sets that aside when it next saves.
-pub fn unread_text() -> Text? {
-  Storage.get(:local, if @is_unreadable { "guide" } else { "guide.unread" })
-}
-
-pub fn choose_season(chosen: Season) {
-  @saved_season.set(chosen)
-  drop_stale_ticks()
-}
-
-pub fn set_tick(other: Season, is_ticked: Bool) {
-  @ticks.retain(ticked => ticked != other)
-  if is_ticked { @ticks.push(other) }
-  @ticked_in = @season
-}
-
-// This follows each change of the guide or the season, so that going back doesn't restore a tick.
-fn drop_stale_ticks() {
-  @ticks = @ticks.filter(ticked => @ticked_in == @season and handout.can_tick(@own_key, ticked))
-}
-
-// Puts another guide in this one's place, as one step for Undo.
-pub fn open(next: Guide) {
-  @ticks = []
-  change(it => it = next)
-}
+pub fn choose_season(chosen: Season) { @saved.set_season(chosen) }
 
 // Changes the guide and saves it, as one step for Undo. If `make_change` fails, nothing changes.
 pub fn change<E>(make_change: fn(edit Guide) fails E) fails E {
@@ -94,8 +53,7 @@ fn newest() -> Guide {
 fn save(changed: Guide) {
   require changed.holds_together()
 
-  @saved.set(changed)
-  drop_stale_ticks()
+  @saved.set_guide(changed)
 }
 
 pub live can_undo = @history.can_undo()

@@ -1,5 +1,6 @@
 import json
 import test_tabs { css, role }
+import ./rules/sample
 import ./steps { open_page, rows }
 
 with test_tabs

@@ -199,3 +199,13 @@ test "each browser tab has its own ticks, and loses one that another tab's chang
   other.click("Undo")
   expect tickable(tab) == ["Spring", "Autumn"] and ticked(tab) == ["Autumn"]
 }
+
+test "a tick is cleared by a change that this tab had missed, even if its own next one mends that" {
+  var guide = sample.park
+  guide.traits[4].toggle_season(:spring)
+  tab = open_page()
+  toggle(tab, ["Spring", "Autumn"])
+  tab.store(:local, "guide", json.encode(guide), is_heard: false)
+  toggle_trait(tab, "Leaf edges", :spring)
+  expect tickable(tab) == ["Spring", "Autumn"] and ticked(tab) == ["Autumn"]
+}

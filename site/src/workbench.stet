@@ -1,6 +1,7 @@
 // The branch that's being worked on, and the changes that can be made to the season's outline.
 import widgets/toasts
 import ./notebook
+import ./printing
 import ./rules/arrange { Refusal }
 import ./rules/flow { Question, Side }
 import ./rules/outline { Outline, Route, id_of, is_within, max_questions }
@@ -12,7 +13,7 @@ var chosen: Route = []
 var traced_id: Int? = none
 
 pub live by_id = Map.of(notebook.branches, branch => (id_of(branch.route), branch))
-pub live numbers = Map.of(notebook.numbered, couplet => (couplet.route, couplet.number))
+pub live numbers = Map.of(printing.key, couplet => (couplet.route, couplet.number))
 
 // If the chosen branch has gone, this is the nearest one above it.
 pub live selected: Branch = notebook.branches.last_where(branch => is_within(@chosen, branch.route))

@@ -77,10 +77,10 @@ spec fn is_blank(species: Species, trait: Trait) -> Bool {
   every state in trait.states { not species.recorded.has(state.id) }
 }
 
-// Whichever traits are `offered` for its backups, the printed key gives each warning's question the
+// Whichever traits its backups are chosen from, the printed key gives each warning's question the
 // warning's number.
-pub proof fn matches_the_paper(branches: [Branch], offered: [Trait], season: Season) {
-  claim if couplets.numbered(branches, offered, season) returns key
+pub proof fn matches_the_paper(branches: [Branch], for_backups: [Trait], season: Season) {
+  claim if couplets.of(branches, for_backups, season) returns key
       and warnings(branches, season) returns given {
     every it in given {
       1 <= it.number <= key.size

@@ -1,4 +1,4 @@
-// The numbered key that's printed. A *couplet* is a question, and a *lead* is one of its answers.
+// An outline as a numbered key. A *couplet* is a question, and a *lead* is one of its answers.
 import ./backup { Backup, Way }
 import ./flow { Side }
 import ./outline { Route }
@@ -46,7 +46,8 @@ pub fn Couplet.shared_phrase(self) -> Text? {
 
 // Numbers the questions that a visitor can reach and answer, from the top of the outline down. A
 // question that's out of season is left out, so the lead before it lists all of its species.
-pub fn numbered(branches: [Branch], traits: [Trait], season: Season) -> List<Couplet> {
+// The backups are chosen from `for_backups`, which has no effect on the questions or the leads.
+pub fn of(branches: [Branch], for_backups: [Trait], season: Season) -> List<Couplet> {
   claim every at, couplet in result {
     couplet.number == at + 1 and couplet.trait.seasons.has(season)
   }
@@ -55,7 +56,9 @@ pub fn numbered(branches: [Branch], traits: [Trait], season: Season) -> List<Cou
 
   // A backup never relies on a trait that's out of season, marked, or unknown for a species there.
   spec answerable = branches.filter(branch => is_answerable(branch, season))
-  claim every at, couplet in result { has_sound_backup(couplet, answerable[at], traits, season) }
+  claim every at, couplet in result {
+    has_sound_backup(couplet, answerable[at], for_backups, season)
+  }
 
   var couplets = List<Couplet>()
   asking = printed_branches(branches, season)
@@ -78,7 +81,7 @@ pub fn numbered(branches: [Branch], traits: [Trait], season: Season) -> List<Cou
     }
 
     invariant every done, couplet in couplets {
-      has_sound_backup(couplet, asking[done], traits, season)
+      has_sound_backup(couplet, asking[done], for_backups, season)
     }
 
     trait = branch.asked else panic("a printed branch has a question")
@@ -87,7 +90,7 @@ pub fn numbered(branches: [Branch], traits: [Trait], season: Season) -> List<Cou
     prove is_lead(a, branch.route, :a, branches, asking)
     prove is_lead(b, branch.route, :b, branches, asking)
     instead = if trait.may_be_missing {
-      backup.choose(traits, season, branch, a.species, b.species)
+      backup.choose(for_backups, season, branch, a.species, b.species)
     } else {
       none
     }
@@ -131,12 +134,12 @@ pub spec fn is_couplet(
 pub spec fn has_sound_backup(
   couplet: Couplet,
   branch: Branch,
-  traits: [Trait],
+  for_backups: [Trait],
   season: Season,
 ) -> Bool {
   if couplet.backup is some(it) {
     couplet.trait.may_be_missing
-      and traits.has(it.trait)
+      and for_backups.has(it.trait)
       and telling.can_depend_on(it.trait, season, branch.species)
       and couplet.leads.size == 2
       and backup.is_well_grouped(it, branch, couplet.leads[0].species, couplet.leads[1].species)

@@ -51,14 +51,15 @@ pub fn heading(served: [Season]) -> Text {
   "A key for {words.listed(served.map(season => Text(season.name)), "and")}"
 }
 
-// Returns the chosen season's key, with backups that a visitor can use in all the `served` seasons.
-pub fn numbered(
+// Returns the key that goes on paper. It's the chosen season's, with backups that a visitor can use
+// in all the `served` seasons.
+pub fn printed_key(
   branches: [Branch],
   traits: [Trait],
   chosen: Season,
   served: [Season],
 ) -> List<Couplet> {
-  couplets.numbered(branches, lasting(traits, served), chosen)
+  couplets.of(branches, lasting(traits, served), chosen)
 }
 
 fn lasting(traits: [Trait], served: [Season]) -> List<Trait> {
@@ -73,9 +74,9 @@ pub proof fn suits_its_seasons(
   chosen: Season,
   ticks: [Season],
 ) {
-  claim if couplets.numbered(branches, traits, chosen) returns own
+  claim if couplets.of(branches, traits, chosen) returns own
       and seasons(own, chosen, ticks) returns served
-      and numbered(branches, traits, chosen, served) returns key {
+      and printed_key(branches, traits, chosen, served) returns key {
     couplets.is_key_to(key, branches, chosen) and every season in served {
       can_answer(key, season) and every couplet in key {
         if couplet.backup is some(instead) { instead.trait.seasons.has(season) }
@@ -96,11 +97,11 @@ pub proof fn ticks_lose_no_tree(
   require valid.is_guide(guide) and guide.species.has(species)
   require specimen.is_complete(tree, guide.traits) and specimen.is_of(tree, species, guide.traits)
   claim if survey.branches(guide, chosen) returns found
-      and numbered(found, guide.traits, chosen, served) returns key {
+      and printed_key(found, guide.traits, chosen, served) returns key {
     key.size == 0 or reading_backups.gets_name(key, 1, species, tree, missing)
   }
 
-  if lasting(guide.traits, served) returns offered {
-    reading_backups.keeps_every_tree(guide, chosen, offered, species, tree, missing)
+  if lasting(guide.traits, served) returns for_backups {
+    reading_backups.keeps_every_tree(guide, chosen, for_backups, species, tree, missing)
   }
 }

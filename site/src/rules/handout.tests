@@ -23,7 +23,7 @@ test "an empty key serves no other season" {
 }
 
 fn first_backup(guide: Guide, served: [Season]) -> Text? {
-  numbered(survey.branches(guide, :summer), guide.traits, :summer, served)[0].backup_line()
+  printed_key(survey.branches(guide, :summer), guide.traits, :summer, served)[0].backup_line()
 }
 
 test "a backup that can't be seen in one of the seasons gives way to the next best, or to none" {
@@ -45,7 +45,7 @@ test "ticks change only the backups, which are the slow model's without the trai
   for chosen in Season.all {
     own = key_of(guide, chosen)
     served = seasons(own, chosen, ticks)
-    key = numbered(survey.branches(guide, chosen), guide.traits, chosen, served)
+    key = printed_key(survey.branches(guide, chosen), guide.traits, chosen, served)
     expect key.map(it => Couplet { ..it, backup: none })
       == own.map(it => Couplet { ..it, backup: none })
     if served == [chosen] { expect key == own }

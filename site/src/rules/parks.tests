@@ -134,7 +134,7 @@ pub fn with_outline(guide: Guide, season: Season, outline: Outline) -> Guide {
 }
 
 pub fn key_of(guide: Guide, season: Season) -> List<Couplet> {
-  couplets.numbered(survey.branches(guide, season), guide.traits, season)
+  couplets.of(survey.branches(guide, season), guide.traits, season)
 }
 
 // The states that a species' trees may show. The model uses none of the rules' own functions.

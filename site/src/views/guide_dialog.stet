@@ -5,6 +5,7 @@ import json
 import uploads
 import widgets/dialog
 import ../notebook
+import ../printing
 import ../rules/edits
 import ../rules/guide { Guide }
 import ../rules/sample
@@ -95,6 +96,8 @@ fn replace_guide(next: Guide) -> Bool {
     is_destructive: true,
   )
 
-  if is_agreed { notebook.open(next) }
-  is_agreed
+  if not is_agreed { return false }
+  printing.clear_ticks()
+  notebook.change(it => it = next)
+  true
 }

@@ -2,6 +2,7 @@
 import icons { Icon }
 import unicode
 import ../notebook
+import ../printing
 import ../rules/blanks
 import ../rules/couplets { Couplet, Lead }
 import ../rules/handout
@@ -17,7 +18,7 @@ pub view PrintScreen() {
     <p>
       if notebook.starts_out_of_season {
         "The first question can't be answered in {notebook.season.name}, so the key is empty."
-      } else if notebook.numbered.is_empty() {
+      } else if printing.key.is_empty() {
         "There are no questions for {notebook.season.name} yet."
       } else if loose_ends > 0 {
         "{loose_ends.with_noun("answer still ends", "answers still end")} with more than one species."
@@ -29,11 +30,11 @@ pub view PrintScreen() {
       <Icon name={icons.printer}/>"Print the {notebook.season.name} key"
     </button>
   </div>
-  if not notebook.numbered.is_empty() { <AlsoFor/> }
+  if not printing.key.is_empty() { <AlsoFor/> }
   if blanks.summary(notebook.blank_warnings) is some(text) {
     <p class="unrecorded alert warning">{text}</p>
   }
-  for couplet in notebook.numbered {
+  for couplet in printing.key {
     if couplet.shared_phrase() is some(phrase) {
       <Alike number={couplet.number} asking="{couplet.trait.name}?" phrase={phrase}/>
     }
@@ -58,7 +59,7 @@ view AlsoFor() {
 }
 
 view Tick(season: Season) {
-  obstacle = handout.obstacle(notebook.numbered, season)
+  obstacle = handout.obstacle(printing.key, season)
 
   <div class="tick">
     <label>
@@ -66,9 +67,9 @@ view Tick(season: Season) {
         type="checkbox"
         aria-label="Also for {season.name}"
         aria-describedby="why-not-{season.name}"
-        checked={notebook.served.has(season)}
+        checked={printing.seasons.has(season)}
         disabled={obstacle is not none}
-        on.change={notebook.set_tick(season, checked)}
+        on.change={printing.set_tick(season, checked)}
       />
       {season.title}
     </label>
@@ -89,21 +90,21 @@ view Alike(number: Int, asking: Str, phrase: Str) {
 pub view PrintedKey() {
   <article class="handout">
     <header>
-      <p class="season">{handout.heading(notebook.served)}</p>
+      <p class="season">{handout.heading(printing.seasons)}</p>
       <h2>{notebook.guide.title}</h2>
-      if not notebook.numbered.is_empty() {
+      if not printing.key.is_empty() {
         <p>
           "Start at 1, and choose the line that fits your tree. Follow the numbers until you reach a name."
         </p>
       }
-      if notebook.numbered.any(couplet => couplet.trait.may_be_missing) {
+      if printing.key.any(couplet => couplet.trait.may_be_missing) {
         <p>
           "“Try both” means follow each of the two leads, a and b. Drop a path where nothing fits, and keep every name that you reach."
         </p>
       }
     </header>
     <div class="couplets">
-      for couplet in notebook.numbered { <CoupletText couplet={couplet}/> }
+      for couplet in printing.key { <CoupletText couplet={couplet}/> }
     </div>
     <h3>"The trees"</h3>
     <ul class="index">
@@ -122,7 +123,7 @@ pub view PrintedKey() {
 
 view CoupletText(couplet: Couplet) {
   // A trait's tip is printed wherever a visitor first meets it.
-  live is_met_first = not notebook.numbered.any(other => {
+  live is_met_first = not printing.key.any(other => {
     other.number < couplet.number
       and other.trait.id == couplet.trait.id
       and outline.is_within(couplet.route, other.route)

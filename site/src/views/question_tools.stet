@@ -2,6 +2,7 @@
 import icons { Icon }
 import ../moving
 import ../notebook
+import ../printing
 import ../rules/blanks { Warning }
 import ../rules/couplets { Couplet }
 import ../rules/survey { Branch }
@@ -20,7 +21,7 @@ pub view QuestionTools(branch: Branch) {
     <section class="asked">
       <h3>"Then it asks: {trait.name}?"</h3>
       <Division branch={branch} trait={trait} first={question.first}/>
-      if notebook.numbered.first_where(it => it.route == branch.route) is some(couplet) {
+      if printing.key.first_where(it => it.route == branch.route) is some(couplet) {
         <BackupLine couplet={couplet}/>
       }
       if notebook.blank_warnings.first_where(it => it.route == branch.route) is some(warning) {

@@ -1,6 +1,7 @@
 // The key as a visitor meets it, one question at a time. The leaves that are ruled out fall.
 import icons { Icon }
 import ../notebook
+import ../printing
 import ../rules/backup { Backup, Way }
 import ../rules/couplets { Couplet }
 import ../rules/walk { Step, Walk }
@@ -10,7 +11,7 @@ import ./leaf { Leaf, Leaves }
 
 pub view WalkScreen() {
   var steps: List<Step> = []
-  live here = walk.after(@steps, notebook.numbered, notebook.guide.species)
+  live here = walk.after(@steps, printing.key, notebook.guide.species)
   live left = @here.species()
 
   <section class="walk sheet-of-paper" tabindex="-1">
@@ -21,11 +22,7 @@ pub view WalkScreen() {
     </div>
     <div class="step" aria-live="polite">
       if @here.number() is some(number) {
-        <Question
-          couplet={notebook.numbered[number - 1]}
-          here={@here}
-          on.step={@steps.push(value)}
-        />
+        <Question couplet={printing.key[number - 1]} here={@here} on.step={@steps.push(value)}/>
       } else {
         <Arrival here={@here} step_count={@steps.size}/>
       }
@@ -99,7 +96,7 @@ view Arrival(here: Walk, step_count: Int) {
     return
   }
 
-  if notebook.numbered.is_empty() {
+  if printing.key.is_empty() {
     <h2>"There are no questions for {notebook.season.name} yet"</h2>
     <p class="hint">"Write some, and then come back to try them as a visitor would."</p>
     return

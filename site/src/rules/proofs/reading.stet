@@ -42,18 +42,18 @@ pub spec fn is_an_end(lead: Lead, tree: Specimen, found: [Branch]) -> Bool {
 }
 
 // The printed key never loses or misnames a tree, and doesn't stop before the outline does,
-// whichever traits are `offered` for its backups.
+// whichever traits its backups are chosen from.
 pub proof fn finds_every_tree(
   guide: Guide,
   season: Season,
-  offered: [Trait],
+  for_backups: [Trait],
   species: Species,
   tree: Specimen,
 ) {
   require valid.is_guide(guide) and guide.species.has(species)
   require specimen.is_complete(tree, guide.traits) and specimen.is_of(tree, species, guide.traits)
   claim if survey.branches(guide, season) returns found
-      and couplets.numbered(found, offered, season) returns key {
+      and couplets.of(found, for_backups, season) returns key {
     if written.trait_at(guide, season, []) is some(first) and first.seasons.has(season) {
       last_lead(key, 1, tree) is some(lead)
         and lead.species.has(species)
@@ -64,7 +64,7 @@ pub proof fn finds_every_tree(
   }
 
   if survey.branches(guide, season) returns found
-      and couplets.numbered(found, offered, season) returns key {
+      and couplets.of(found, for_backups, season) returns key {
     asking = found.filter(branch => couplets.is_answerable(branch, season))
     prove survey.is_sound(found[0], guide, season) and found[0].trail.size == 0
     if couplets.is_answerable(found[0], season) {

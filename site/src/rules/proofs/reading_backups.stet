@@ -71,26 +71,26 @@ pub spec fn gets_name(
 }
 
 // If a tree agrees with its species' record, that species is among the names that the visitor ends
-// with, whichever marked traits they can't see, and whichever are `offered` for the backups.
+// with, whichever marked traits they can't see, and whichever the backups are chosen from.
 pub proof fn keeps_every_tree(
   guide: Guide,
   season: Season,
-  offered: [Trait],
+  for_backups: [Trait],
   species: Species,
   tree: Specimen,
   missing: [Int],
 ) {
   require valid.is_guide(guide) and guide.species.has(species)
   require specimen.is_complete(tree, guide.traits) and specimen.is_of(tree, species, guide.traits)
-  require every trait in offered { guide.traits.has(trait) }
+  require every trait in for_backups { guide.traits.has(trait) }
   claim if survey.branches(guide, season) returns found
-      and couplets.numbered(found, offered, season) returns key {
+      and couplets.of(found, for_backups, season) returns key {
     key.size == 0 or gets_name(key, 1, species, tree, missing)
   }
 
-  reading.finds_every_tree(guide, season, offered, species, tree)
+  reading.finds_every_tree(guide, season, for_backups, species, tree)
   if survey.branches(guide, season) returns found
-      and couplets.numbered(found, offered, season) returns key
+      and couplets.of(found, for_backups, season) returns key
       and key.size > 0 {
     asking = found.filter(branch => couplets.is_answerable(branch, season))
     prove survey.is_sound(found[0], guide, season) and found[0].trail.size == 0
