@@ -1,11 +1,3 @@
-.frame {
-  display: flex;
-  flex: 1 1 auto;
-  flex-direction: column;
-  min-height: 0;
-  container-type: inline-size;
-}
-
 .outline { flex: 1; min-height: 0; outline-offset: -2px; padding: 0.5rem; font: inherit; }
 
 .branch {
@@ -23,17 +15,3 @@
 .faded :global(.branch-line) { opacity: 0.35; }
 
 .branch.target { outline: 2px solid var(--primary); outline-offset: -2px; }
-
-.ghost-question {
-  position: fixed;
-  z-index: 10;
-  translate: 0.75rem 0.75rem;
-  padding: 0.3rem 0.75rem;
-  border-radius: 0.6rem;
-  background: var(--primary);
-  color: var(--primary-foreground);
-  box-shadow: 0 6px 16px rgb(0 0 0 / 25%);
-  pointer-events: none;
-}
-
-.ghost-question small { display: block; color: inherit; }
