@@ -35,7 +35,7 @@ pub fn put_species(edit guide: Guide, take species: Species, opened: Species? = 
     guide.species.push(Species { ..species, id: ids.fresh(guide.ids()) })
   }
 
-  forget_missing_states(edit guide)
+  forget_removed_states(edit guide)
 }
 
 pub fn remove_species(edit guide: Guide, opened: Species) {
@@ -111,7 +111,7 @@ pub fn put_trait(edit guide: Guide, take trait: Trait, opened: Trait? = none) {
   prove if valid.is_guide(old guide) { valid.has_clear_names(guide.species, guide.traits) }
   prove if valid.is_guide(old guide) { valid.has_own_ids(guide.species, guide.traits) }
   spec replaced = guide
-  forget_missing_states(edit guide)
+  forget_removed_states(edit guide)
   proof if valid.is_guide(old guide) {
     meanings.keeps_meaning_by_ids(old guide, saved, replaced, guide)
   }
@@ -148,7 +148,7 @@ fn drop_trait(edit guide: Guide, id: Int) {
     every _, outline in guide.outlines { valid.is_outline(outline, guide.traits) }
   }
 
-  forget_missing_states(edit guide)
+  forget_removed_states(edit guide)
 }
 
 fn take_out_all(edit guide: Guide, season: Season, trait_id: Int) {
@@ -187,7 +187,7 @@ fn checked_name(typed: Str, taken: [Text]) -> Text {
 }
 
 // An id may be given out again, so nothing can be left that refers to a state which has gone.
-fn forget_missing_states(edit guide: Guide) {
+fn forget_removed_states(edit guide: Guide) {
   claim if valid.is_guide_but_for_records(old guide) { valid.is_guide(guide) }
   claim identical(guide.traits, old guide.traits)
   claim every it in old guide.species {

@@ -76,10 +76,6 @@ pub fn settle(edit trait: Trait, guide: Guide) {
     states.push(State { ..row, id })
   }
 
-  prove every was in guide.traits {
-    if valid.is_guide(guide) and was.id == trait.id { was.states == saved }
-  }
-
   trait.states = states
 }
 

@@ -120,6 +120,8 @@ proof fn finds_from(
     else return
   fits_its_own_side(guide, season, couplet, branch, lead, side, under, species, tree)
   fits_its_own_side(guide, season, couplet, branch, other, other_side, beside, species, tree)
+
+  // Just one lead fits, so the visitor isn't stuck here.
   prove fits(tree, couplet, lead) and not fits(tree, couplet, other)
   if lead.goes_to is some(next) {
     goes_forward(season, found, asking, number - 1, next - 1, side, under)

@@ -87,7 +87,6 @@ pub proof fn trail_matches_route(
   (above, earlier, given) = (route[..last], trail[..last], trail[last])
 
   trail_matches_route(guide, season, above, earlier, tree)
-  prove guide.traits.has(given.trait)
 }
 
 // Two trails to one branch accept the same states.
