@@ -1,5 +1,5 @@
 import test_tabs { css, open_tab, role }
-import ./steps { show }
+import ./steps { open_page, printed, rows, show }
 
 with test_tabs
 
@@ -13,6 +13,29 @@ test "the outline shows each answer, how many species follow it, and what comes 
   ]
   expect tab.texts(css(".next"))[..4] == ["1 Foliage?", "2 Needles?", "White pine", "Try Needles?"]
   expect tab.count(css("[aria-level='1'] .leaf")) == 18
+}
+
+test "README.md's example goes from the sample to a printed key" {
+  tab = open_page()
+  expect tab.texts(css("dd"))[..2] == ["3 of 18", "3.3"]
+    and rows(tab)[3].ends_with("> Try Needles?")
+  tab.click("Ask about Needles at 2b")
+  expect rows(tab)[4] == "3a Needles single > Eastern hemlock"
+  tab.click("Finish with suggestions")
+  expect tab.texts(css("dd"))[..2] == ["16 of 18", "4.0"]
+  tab.click("1 set of lookalikes")
+  expect tab.texts(css(".present li")) == ["Red oak", "Black oak"]
+  show(tab, "Try it")
+  for answer in ["evergreen", "in fives"] { tab.click(answer) }
+
+  expect tab.is_visible("You've found it") and tab.texts(css(".found b")) == ["White pine"]
+  expect printed(tab, ".choice")[..4] == [
+    "1a Foliage evergreen go to 2",
+    "1b Foliage broad and deciduous go to 5",
+    "2a Needles in fives White pine",
+    "2b Needles in pairs, single or scale-like go to 3",
+  ]
+  expect tab.count(css(".couplet")) == 18 and tab.is_enabled("Print the summer key")
 }
 
 test "each season has its own outline, and the choice of season is remembered" {
